@@ -1,0 +1,69 @@
+// Names and paths in the new project. Only this module can make them, so every one has been
+// checked.
+import file_trees
+import system
+
+const max_name_bytes = 255  // This is Linux's NAME_MAX.
+
+pub table Flaw | text: Str {
+  empty        | "is empty"
+  dots         | "is . or .."
+  slash        | "has a slash in it"
+  nul          | "has a NUL in it"
+  too_long     | "is longer than 255 bytes"
+  ambiguous    | "has a private-use character that stands for a raw byte"
+  reserved     | "is kept for unfinished saves"
+}
+
+// A step down from a folder to something that's directly in it.
+pub spec fn is_step_down(name: [u8]) -> Bool {
+  name.size > 0
+    and name != ".".bytes
+    and name != "..".bytes
+    and not name.has('/')
+    and not name.has(0)
+}
+
+// A path that only goes down. One that starts with a slash has an empty first part.
+pub spec fn is_inside(path: [u8]) -> Bool {
+  every part in path.parts('/') { is_step_down(part) }
+}
+
+pub type Name { pub readonly text: Text }
+  claim is_step_down(@text.bytes)
+
+pub fn Name.new(text: Str) -> Name {
+  claim if succeeds { result.text == text }
+
+  if text.is_empty() { fail Flaw.empty }
+  if text == "." or text == ".." { fail Flaw.dots }
+  if text.has('/') { fail Flaw.slash }
+  if text.has(0) { fail Flaw.nul }
+
+  bytes = system.raw_name_bytes(text)
+  if bytes.size > max_name_bytes { fail Flaw.too_long }
+
+  // Clashes are found by comparing text, so a name on the disk may have only one spelling.
+  if system.decode_file_name(bytes) != text { fail Flaw.ambiguous }
+  if file_trees.is_unfinished(bytes) { fail Flaw.reserved }
+
+  Name { text }
+}
+
+// The top of the project, whose path is empty, or a place below it.
+pub type Place { pub readonly path: Text }
+  claim @path.is_empty() or is_inside(@path.bytes)
+
+pub fn Place.top() -> Place { Place { path: "" } }
+
+pub fn Place.child(self, name: Name) -> Place {
+  claim is_inside(result.path.bytes)
+
+  proof parts_join(@path.bytes, '/', name.text.bytes)
+  Place { path: join(@path, name.text) }
+}
+
+// Adds a name to a relative path, which is empty for the top.
+pub fn join(folder: Str, name: Str) -> Text {
+  if folder.is_empty() { name } else { "{folder}/{name}" }
+}

@@ -1,0 +1,30 @@
+test "a name that could leave its folder is refused" {
+  expect Name("") fails Flaw.empty
+  expect Name(each(".", "..")) fails Flaw.dots
+  expect Name(each("/", "/etc", "../up", "a/b", "a/")) fails Flaw.slash
+  expect Name("..\u{0}x") fails Flaw.nul
+}
+
+test "odd names that Linux allows are kept" {
+  text = each("...", ".git", "-rf", " ", "a\\b", "two\nlines", "café", "x".repeat(255))
+  expect Name(text).text == text
+}
+
+test "length is counted in the bytes on the disk" {
+  expect Name(each("x".repeat(256), "é".repeat(128))) fails Flaw.too_long
+  latin1 = system.decode_file_name(List.filled(255, u8(0xe9)))
+  expect Name(latin1).text == latin1
+}
+
+test "a second spelling of é can't hide a clash" {
+  expect system.raw_name_bytes("\u{10fec3}\u{10fea9}") == "é".bytes
+  expect Name("\u{10fec3}\u{10fea9}") fails Flaw.ambiguous
+}
+
+test "no private-use character stands for a dot or a slash" {
+  text = "\u{10fe2e}\u{10fe2e}\u{10fe2f}"
+  expect system.raw_name_bytes(text) == text.bytes
+}
+
+expect Name(".partial-tree-of-app") fails Flaw.reserved
+expect Place.top().child(Name("a")).child(Name("b")).path == "a/b"

@@ -1,0 +1,56 @@
+// The whole new project, worked out in memory, along with whatever stands in its way.
+import io
+import ./names { Name, Place, is_inside }
+import ./problems { Problem }
+
+// The permission bits and the sticky bit.
+pub type Mode = Int where 0 <= it <= 0o1777
+
+pub type Content =
+  | folder(Mode)
+  | copied(Mode, seen: io.Stat)  // the bytes of the source, which has to be as it was seen
+
+// `source` is the path in the template that this came from.
+pub data Entry { source: Text, content: Content }
+
+// `entries` is keyed by the path in the project, in the order that they were added. `requested` has
+// the path of every call of `add`, whether or not it was accepted.
+pub type Plan {
+  pub readonly entries: Map<Text, Entry> = Map(),
+  pub readonly problems: Set<Problem> = Set(),
+  requested: ProofOnly<List<Text>> = proof_only([]),
+}
+  // Nothing lands outside the project.
+  claim every path, _ in @entries { is_inside(path.bytes) }
+  // Unless a problem is reported, no path was asked for twice, and none was left out.
+  claim if @problems.is_empty() {
+    every path in @requested {
+      @entries.has(path) and @requested.count(other => other == path) == 1
+    }
+  }
+
+pub fn Plan.new() -> Plan { Plan {} }
+
+pub fn Plan.report(edit self, problem: Problem) {
+  claim @problems.has(problem) and @problems.has_all(old @problems)
+
+  @problems.add(problem)
+}
+
+// Adds an entry, or else reports a clash and returns false.
+pub fn Plan.add(edit self, folder: Place, name: Name, take entry: Entry) -> Bool {
+  // A free path is always given, and no entry is ever replaced.
+  claim result == not (old @entries).has(folder.child(name).path)
+  claim if result { @entries.get(folder.child(name).path) == old entry }
+  claim every path, earlier in old @entries { @entries.get(path) == earlier }
+
+  path = folder.child(name).path
+  @requested = proof_only(@requested + [path])
+  if @entries.get(path) is some(first) {
+    @problems.add(Problem { source: entry.source, fault: :clash(path, first.source) })
+    return false
+  }
+
+  @entries[path] = entry
+  true
+}
