@@ -1,18 +1,27 @@
 // What can be wrong with a template and its answers, and how each is worded for the user.
 import ./names
 
-// `source` is a path in the template.
-pub data Problem { source: Text, fault: Fault }
+// `source` is a path in the template. `line` is none unless the fault is in that file's text.
+pub data Problem { source: Text, line: Int? = none, fault: Fault }
 
-pub type Fault = clash(path: Text, other_source: Text) | bad_name(Text, names.Flaw) | special_file
+pub type Fault =
+  | clash(path: Text, other_source: Text)
+  | missing_answer(key: Text)
+  | wrong_type(key: Text, wanted: Text)
+  | bad_name(Text, names.Flaw)
+  | bad_syntax(Text)
+  | special_file
 
 pub fn Problem.text(self) -> Text {
   what = match @fault {
     :clash(path, other) if other == @source => "expands to \"{path}\" more than once"
     :clash(path, other) => "expands to \"{path}\", and so does {other}"
+    :missing_answer(key) => "there's no answer for {key}"
+    :wrong_type(key, wanted) => "the answer for {key} has to be {wanted}"
     :bad_name(name, flaw) => "the name \"{name}\" {flaw.text}"
+    :bad_syntax(reason) => reason
     :special_file => "isn't a file, a folder or a link"
   }
 
-  "{@source}: {what}"
+  if @line is some(line) { "{@source}:{line}: {what}" } else { "{@source}: {what}" }
 }

@@ -1,0 +1,54 @@
+// Reads the file of answers, and looks up what a template asks for by a key such as `db.port`.
+import json { Tree }
+import scan
+import ./problems { Fault }
+
+pub type Answers { tree: Tree }
+
+pub data Malformed { reason: Text }
+
+pub fn parse(contents: Str) -> Answers {
+  tree = json.parse(contents).tree() catch e {
+    line = if e.offset is some(at) { "line {scan.position(contents, at).line}: " } else { "" }
+    fail Malformed { reason: "{line}{e}" }
+  }
+
+  if tree is not :object(_) {
+    fail Malformed { reason: "the answers have to be a JSON object" }
+  }
+
+  Answers { tree }
+}
+
+// The answers as they're seen from one place in a template.
+pub type Scope { top: read Tree }
+
+pub fn Answers.scope(self) -> Scope { Scope { top: @tree } }
+
+// `label` says where the value is in the file of answers.
+type Found { label: Text, value: read Tree }
+
+// A null counts as a missing answer.
+fn Scope.find(self, key: Str) -> Found {
+  label: Text = key
+  value = descend(@top, key) else fail Fault.missing_answer(label)
+  if value is :null { fail Fault.missing_answer(label) }
+
+  Found { label, value }
+}
+
+fn descend(tree: Tree, key: Str?) -> read Tree? {
+  (first, rest) = (key else return tree).cut('.')
+  descend(try tree.get(first), rest)
+}
+
+// What a placeholder is filled with. A number is spelled as it was in the file.
+pub fn Scope.text(self, key: Str) -> Text {
+  found = @find(key)
+  match found.value {
+    :text(text) => text
+    :number(number) => number.source
+    :bool(flag) => "{flag}"
+    else => fail Fault.wrong_type(found.label, "text, a number, true or false")
+  }
+}

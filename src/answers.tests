@@ -1,0 +1,23 @@
+const sample =
+  `{"name": "shop", "go": 1.20, "tls": false, "db": {"port": 5432}, "tags": [], "owner": null}`
+
+test "text, numbers and flags fill placeholders as they were written" {
+  given = parse(sample)
+  (key, text) = each(("name", "shop"), ("go", "1.20"), ("tls", "false"), ("db.port", "5432"))
+  expect given.scope().text(key) == text
+}
+
+test "an answer that's absent or null is missing" {
+  given = parse(sample)
+  key = each("nope", "Name", "owner", "db.host", "name.first", "nope.port")
+  expect given.scope().text(key) fails Fault.missing_answer(_)
+}
+
+test "a list or an object can't fill a placeholder" {
+  given = parse(sample)
+  expect given.scope().text(each("tags", "db")) fails Fault.wrong_type(_, _)
+}
+
+test "anything but one JSON object is refused, as is a question that's answered twice" {
+  expect parse(each("", "[]", "name = shop", `{"a": 1, "a": 2}`)) fails Malformed { .. }
+}
