@@ -1,27 +1,78 @@
-// Works out the whole project from a template, without touching the disk.
+// Works out the whole project from a template and its answers, without touching the disk. It
+// carries on past each problem, so that they can all be reported together.
+import ./answers { Answers, Scope }
 import ./names { Name, Place }
-import ./plan { Entry, Plan }
-import ./problems { Problem }
-import ./template { Item }
+import ./plan { Content, Entry, Plan }
+import ./problems { Fault, Problem }
+import ./render { render }
+import ./syntax { Node }
+import ./template { Item, Template }
 
-pub fn plan_project(items: [Item]) -> Plan uses nothing {
-  var plan = Plan()
-  for item in items { expand_item(edit plan, item, Place.top()) }
-  plan
+pub fn plan_project(source: Template, given: Answers) -> Plan uses nothing {
+  var expander = Expander { plan: Plan() }
+  for problem in source.problems { expander.plan.report(problem) }
+  expander.expand_items(source.items, Place.top(), given.scope())
+  expander.plan
 }
 
-fn expand_item(edit plan: Plan, item: Item, folder: Place) {
-  source = item.path
-  name = Name(item.name) catch flaw {
-    return plan.report(Problem { source, fault: :bad_name(item.name, flaw) })
-  }
+type Expander { plan: Plan }
 
+fn Expander.report(edit self, item: Item, fault: Fault, line: Int? = none) {
+  @plan.report(Problem { source: item.path, line, fault })
+}
+
+fn Expander.expand_items(edit self, items: [Item], folder: Place, scope: Scope) {
+  for item in items {
+    if item.name is some(pattern) { @expand_item(item, pattern, folder, scope) }
+  }
+}
+
+fn Expander.expand_item(edit self, item: Item, pattern: [Node], folder: Place, scope: Scope) {
+  expanded = @expand_name(item, pattern, scope)
+  entry = Entry { source: item.path, content: @expand_content(item, scope) else return }
+  is_placed = expanded is some(name) and @plan.add(folder, name, entry)
+
+  :folder(_, children) = item.kind else return
+  inside = folder.child(expanded else Name.stand_in())
+  if is_placed {
+    @expand_items(children, inside, scope)
+  } else {
+    @check_only(children, inside, scope)
+  }
+}
+
+// Finds the problems inside a folder that has no name, or whose name is taken. Its entries are kept
+// apart, or each might clash with the other folder's and bury the one clash that matters.
+fn Expander.check_only(edit self, items: [Item], folder: Place, scope: Scope) {
+  var apart = Expander { plan: Plan() }
+  apart.expand_items(items, folder, scope)
+  for problem in apart.plan.problems { @plan.report(problem) }
+}
+
+// Like the functions below it, this returns none only after it has reported why.
+fn Expander.expand_name(edit self, item: Item, pattern: [Node], scope: Scope) -> Name? {
+  output = render(pattern, scope)
+  for (_, fault) in output.faults { @report(item, fault) }
+  if not output.faults.is_empty() { return none }
+
+  Name(output.text) catch flaw {
+    @report(item, :bad_name(output.text, flaw))
+    return none
+  }
+}
+
+fn Expander.expand_content(edit self, item: Item, scope: Scope) -> Content? {
   match item.kind {
-    :folder(mode, children) => {
-      _ = plan.add(folder, name, Entry { source, content: :folder(mode) })
-      for child in children { expand_item(edit plan, child, folder.child(name)) }
+    :folder(mode, _) => :folder(mode)
+    :verbatim(mode, seen) => :copied(mode, seen)
+    :text(mode, nodes) => {
+      output = render(nodes, scope)
+      for (line, fault) in output.faults { @report(item, fault, line) }
+      :text(mode, output.text)
     }
-    :file(mode, seen) => _ = plan.add(folder, name, Entry { source, content: :copied(mode, seen) })
-    :special => plan.report(Problem { source, fault: :special_file })
+    :special => {
+      @report(item, :special_file)
+      none
+    }
   }
 }

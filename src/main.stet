@@ -1,19 +1,23 @@
-// stamp TEMPLATE PROJECT
+// stamp TEMPLATE ANSWERS PROJECT
 import cli
 import error
 import io
 import system
+import ./answers
 import ./expand
 import ./save
 import ./template
 
-// Creates a new project from a template folder.
+// Creates a new project from a template folder and a file of answers.
 data Options {
   template: cli.File,  // the folder to expand
+  answers: cli.File,   // a JSON object
   project: cli.File,   // the folder to create
 }
 
-Options is cli.Cli { template as "TEMPLATE", project as "PROJECT" }
+Options is cli.Cli {
+  template as "TEMPLATE", answers as "ANSWERS", project as "PROJECT"
+}
 
 table Stage | exit_code: u8 {
   planning  | 1
@@ -31,6 +35,13 @@ fn refused(take reasons: List<Text>) -> Stopped {
   Stopped { stage: :planning, reasons }
 }
 
+fn read_answers(path: Path) -> answers.Answers {
+  contents = io.read_text(path) catch e { fail unreadable(e) }
+  answers.parse(contents) catch e {
+    fail Stopped { stage: :reading, reasons: ["{path}: {e.reason}"] }
+  }
+}
+
 // Says why the project can't go where the user asked, if it can't.
 fn destination_refusal(options: Options) -> Text? {
   project = options.project.path()
@@ -41,11 +52,12 @@ fn destination_refusal(options: Options) -> Text? {
 }
 
 fn run(options: Options) {
+  given = read_answers(options.answers.path())
   folder = io.Folder.open_to_read(options.template.path()) catch e { fail unreadable(e) }
   source = template.read(folder) catch e { fail unreadable(e) }
   refusal = destination_refusal(options) catch e { fail unreadable(e) }
 
-  plan = expand.plan_project(source.items)
+  plan = expand.plan_project(source, given)
   if not plan.problems.is_empty() or refusal is not none {
     var reasons = plan.problems.map(problem => problem.text())
     if refusal is some(reason) { reasons.push(reason) }

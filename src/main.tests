@@ -6,10 +6,13 @@ import server/scenarios {
   run_command, write_file,
 }
 
-const command = "t app"
+const command = "t answers app"
 
 fn with_files(files: [(Str, [u8])], scene: fn()) {
-  scenarios.run(main, autostart: false, files: files, scene)
+  scenarios.run(main, autostart: false, files: files, () => {
+    write_file("answers", `{"name": "shop", "same": "shop", "port": 8080}`)
+    scene()
+  })
 }
 
 // Runs `f` on the simulated machine's disk.
@@ -66,7 +69,8 @@ test "nothing that has the project's name is replaced" with scenarios {
 
 test "the project can't go inside its template" with scenarios {
   with_files([("t/a", "")], () => {
-    expect run_command("t t/app").stderr.starts_with("stamp: t/app: it's inside the template\n")
+    expect run_command("t answers t/app").stderr
+      .starts_with("stamp: t/app: it's inside the template\n")
     expect names_in("t") == ["a"]
   })
 }
@@ -88,11 +92,91 @@ test "a full disk is exit code 3, and leaves nothing behind" with scenarios {
 }
 
 test "whatever fails, the project is whole or absent" with scenarios {
-  with_files([("t/a", "a"), ("t/sub/b", "b\u{0}")], () => check_all_or_nothing(command))
+  with_files([("t/a", `{{name}}`), ("t/sub/b", "b\u{0}")], () => check_all_or_nothing(command))
 }
 
 test "two runs at once don't mix their projects" with scenarios {
   with_files([("t/a", "1"), ("t/b", "1"), ("u/b", "2"), ("u/c", "2")], () => {
-    check_concurrent(command, "u app", busy: ["busy"])
+    check_concurrent(command, "u answers app", busy: ["busy"])
+  })
+}
+
+// Runs the command, and expects exactly these problems and nothing new on the disk.
+fn expect_problems(problems: [Str]) {
+  before = names_in(".")
+  count = problems.size.with_noun("problem", "problems")
+  lines = problems.map(problem => "stamp: {problem}\n").join("")
+  expect run_command(command)
+    == CommandResult { exit_code: 1, stderr: "{lines}stamp: {count}, so nothing was written\n" }
+  expect names_in(".") == before
+}
+
+test "placeholders are filled in names and text" with scenarios {
+  with_files([(`t/{{name}}/{{name}}.conf`, `listen {{port}}`)], () => {
+    expect run_command(command) == CommandResult {}
+    expect read_file("app/shop/shop.conf") == "listen 8080"
+  })
+}
+
+test "a binary file is copied byte for byte, tags and all" (
+  noise: List<u8>,
+  is_late: Bool,
+  has_nul: Bool,
+) with scenarios {
+  giveaway: [u8; 1] = if has_nul { [0] } else { [0xff] }
+  padding = " ".repeat(if is_late { 20_000 } else { 0 })
+  contents = concat([`{{name}} {{nope}} {{`, "\r\n", padding, giveaway, noise])
+  with_files([(`t/{{name}}.bin`, contents)], () => {
+    expect run_command(command) == CommandResult {}
+    expect read_file_bytes("app/shop.bin") == contents
+  })
+}
+
+test "clashes, missing answers and bad tags are reported together" with scenarios {
+  with_files(
+    [
+      ("t/broken", `{{oops`),
+      (`t/{{name}}/a`, `{{owner}}`),
+      (`t/{{same}}/a`, `{{year}} {{year}}`),
+      (`t/{{team}}/shop`, `{{lead}}`),
+      (`t/{{team}}/{{name}}`, ""),
+    ],
+    () => expect_problems([
+      `broken:1: this {{ has no }}`,
+      `{{name}}/a:1: there's no answer for owner`,
+      `{{same}}: expands to "shop", and so does {{name}}`,
+      `{{same}}/a:1: there's no answer for year`,
+      `{{team}}: there's no answer for team`,
+      `{{team}}/shop:1: there's no answer for lead`,
+      `{{team}}/{{name}}: expands to "?/shop", and so does {{team}}/shop`,
+    ]),
+  )
+}
+
+test "an answer can't lead out of the project" with scenarios {
+  (answer, flaw) = each(
+    ("..", "is . or .."),
+    ("../evil", "has a slash in it"),
+    ("/tmp", "has a slash in it"),
+    ("", "is empty"),
+  )
+  with_files([(`t/{{name}}/a`, "")], () => {
+    write_file("answers", "\{\"name\": \"{answer}\"}")
+    expect_problems([`{{name}}` + ": the name \"{answer}\" {flaw}"])
+  })
+}
+
+test "two harmless answers can't add up to .." with scenarios {
+  with_files([(`t/{{dot}}{{dot}}/a`, "")], () => {
+    write_file("answers", `{"dot": "."}`)
+    expect_problems([`{{dot}}{{dot}}: the name ".." is . or ..`])
+  })
+}
+
+test "malformed answers are exit code 2, with their line" with scenarios {
+  with_files([("t/a", "")], () => {
+    write_file("answers", "\{\nname}")
+    result = run_command(command)
+    expect result.exit_code == 2 and result.stderr.starts_with("stamp: answers: line 2: ")
   })
 }

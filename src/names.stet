@@ -50,6 +50,9 @@ pub fn Name.new(text: Str) -> Name {
   Name { text }
 }
 
+// Stands for a name that couldn't be worked out, in messages about what's below it.
+pub fn Name.stand_in() -> Name { Name { text: "?" } }
+
 // The top of the project, whose path is empty, or a place below it.
 pub type Place { pub readonly path: Text }
   claim @path.is_empty() or is_inside(@path.bytes)

@@ -8,6 +8,7 @@ pub type Mode = Int where 0 <= it <= 0o1777
 
 pub type Content =
   | folder(Mode)
+  | text(Mode, Text)
   | copied(Mode, seen: io.Stat)  // the bytes of the source, which has to be as it was seen
 
 // `source` is the path in the template that this came from.

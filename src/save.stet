@@ -28,6 +28,10 @@ pub fn save_project(plan: Plan, template: io.Folder, top_mode: Mode, project: Pa
       entry = plan.entries[path]
       match entry.content {
         :folder(mode) => :folder(path, EntryMetadata { mode })
+        :text(mode, text) => {
+          bytes.extend(text)
+          :file(path, EntryMetadata { mode })
+        }
         :copied(mode, seen) => {
           copying = OpenSource { file: template.open(entry.source), seen }
           :file(path, EntryMetadata { mode })

@@ -1,41 +1,92 @@
-// Reads a template folder into memory. No link in it is followed.
+// Reads a template folder into memory and parses its tags. No link in it is followed.
 import file_details
 import io
 import unix
 import ./names
 import ./plan { Mode }
+import ./problems { Problem }
+import ./syntax { Node }
 
-pub data Template { mode: Mode, items: List<Item> }
+// `problems` are the mistakes in its tags, which are wrong whatever the answers are.
+pub data Template { mode: Mode, items: List<Item>, problems: List<Problem> }
 
-// `path` is relative to the top of the template.
-pub data Item { path: Text, name: Text, kind: Kind }
+// `path` is relative to the top of the template. `name` is none if it has a mistake.
+pub data Item { path: Text, name: List<Node>?, kind: Kind }
 
-pub type Kind = folder(Mode, List<Item>) | file(Mode, io.Stat) | special
+pub type Kind =
+  | folder(Mode, List<Item>)
+  | text(Mode, List<Node>)
+  | verbatim(Mode, io.Stat)  // a file with nothing to fill in, whose bytes stay on the disk
+  | special
 
 pub fn read(top: io.Folder) -> Template {
-  Template { mode: mode_of(file_details.metadata_of(top)), items: read_items(top, "") }
+  var reader = Reader {}
+  items = reader.read_items(top, "")
+  Template { mode: mode_of(file_details.metadata_of(top)), items, problems: reader.problems }
 }
 
 // The set-ID bits are left behind, since they would lend the rights of whoever ran the program.
 fn mode_of(metadata: unix.Metadata) -> Mode { metadata.mode & 0o1777 }
 
-fn read_items(folder: io.Folder, folder_path: Str) -> List<Item> {
+type Reader { problems: List<Problem> = [] }
+
+fn Reader.report(edit self, source: Str, mistake: syntax.Mistake, line: Int? = none) {
+  @problems.push(Problem { source, line, fault: :bad_syntax(mistake.reason) })
+}
+
+fn Reader.read_items(edit self, folder: io.Folder, folder_path: Str) -> List<Item> {
   var items = List<Item>()
   for name in folder.list_names() {
     path = names.join(folder_path, name)
     if path == ".git" { continue }  // This is the template's own history.
 
-    items.push(Item { path, name, kind: read_kind(folder, name, path) })
+    parsed = @parse_name(name, path)
+    kind = @read_kind(folder, name, path)
+    items.push(Item { path, name: parsed, kind })
   }
 
   items
 }
 
-fn read_kind(folder: io.Folder, name: Str, path: Str) -> Kind {
+fn Reader.parse_name(edit self, name: Str, path: Str) -> List<Node>? {
+  syntax.parse_text(name) catch mistake {
+    @report(path, mistake)
+    return none
+  }
+}
+
+fn Reader.read_kind(edit self, folder: io.Folder, name: Str, path: Str) -> Kind {
   metadata = file_details.metadata_in(folder, name) else fail folder.error(name, :missing)
   match metadata.kind {
-    :folder => :folder(mode_of(metadata), read_items(folder.subfolder(name), path))
-    :file => :file(mode_of(metadata), folder.open(name).stat())
+    :folder => :folder(mode_of(metadata), @read_items(folder.subfolder(name), path))
+    :file => @read_file(folder.open(name), mode_of(metadata), path)
     else => :special
   }
+}
+
+// A NUL this near the start saves reading the rest of a large binary file.
+const sniffed_bytes = 8192
+
+fn Reader.read_file(edit self, file: io.File, mode: Mode, path: Str) -> Kind {
+  seen = file.stat()
+  head = file.read_exact(0, min(seen.size, sniffed_bytes)) else fail file.error(:changed)
+  if head.has(0) { return :verbatim(mode, seen) }
+
+  contents = file.read_all()
+  text = text_to_fill(contents) else return :verbatim(mode, seen)
+  nodes = syntax.parse_text(text) catch mistake {
+    @report(path, mistake, mistake.line)
+    List<Node>()  // The file is still planned, so that a clash with it is found too.
+  }
+
+  :text(mode, nodes)
+}
+
+// Returns none for a file that's binary or has no tags.
+fn text_to_fill(contents: [u8]) -> Str? {
+  claim if contents.has(0) or contents.utf8() is none { result is none }
+  claim if result is some(text) { text.bytes == contents }
+
+  text = try contents.utf8()
+  if contents.has(0) or not syntax.has_tags(text) { none } else { text }
 }

@@ -18,21 +18,22 @@ expect_text() {
   grep -qF -- "$2" "$1" || { echo "expected '$2' in $1, but got: $(cat "$1")"; exit 1; }
 }
 
+echo '{"greeting": "hello"}' > answers
 mkdir -p t/bin
-printf '#!/bin/sh\necho hello\n' > t/bin/run
+printf '#!/bin/sh\necho {{greeting}}\n' > t/bin/run
 chmod 755 t/bin/run
 head -c 3000000 /dev/urandom > t/logo.png
 
-expect_exit 0 "$PROGRAM" t app
+expect_exit 0 "$PROGRAM" t answers app
 [ "$(app/bin/run)" = hello ]
 cmp t/logo.png app/logo.png
 
-expect_exit 1 "$PROGRAM" t app
+expect_exit 1 "$PROGRAM" t answers app
 expect_text err 'app: it already exists'
 
 # A named pipe is refused without being opened, which would hang.
 mkfifo t/pipe
-expect_exit 1 "$PROGRAM" t other
+expect_exit 1 "$PROGRAM" t answers other
 expect_text err "pipe: isn't a file"
 [ ! -e other ]
 
