@@ -20,18 +20,25 @@ pub fn parse(contents: Str) -> Answers {
   Answers { tree }
 }
 
-// The answers as they're seen from one place in a template.
-pub type Scope { top: read Tree }
+// The answers as they're seen from one place in a template. `items` has the current item of each
+// `for` around that place, which hides any answer with the same name.
+pub type Scope { top: read Tree, items: List<(Text, Found)> = [] }
 
 pub fn Answers.scope(self) -> Scope { Scope { top: @tree } }
 
-// `label` says where the value is in the file of answers.
+// `label` says where the value is in the file of answers, as in services[2].port.
 type Found { label: Text, value: read Tree }
 
 // A null counts as a missing answer.
 fn Scope.find(self, key: Str) -> Found {
-  label: Text = key
-  value = descend(@top, key) else fail Fault.missing_answer(label)
+  (first, rest) = key.cut('.')
+  (label, answer) = if @items.last_where(((name, _)) => name == first) is some((_, item)) {
+    ("{item.label}{key[first.size..]}", descend(item.value, rest))
+  } else {
+    ("{key}", descend(@top, key))
+  }
+
+  value = answer else fail Fault.missing_answer(label)
   if value is :null { fail Fault.missing_answer(label) }
 
   Found { label, value }
@@ -51,4 +58,24 @@ pub fn Scope.text(self, key: Str) -> Text {
     :bool(flag) => "{flag}"
     else => fail Fault.wrong_type(found.label, "text, a number, true or false")
   }
+}
+
+// Nothing but true and false will do, so that "no" or "false" can't switch a branch on.
+pub fn Scope.flag(self, key: Str) -> Bool {
+  found = @find(key)
+  found.value.as_bool() else fail Fault.wrong_type(found.label, "true or false")
+}
+
+// Returns a scope for each item of a list, in which `name` is that item.
+pub fn Scope.for_items(self, name: Str, list_key: Str) -> List<Scope> {
+  found = @find(list_key)
+  :list(values) = found.value else fail Fault.wrong_type(found.label, "a list")
+  var scopes = List<Scope>()
+  for index, value in values {
+    var inner = copy self
+    inner.items.push((name, Found { label: "{found.label}[{index}]", value }))
+    scopes.push(inner)
+  }
+
+  scopes
 }

@@ -1,4 +1,6 @@
-const sample = `{"name": "shop", "sly": "{{name}}", "größe": 3, "db": {"kind": "pg"}}`
+const sample = `{"name": "shop", "sly": "{{name}}", "größe": 3, "db": {"kind": "pg"},`
+  + `"yes": true, "no": false, "nothing": [],`
+  + `"apps": [{"id": "api", "ports": [80, 443], "team": "red"}, {"id": "web", "ports": []}]}`
 
 fn rendered(text: Str) -> Rendered {
   given = answers.parse(sample)
@@ -22,4 +24,54 @@ test "text without tags is unchanged" (text: Text) {
 test "every missing answer is reported with its line" {
   expect rendered([`{{a}} {{name}}`, "", `{{b}}{{db.c}}`].join("\n")).faults
     == [(1, :missing_answer("a")), (3, :missing_answer("b")), (3, :missing_answer("db.c"))]
+}
+
+expect filled(`{{if yes}}a{{else}}b{{end}}{{if no}}c{{else}}d{{end}}{{if not no}}e{{end}}`) == "ade"
+
+expect filled(
+  `{{if db.kind == "pg"}}a{{end}}{{if not db.kind=="pg"}}b{{end}}{{if name == "x y"}}c{{end}}`
+) == "a"
+
+expect filled(`{{for app in apps}}{{app.id}}{{for p in app.ports}}:{{p}}{{else}}!{{end}} {{end}}`)
+  == "api:80:443 web! "
+
+test "an item hides an answer or an outer item only inside its block" {
+  expect filled(
+    `{{for name in apps}}{{for name in name.ports}}{{name}} {{end}}{{name.id}} {{end}}{{name}}`
+  ) == "80 443 api web shop"
+}
+
+test "a branch that's dropped needs no answers" {
+  expect filled(`{{if no}}{{a}}{{end}}{{for x in nothing}}{{b}}{{end}}`) == ""
+}
+
+test "a block's tag takes its line with it, if it's alone there" {
+  newline = each("\n", "\r\n")
+  lines = [
+    `{{if yes}}`,
+    "apps:",
+    `  {{for app in apps}} `,
+    `  {{app.id}}`,
+    `  {{end}}`,
+    "",
+    `{{end}}`,
+  ]
+  expect filled(lines.join(newline)) == ["apps:", "  api", "  web", "", ""].join(newline)
+}
+
+test "a fault says which item it's in, and what was wanted" {
+  expect rendered(
+    `{{for app in apps}}{{app.team}}{{end}}{{if tls}}{{end}}{{if name}}{{end}}{{for x in db}}{{end}}`
+  ).faults
+    == [
+      (1, :missing_answer("apps[1].team")),
+      (1, :missing_answer("tls")),
+      (1, :wrong_type("name", "true or false")),
+      (1, :wrong_type("db", "a list")),
+    ]
+}
+
+test "the deepest nesting fits on the stack, and deeper is a mistake" {
+  expect filled(`{{if yes}}`.repeat(1000) + "x" + `{{end}}`.repeat(1000)) == "x"
+  expect filled(`{{if yes}}`.repeat(1001) + `{{end}}`.repeat(1001)) fails syntax.Mistake { .. }
 }

@@ -1,44 +1,105 @@
 // Parses the tags in a template's names and text. README.md describes them.
 
-pub type Node = text(Text) | fill(key: Text, line: Int)
+pub type Node = text(Text) | fill(key: Text, line: Int) | block(Block)
+
+// `header` decides how many times `body` is used, and `otherwise` is used if that's never.
+pub data Block { header: Header, line: Int, body: List<Node>, otherwise: List<Node> }
+
+pub type Header = when(Condition) | repeat(item: Text, list_key: Text)
+
+// Without `equals`, the answer itself is true or false.
+pub data Condition { key: Text, equals: Text?, is_negated: Bool }
 
 pub data Mistake { line: Int, reason: Text }
 
+type Tag = fill(key: Text) | open(Header) | otherwise | end
+
+// What a run of nodes stopped at.
+type Ending = otherwise | end | end_of_text
+
 const opener = `{{`
 const closer = `}}`
+const blanks = ascii_set(" \t\r")
+
+// Blocks are parsed and filled by recursion, which has to fit on the stack.
+const max_nesting = 1000
 
 pub fn has_tags(text: Str) -> Bool { text.contains(opener) }
 
 pub fn parse_text(text: Str) -> List<Node> {
   var parser = Parser { source: text }
-  parser.nodes()
+  (nodes, ending) = parser.nodes(0)
+  if ending is not :end_of_text {
+    fail parser.mistake("there's no block to continue or end here")
+  }
+
+  nodes
 }
 
-// Everything before `at` has been read, and `line` is the line that it's on.
-type Parser { source: Str, at: Int = 0, line: Int = 1 }
+// Everything before `at` has been read, and `line` is the line that it's on. The latest tag began
+// on `tag_line`.
+type Parser { source: Str, at: Int = 0, line: Int = 1, tag_line: Int = 1 }
 
-fn Parser.nodes(edit self) -> List<Node> {
+fn Parser.nodes(edit self, depth: Int) -> (List<Node>, Ending) {
+  if depth > max_nesting {
+    fail @mistake("blocks are nested more than {max_nesting} deep")
+  }
+
   var nodes = List<Node>()
   while @next_opener() is some(start) {
-    nodes.push(:text(@advance_to(start)))
-    size = @source[start..].find_bytes(closer) else fail @mistake("this {opener} has no {closer}")
-    key = @source[start + opener.size..start + size].trim()
-    if not is_key(key) {
-      fail @mistake("{opener}{key.first_bytes(60)}{closer} isn't a tag")
+    (before, tag) = @read_through_tag(start)
+    if not before.is_empty() { nodes.push(:text(before)) }
+    match tag {
+      :fill(key) => nodes.push(:fill(key, @tag_line))
+      :open(header) => nodes.push(:block(@block(header, depth + 1)))
+      :otherwise => return (nodes, :otherwise)
+      :end => return (nodes, :end)
     }
-
-    nodes.push(:fill(key, @line))
-    _ = @advance_to(start + size + closer.size)
   }
 
   nodes.push(:text(@advance_to(@source.size)))
-  nodes
+  (nodes, :end_of_text)
+}
+
+fn Parser.block(edit self, header: Header, depth: Int) -> Block {
+  line = @tag_line
+  (body, first_ending) = @nodes(depth)
+  (otherwise, ending) = if first_ending is :otherwise {
+    @nodes(depth)
+  } else {
+    (List<Node>(), first_ending)
+  }
+
+  match ending {
+    :end => Block { header, line, body, otherwise }
+    :otherwise => fail @mistake(`this block already has an {{else}}`)
+    :end_of_text => fail Mistake { line, reason: `this block has no {{end}}` }
+  }
 }
 
 // In a longer run of braces the last two open the tag, so that a shell's ${…} can hold one.
 fn Parser.next_opener(self) -> Int? {
   first = @at + try @source[@at..].find_bytes(opener)
   @source.skip(first, `{`) - opener.size
+}
+
+// Reads the tag at `start`, and returns it after the text that led up to it.
+fn Parser.read_through_tag(edit self, start: Int) -> (Text, Tag) {
+  @tag_line = @line + @source[@at..start].count("\n")
+  size = @source[start..].find_bytes(closer) else fail @mistake(`this {{ has no }}`)
+  end = start + size + closer.size
+  inside = @source[start + opener.size..start + size]
+  tag = parse_tag(inside) else fail @mistake("{opener}{inside.first_bytes(60)}{closer} isn't a tag")
+
+  (from, to) = if tag is :fill(_) {
+    (start, end)
+  } else {
+    whole_line(@source, start, end) else (start, end)
+  }
+
+  before = @advance_to(from)
+  _ = @advance_to(to)
+  (before, tag)
 }
 
 // Returns the text that it passed.
@@ -49,7 +110,37 @@ fn Parser.advance_to(edit self, end: Int) -> Text {
   passed
 }
 
-fn Parser.mistake(self, reason: Str) -> Mistake { Mistake { line: @line, reason } }
+fn Parser.mistake(self, reason: Str) -> Mistake { Mistake { line: @tag_line, reason } }
+
+// If start..end has a line to itself, returns the span of that line and its ending.
+fn whole_line(text: Str, start: Int, end: Int) -> (Int, Int)? {
+  var from = start
+  while from > 0 and blanks.has(text[from - 1]) { from -= 1 }
+  if from > 0 and text[from - 1] != '\n' { return none }
+
+  to = text.skip(end, blanks)
+  if to == text.size { (from, to) } else if text[to] == '\n' { (from, to + 1) } else { none }
+}
+
+fn parse_tag(inside: Str) -> Tag? {
+  (head, compared) = inside.cut_text("==")
+  equals: Text? = if compared is some(quoted) { try unquote(quoted.trim()) } else { none }
+  match head.words().list() {
+    ["if", key] if is_key(key) => :open(:when(Condition { key, equals, is_negated: false }))
+    ["if", "not", key] if is_key(key) => :open(:when(Condition { key, equals, is_negated: true }))
+    _ if equals is not none => none
+    ["for", item, "in", key] if is_word(item) and is_key(key) => :open(:repeat(item, key))
+    ["else"] => :otherwise
+    ["end"] => :end
+    [key] if is_key(key) => :fill(key)
+    else => none
+  }
+}
+
+fn unquote(quoted: Str) -> Str? {
+  text = try (try quoted.strip_prefix(`"`)).strip_suffix(`"`)
+  if text.has('"') { none } else { text }
+}
 
 fn is_word(text: Str) -> Bool {
   not text.is_empty()

@@ -2,3 +2,36 @@ test "a malformed tag is a mistake on its line" {
   tag = each(`{{`, `{{name}`, `{{}}`, `{{{}}}`, `{{a b}}`, `{{.Values}}`, `{{a..b}}`)
   expect parse_text("one\ntwo {tag}\n") fails Mistake { line: 2, .. }
 }
+
+test "a malformed block is a mistake on its line" {
+  block = each(
+    `{{if a}}`,
+    `{{end}}`,
+    `{{else}}`,
+    `{{if a}}{{else}}{{else}}{{end}}`,
+    `{{if a == b}}{{end}}`,
+    `{{a == "b"}}`,
+    `{{for a.b in c}}{{end}}`,
+  )
+  expect parse_text("one\n{block}\nthree\n") fails Mistake { line: 2, .. }
+}
+
+const fragments: List<Text> = [
+  `{`,
+  `{{`,
+  `}}`,
+  `{{a}}`,
+  `{{if a}}`,
+  `{{else}}`,
+  `{{end}}`,
+  "==",
+  `"`,
+  " ",
+  "\n",
+  "é",
+]
+
+test "no jumble of tags makes the parser panic" (picks: List<u8>) {
+  text = picks.map(pick => fragments[Int(pick) % fragments.size]).join("")
+  _ = parse_text(text) catch mistake { expect 1 <= mistake.line <= text.count("\n") + 1 }
+}
