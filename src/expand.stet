@@ -4,8 +4,8 @@ import ./answers { Answers, Scope }
 import ./names { Name, Place }
 import ./plan { Content, Entry, Plan }
 import ./problems { Fault, Problem }
-import ./render { render }
-import ./syntax { Node }
+import ./render { render, repetitions }
+import ./syntax { Header, Node }
 import ./template { Item, Template }
 
 pub fn plan_project(source: Template, given: Answers) -> Plan uses nothing {
@@ -23,8 +23,23 @@ fn Expander.report(edit self, item: Item, fault: Fault, line: Int? = none) {
 
 fn Expander.expand_items(edit self, items: [Item], folder: Place, scope: Scope) {
   for item in items {
-    if item.name is some(pattern) { @expand_item(item, pattern, folder, scope) }
+    pattern = item.name else continue
+    @expand_copies(item, pattern.markers, pattern.nodes, folder, scope)
   }
+}
+
+// Expands the item as many times as its markers call for, which may be none.
+fn Expander.expand_copies(
+  edit self,
+  item: Item,
+  markers: [Header],
+  pattern: [Node],
+  folder: Place,
+  scope: Scope,
+) {
+  marker = markers.first() else return @expand_item(item, pattern, folder, scope)
+  scopes = repetitions(marker, scope) catch fault { return @report(item, fault) }
+  for inner in scopes { @expand_copies(item, markers[1..], pattern, folder, inner) }
 }
 
 fn Expander.expand_item(edit self, item: Item, pattern: [Node], folder: Place, scope: Scope) {

@@ -1,6 +1,7 @@
 // These tests run the real main on a simulated machine, where the template is t and the project is
 // app.
 import file_details
+import json { Json }
 import server/scenarios {
   CommandResult, check_all_or_nothing, check_concurrent, main_host, read_file, read_file_bytes,
   run_command, write_file,
@@ -179,4 +180,76 @@ test "malformed answers are exit code 2, with their line" with scenarios {
     result = run_command(command)
     expect result.exit_code == 2 and result.stderr.starts_with("stamp: answers: line 2: ")
   })
+}
+
+test "a dropped branch needs no answers, and can't clash" with scenarios {
+  with_files(
+    [(`t/{{if port == "8080"}}conf/a`, "kept"), (`t/{{if not port == "8080"}}conf/{{nope}}`, "")],
+    () => {
+      expect run_command(command) == CommandResult {}
+      expect names_in("app/conf") == ["a"]
+    },
+  )
+}
+
+test "a marker's answer can be missing too" with scenarios {
+  with_files([(`t/{{for x in list}}{{x}}`, ""), (`t/{{if flag}}a`, "")], () => expect_problems([
+    `{{for x in list}}{{x}}: there's no answer for list`,
+    `{{if flag}}a: there's no answer for flag`,
+  ]))
+}
+
+test "an item that's listed twice is one clash" with scenarios {
+  with_files([(`t/{{for x in list}}{{x}}/a`, "")], () => {
+    write_file("answers", `{"list": ["api", "web", "api"]}`)
+    expect_problems([`{{for x in list}}{{x}}: expands to "api" more than once`])
+  })
+}
+
+// There are only a few ids, so that they often repeat, clash with docs or try to escape.
+table Id | text: Str | is_usable: Bool {
+  api    | "api"     | true
+  web    | "web"     | true
+  jobs   | "jobs"    | true
+  docs   | "docs"    | false
+  escape | "../x"    | false
+}
+
+data Service is Json { id: Text, is_on: Bool, ports: List<u16> }
+
+fn files_below(folder: Path) -> Map<Text, Text> {
+  on_disk(() => {
+    files = io.walk(folder, _ => true).filter(entry => entry.stat.kind is :file)
+    Map.of_pairs(files.map(entry => (entry.name, io.read_text(entry.path))))
+  })
+}
+
+test "repeated and optional folders match a simple model" (picks: List<(Id, Bool, Set<u16>)>)
+    with scenarios {
+  var expected = Map<Text, Text>(), is_valid = true
+  expected["docs"] = ""
+  for (id, is_on, ports) in picks {
+    if not is_on { continue }
+    if not id.is_usable or expected.has("{id.text}/id") { is_valid = false }
+    expected["{id.text}/id"] = id.text
+    for port in ports { expected["{id.text}/{port}/address"] = "{id.text}:{port}" }
+  }
+
+  services = picks.map(((id, is_on, ports)) => Service { id: id.text, is_on, ports: ports.keys() })
+  with_files(
+    [
+      ("t/docs", ""),
+      (`t/{{for s in services}}{{if s.is_on}}{{s.id}}/id`, `{{s.id}}`),
+      (
+        `t/{{for s in services}}{{if s.is_on}}{{s.id}}/{{for p in s.ports}}{{p}}/address`,
+        `{{s.id}}:{{p}}`,
+      ),
+    ],
+    () => {
+      write_file("answers", "\{\"services\": {json.encode(services)}}")
+      before = names_in(".")
+      expect run_command(command).exit_code == if is_valid { 0 } else { 1 }
+      if is_valid { expect files_below("app") == expected } else { expect names_in(".") == before }
+    },
+  )
 }

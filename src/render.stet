@@ -29,7 +29,7 @@ fn Rendered.add_block(edit self, block: Block, scope: Scope) {
 }
 
 // Returns a scope for each time that what's under a header is used. An `if` has one or none.
-fn repetitions(header: Header, scope: Scope) -> List<Scope> {
+pub fn repetitions(header: Header, scope: Scope) -> List<Scope> {
   match header {
     :when(condition) => if holds(condition, scope) { [scope] } else { [] }
     :repeat(item, list_key) => scope.for_items(item, list_key)

@@ -10,6 +10,10 @@ pub type Header = when(Condition) | repeat(item: Text, list_key: Text)
 // Without `equals`, the answer itself is true or false.
 pub data Condition { key: Text, equals: Text?, is_negated: Bool }
 
+// A file's or a folder's name. Its markers are the headers at its start, which apply to the whole
+// entry.
+pub data Pattern { markers: List<Header> = [], nodes: List<Node> = [] }
+
 pub data Mistake { line: Int, reason: Text }
 
 type Tag = fill(key: Text) | open(Header) | otherwise | end
@@ -34,6 +38,23 @@ pub fn parse_text(text: Str) -> List<Node> {
   }
 
   nodes
+}
+
+pub fn parse_name(name: Str) -> Pattern {
+  var parser = Parser { source: name }, pattern = Pattern {}
+  while parser.next_opener() is some(start) {
+    (before, tag) = parser.read_through_tag(start)
+    if not before.is_empty() { pattern.nodes.push(:text(before)) }
+    match tag {
+      :fill(key) => pattern.nodes.push(:fill(key, parser.tag_line))
+      :otherwise | :end => fail parser.mistake(`a name can't have {{else}} or {{end}}`)
+      _ if not pattern.nodes.is_empty() => fail parser.mistake("a marker has to start the name")
+      :open(header) => pattern.markers.push(header)
+    }
+  }
+
+  pattern.nodes.push(:text(parser.advance_to(name.size)))
+  pattern
 }
 
 // Everything before `at` has been read, and `line` is the line that it's on. The latest tag began

@@ -35,3 +35,8 @@ test "no jumble of tags makes the parser panic" (picks: List<u8>) {
   text = picks.map(pick => fragments[Int(pick) % fragments.size]).join("")
   _ = parse_text(text) catch mistake { expect 1 <= mistake.line <= text.count("\n") + 1 }
 }
+
+test "a name has markers only at its start, and no blocks" {
+  expect parse_name(`{{for a in b}}{{if a.c}}x{{a.d}}`).markers.size == 2
+  expect parse_name(each(`x{{if a}}y`, `{{a}}{{if b}}`, `{{if a}}x{{end}}`)) fails Mistake { .. }
+}

@@ -5,13 +5,13 @@ import unix
 import ./names
 import ./plan { Mode }
 import ./problems { Problem }
-import ./syntax { Node }
+import ./syntax { Node, Pattern }
 
 // `problems` are the mistakes in its tags, which are wrong whatever the answers are.
 pub data Template { mode: Mode, items: List<Item>, problems: List<Problem> }
 
 // `path` is relative to the top of the template. `name` is none if it has a mistake.
-pub data Item { path: Text, name: List<Node>?, kind: Kind }
+pub data Item { path: Text, name: Pattern?, kind: Kind }
 
 pub type Kind =
   | folder(Mode, List<Item>)
@@ -48,8 +48,8 @@ fn Reader.read_items(edit self, folder: io.Folder, folder_path: Str) -> List<Ite
   items
 }
 
-fn Reader.parse_name(edit self, name: Str, path: Str) -> List<Node>? {
-  syntax.parse_text(name) catch mistake {
+fn Reader.parse_name(edit self, name: Str, path: Str) -> Pattern? {
+  syntax.parse_name(name) catch mistake {
     @report(path, mistake)
     return none
   }
