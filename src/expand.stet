@@ -1,21 +1,24 @@
 // Works out the whole project from a template and its answers, without touching the disk. It
 // carries on past each problem, so that they can all be reported together.
 import ./answers { Answers, Scope }
+import ./links
 import ./names { Name, Place }
 import ./plan { Content, Entry, Plan }
 import ./problems { Fault, Problem }
 import ./render { render, repetitions }
 import ./syntax { Header, Node }
-import ./template { Item, Template }
+import ./template { Item, Step, Template }
 
 pub fn plan_project(source: Template, given: Answers) -> Plan uses nothing {
   var expander = Expander { plan: Plan() }
   for problem in source.problems { expander.plan.report(problem) }
   expander.expand_items(source.items, Place.top(), given.scope())
+  expander.check_links()
   expander.plan
 }
 
-type Expander { plan: Plan }
+// `incomplete` has the folders in which a problem kept some entry from being worked out.
+type Expander { plan: Plan, incomplete: Set<Text> = Set() }
 
 fn Expander.report(edit self, item: Item, fault: Fault, line: Int? = none) {
   @plan.report(Problem { source: item.path, line, fault })
@@ -23,7 +26,11 @@ fn Expander.report(edit self, item: Item, fault: Fault, line: Int? = none) {
 
 fn Expander.expand_items(edit self, items: [Item], folder: Place, scope: Scope) {
   for item in items {
-    pattern = item.name else continue
+    pattern = item.name else {
+      @incomplete.add(folder.path)
+      continue
+    }
+
     @expand_copies(item, pattern.markers, pattern.nodes, folder, scope)
   }
 }
@@ -38,14 +45,22 @@ fn Expander.expand_copies(
   scope: Scope,
 ) {
   marker = markers.first() else return @expand_item(item, pattern, folder, scope)
-  scopes = repetitions(marker, scope) catch fault { return @report(item, fault) }
+  scopes = repetitions(marker, scope) catch fault {
+    @incomplete.add(folder.path)
+    return @report(item, fault)
+  }
+
   for inner in scopes { @expand_copies(item, markers[1..], pattern, folder, inner) }
 }
 
 fn Expander.expand_item(edit self, item: Item, pattern: [Node], folder: Place, scope: Scope) {
   expanded = @expand_name(item, pattern, scope)
-  entry = Entry { source: item.path, content: @expand_content(item, scope) else return }
+  content = @expand_content(item, scope)
+
+  // An empty folder holds the name of what couldn't be expanded, so that a clash is still found.
+  entry = Entry { source: item.path, content: content else :folder(0) }
   is_placed = expanded is some(name) and @plan.add(folder, name, entry)
+  if not is_placed or content is none { @incomplete.add(folder.path) }
 
   :folder(_, children) = item.kind else return
   inside = folder.child(expanded else Name.stand_in())
@@ -64,7 +79,7 @@ fn Expander.check_only(edit self, items: [Item], folder: Place, scope: Scope) {
   for problem in apart.plan.problems { @plan.report(problem) }
 }
 
-// Like the functions below it, this returns none only after it has reported why.
+// Like the functions below it, this returns none only once the reason has been reported.
 fn Expander.expand_name(edit self, item: Item, pattern: [Node], scope: Scope) -> Name? {
   output = render(pattern, scope)
   for (_, fault) in output.faults { @report(item, fault) }
@@ -85,9 +100,43 @@ fn Expander.expand_content(edit self, item: Item, scope: Scope) -> Content? {
       for (line, fault) in output.faults { @report(item, fault, line) }
       :text(mode, output.text)
     }
+    :link(steps) => :link(try @expand_target(item, try steps, scope))
     :special => {
       @report(item, :special_file)
       none
     }
   }
+}
+
+// A target can be spelled as the template's entries are, so the markers in it are passed over.
+fn Expander.expand_target(edit self, item: Item, steps: [Step], scope: Scope) -> Text? {
+  var parts = List<Text>()
+  for step in steps {
+    match step {
+      :fixed(text) => parts.push(text)
+      :named(pattern) => if @expand_name(item, pattern.nodes, scope) is some(name) {
+        parts.push(name.text)
+      }
+    }
+  }
+
+  if parts.size == steps.size { parts.join("/") } else { none }
+}
+
+// Reports the links that won't work, apart from those that mending another problem may put right.
+fn Expander.check_links(edit self) {
+  var broken = List<Problem>()
+  for path, entry in @plan.entries {
+    :link(target) = entry.content else continue
+    fault: Fault = match links.follow(@plan, path) {
+      :found => continue
+      :missing_from(folder) if @incomplete.has(folder) => continue
+      :missing_from(_) | :through_file => :link_dangles(target)
+      :endless => :link_loops(target)
+    }
+
+    broken.push(Problem { source: entry.source, fault })
+  }
+
+  for problem in broken { @plan.report(problem) }
 }

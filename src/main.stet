@@ -54,7 +54,10 @@ fn destination_refusal(options: Options) -> Text? {
 fn run(options: Options) {
   given = read_answers(options.answers.path())
   folder = io.Folder.open_to_read(options.template.path()) catch e { fail unreadable(e) }
-  source = template.read(folder) catch e { fail unreadable(e) }
+  source = template.read(folder, io.real_path(options.template.path())) catch e {
+    fail unreadable(e)
+  }
+
   refusal = destination_refusal(options) catch e { fail unreadable(e) }
 
   plan = expand.plan_project(source, given)

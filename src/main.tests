@@ -2,6 +2,7 @@
 // app.
 import file_details
 import json { Json }
+import unix
 import server/scenarios {
   CommandResult, check_all_or_nothing, check_concurrent, main_host, read_file, read_file_bytes,
   run_command, write_file,
@@ -252,4 +253,84 @@ test "repeated and optional folders match a simple model" (picks: List<(Id, Bool
       if is_valid { expect files_below("app") == expected } else { expect names_in(".") == before }
     },
   )
+}
+
+// Makes a link in the template, with exactly this target.
+fn add_link(path: Str, target: Str) {
+  on_disk(() => io.Folder.open_to_edit("t").with_parent(path, (folder, name) => {
+    expect unix.FileControl.any_link_in(target, folder.handle, name) is :done
+  }))
+}
+
+fn target_of(path: Path) -> Text {
+  on_disk(() => system.decode_file_name(file_details.link_target(path)))
+}
+
+test "a link follows its target through placeholders and markers" with scenarios {
+  with_files(
+    [(`t/{{for x in list}}{{x}}/{{x}}.conf`, `{{x}}`), (`t/{{if docs}}docs/index`, "help")],
+    () => {
+      write_file("answers", `{"list": ["api", "web"], "first": "web", "docs": true}`)
+      add_link(`{{for x in list}}{{x}}/conf`, `./{{x}}.conf`)
+      add_link(`{{for x in list}}{{x}}/docs`, `../{{if docs}}docs/`)
+      add_link("help", `{{first}}/docs/index`)
+      expect run_command(command) == CommandResult {}
+      expect target_of("app/api/conf") == "./api.conf"
+      expect target_of("app/web/docs") == "../docs/"
+      expect on_disk(() => io.read_text("app/help")) == "help"
+    },
+  )
+}
+
+test "an absolute link into the template leads into the project" with scenarios {
+  with_files([(`t/sub/{{name}}`, "")], () => {
+    top = on_disk(() => io.real_path("t"))
+    add_link("sub/file", top + `/sub/{{name}}`)
+    add_link("top", top)
+    expect run_command(command) == CommandResult {}
+    expect target_of("app/sub/file") == "../sub/shop"
+    expect target_of("app/top") == "."
+  })
+}
+
+test "a link can't lead out, even by way of another" with scenarios {
+  target = each("/etc/passwd", "..", "../t/sub", "sub/../..", "sub/up/..")
+  with_files([("t/sub/a", "")], () => {
+    add_link("sub/up", "..")
+    add_link("out", target)
+    expect_problems(["out: the link to \"{target}\" could lead out of the project"])
+  })
+}
+
+test "an answer can't steer a link" with scenarios {
+  with_files([("t/sub/a", "")], () => {
+    write_file("answers", `{"up": "..", "root": ""}`)
+    add_link("sub/link", `{{root}}/{{up}}`)
+    expect_problems([`sub/link: the name "" is empty`, `sub/link: the name ".." is . or ..`])
+  })
+}
+
+test "a link that wouldn't work stops the run" with scenarios {
+  with_files([("t/file", ""), (`t/{{if name == "other"}}dropped`, "")], () => {
+    add_link("a", "dropped")
+    add_link("b", "file/")
+    add_link("c", "c")
+    expect_problems([
+      `a: the link to "dropped" leads to nothing in the project`,
+      `b: the link to "file/" leads to nothing in the project`,
+      `c: the link to "c" loops, or passes through too many links`,
+    ])
+  })
+}
+
+test "a missing answer doesn't make a link look broken, or hide its clash" with scenarios {
+  with_files([(`t/sub/{{if docs}}docs`, ""), (`t/{{name}}`, "")], () => {
+    add_link("help", "sub/docs")
+    add_link("shop", `{{first}}`)
+    expect_problems([
+      "shop: there's no answer for first",
+      `sub/{{if docs}}docs: there's no answer for docs`,
+      `{{name}}: expands to "shop", and so does shop`,
+    ])
+  })
 }

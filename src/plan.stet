@@ -1,5 +1,6 @@
 // The whole new project, worked out in memory, along with whatever stands in its way.
 import io
+import system
 import ./names { Name, Place, is_inside }
 import ./problems { Problem }
 
@@ -9,6 +10,7 @@ pub type Mode = Int where 0 <= it <= 0o1777
 pub type Content =
   | folder(Mode)
   | text(Mode, Text)
+  | link(target: Text)
   | copied(Mode, seen: io.Stat)  // the bytes of the source, which has to be as it was seen
 
 // `source` is the path in the template that this came from.
@@ -23,6 +25,10 @@ pub type Plan {
 }
   // Nothing lands outside the project.
   claim every path, _ in @entries { is_inside(path.bytes) }
+  // A link's target is relative, goes up no further than the top, and then only goes down.
+  claim every path, entry in @entries {
+    if entry.content is :link(target) { system.climbs_within(path, target) }
+  }
   // Unless a problem is reported, no path was asked for twice, and none was left out.
   claim if @problems.is_empty() {
     every path in @requested {
@@ -38,10 +44,13 @@ pub fn Plan.report(edit self, problem: Problem) {
   @problems.add(problem)
 }
 
-// Adds an entry, or else reports a clash and returns false.
+// Adds an entry, or else reports a clash or a link that leads out, and returns false.
 pub fn Plan.add(edit self, folder: Place, name: Name, take entry: Entry) -> Bool {
-  // A free path is always given, and no entry is ever replaced.
-  claim result == not (old @entries).has(folder.child(name).path)
+  // A file or a folder always gets a path that's free, and no entry is ever replaced.
+  claim if (old entry).content is not :link(_) {
+    result == not (old @entries).has(folder.child(name).path)
+  }
+
   claim if result { @entries.get(folder.child(name).path) == old entry }
   claim every path, earlier in old @entries { @entries.get(path) == earlier }
 
@@ -49,6 +58,11 @@ pub fn Plan.add(edit self, folder: Place, name: Name, take entry: Entry) -> Bool
   @requested = proof_only(@requested + [path])
   if @entries.get(path) is some(first) {
     @problems.add(Problem { source: entry.source, fault: :clash(path, first.source) })
+    return false
+  }
+
+  if entry.content is :link(target) and not system.climbs_within(path, target) {
+    @problems.add(Problem { source: entry.source, fault: :link_leaves(target) })
     return false
   }
 

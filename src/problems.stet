@@ -10,6 +10,9 @@ pub type Fault =
   | wrong_type(key: Text, wanted: Text)
   | bad_name(Text, names.Flaw)
   | bad_syntax(Text)
+  | link_leaves(target: Text)
+  | link_dangles(target: Text)
+  | link_loops(target: Text)
   | special_file
 
 pub fn Problem.text(self) -> Text {
@@ -20,6 +23,9 @@ pub fn Problem.text(self) -> Text {
     :wrong_type(key, wanted) => "the answer for {key} has to be {wanted}"
     :bad_name(name, flaw) => "the name \"{name}\" {flaw.text}"
     :bad_syntax(reason) => reason
+    :link_leaves(target) => "the link to \"{target}\" could lead out of the project"
+    :link_dangles(target) => "the link to \"{target}\" leads to nothing in the project"
+    :link_loops(target) => "the link to \"{target}\" loops, or passes through too many links"
     :special_file => "isn't a file, a folder or a link"
   }
 

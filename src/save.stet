@@ -28,6 +28,7 @@ pub fn save_project(plan: Plan, template: io.Folder, top_mode: Mode, project: Pa
       entry = plan.entries[path]
       match entry.content {
         :folder(mode) => :folder(path, EntryMetadata { mode })
+        :link(target) => :link(path, target, EntryMetadata {})
         :text(mode, text) => {
           bytes.extend(text)
           :file(path, EntryMetadata { mode })
@@ -48,6 +49,7 @@ fn tree_options(top_mode: Mode) -> system.TreeOptions {
     max_entries: Size.largest(),
     max_name_bytes: Size.largest(),
     max_depth: Size.largest(),
+    special_files: :inside_links_or_reject,
     allow_control_chars: true,
     // Every entry has its own mode, so this decides only who may use the top folder.
     mode: 0o600 | (top_mode & 0o066),

@@ -1,7 +1,9 @@
 // Reads a template folder into memory and parses its tags. No link in it is followed.
 import file_details
 import io
+import system
 import unix
+import ./links
 import ./names
 import ./plan { Mode }
 import ./problems { Problem }
@@ -16,11 +18,16 @@ pub data Item { path: Text, name: Pattern?, kind: Kind }
 pub type Kind =
   | folder(Mode, List<Item>)
   | text(Mode, List<Node>)
-  | verbatim(Mode, io.Stat)  // a file with nothing to fill in, whose bytes stay on the disk
+  | verbatim(Mode, io.Stat)    // a file with nothing to fill in, whose bytes stay on the disk
+  | link(target: List<Step>?)  // none if the target has a mistake
   | special
 
-pub fn read(top: io.Folder) -> Template {
-  var reader = Reader {}
+// What's between the slashes of a link's target. `fixed` is ".", ".." or nothing, which only the
+// template may write, and no answer.
+pub type Step = fixed(Text) | named(Pattern)
+
+pub fn read(top: io.Folder, real_path: Str) -> Template {
+  var reader = Reader { real_path }
   items = reader.read_items(top, "")
   Template { mode: mode_of(file_details.metadata_of(top)), items, problems: reader.problems }
 }
@@ -28,7 +35,7 @@ pub fn read(top: io.Folder) -> Template {
 // The set-ID bits are left behind, since they would lend the rights of whoever ran the program.
 fn mode_of(metadata: unix.Metadata) -> Mode { metadata.mode & 0o1777 }
 
-type Reader { problems: List<Problem> = [] }
+type Reader { real_path: Text, problems: List<Problem> = [] }
 
 fn Reader.report(edit self, source: Str, mistake: syntax.Mistake, line: Int? = none) {
   @problems.push(Problem { source, line, fault: :bad_syntax(mistake.reason) })
@@ -60,8 +67,22 @@ fn Reader.read_kind(edit self, folder: io.Folder, name: Str, path: Str) -> Kind 
   match metadata.kind {
     :folder => :folder(mode_of(metadata), @read_items(folder.subfolder(name), path))
     :file => @read_file(folder.open(name), mode_of(metadata), path)
+    :link => :link(@parse_target(file_details.link_target_in(folder, name), path))
     else => :special
   }
+}
+
+fn Reader.parse_target(edit self, stored: [u8], path: Str) -> List<Step>? {
+  // Each name expands to one name, so a link is as deep in the project as it is in the template.
+  target = links.make_relative(@real_path, path, system.decode_file_name(stored))
+  var steps = List<Step>()
+  for part in target.split('/') {
+    steps.push(
+      if part is "" | "." | ".." { :fixed(part) } else { :named(try @parse_name(part, path)) }
+    )
+  }
+
+  steps
 }
 
 // A NUL this near the start saves reading the rest of a large binary file.

@@ -1,0 +1,40 @@
+// Follows a path through a plan, as Linux will once the project exists.
+import ./names
+import ./plan { Plan }
+
+const max_links_followed = 40  // Linux gives up after this many.
+
+pub type Outcome = found | missing_from(folder: Text) | through_file | endless
+
+pub fn follow(plan: Plan, path: Str) -> Outcome {
+  var folders = List<Str>(), links_followed = 0
+  var steps_left = path.split('/').list().reversed()
+  while steps_left.pop() is some(step) {
+    if step is "" | "." { continue }
+    if step == ".." {
+      _ = folders.pop() else panic("no link in a plan leads above the project")
+      continue
+    }
+
+    folder = folders.join("/")
+    entry = plan.entries.get(names.join(folder, step)) else return :missing_from(folder)
+    match entry.content {
+      :folder(_) => folders.push(step)
+      :text(_, _) | :copied(_, _) => if not steps_left.is_empty() { return :through_file }
+      :link(target) => {
+        if links_followed == max_links_followed { return :endless }
+        links_followed += 1
+        steps_left.append(target.split('/').list().reversed())
+      }
+    }
+  }
+
+  :found
+}
+
+// Rewrites an absolute target that's below `top` as a relative one, for the link at `path` below
+// `top`. Any other target is returned as it is.
+pub fn make_relative(top: Str, path: Str, target: Str) -> Text {
+  below = if target == top { "." } else { target.strip_prefix("{top}/") else return target }
+  "../".repeat(path.count("/")) + below
+}
