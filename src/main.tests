@@ -334,3 +334,10 @@ test "a missing answer doesn't make a link look broken, or hide its clash" with 
     ])
   })
 }
+
+test "below a raw marker, names are expanded and text isn't" with scenarios {
+  with_files([(`t/{{raw}}chart/deep/{{name}}.yaml`, `{{ .Values.x }} {{name}}`)], () => {
+    expect run_command(command) == CommandResult {}
+    expect read_file("app/chart/deep/shop.yaml") == `{{ .Values.x }} {{name}}`
+  })
+}

@@ -75,3 +75,9 @@ test "the deepest nesting fits on the stack, and deeper is a mistake" {
   expect filled(`{{if yes}}`.repeat(1000) + "x" + `{{end}}`.repeat(1000)) == "x"
   expect filled(`{{if yes}}`.repeat(1001) + `{{end}}`.repeat(1001)) fails syntax.Mistake { .. }
 }
+
+test "raw text keeps another tool's tags" {
+  expect filled(`{{raw}}${{ a.b }} {{end}} {{{end raw}} {{name}}`) == `${{ a.b }} {{end}} { shop`
+  expect filled([`{{raw}}`, `{{.Values}}`, `  {{end raw}}`, "x"].join("\n"))
+    == `{{.Values}}` + "\nx"
+}

@@ -12,17 +12,19 @@ pub data Condition { key: Text, equals: Text?, is_negated: Bool }
 
 // A file's or a folder's name. Its markers are the headers at its start, which apply to the whole
 // entry.
-pub data Pattern { markers: List<Header> = [], nodes: List<Node> = [] }
+// With `is_raw`, the text of the file, or of all those below the folder, is left as it is.
+pub data Pattern { markers: List<Header> = [], is_raw: Bool = false, nodes: List<Node> = [] }
 
 pub data Mistake { line: Int, reason: Text }
 
-type Tag = fill(key: Text) | open(Header) | otherwise | end
+type Tag = fill(key: Text) | open(Header) | otherwise | end | raw
 
 // What a run of nodes stopped at.
 type Ending = otherwise | end | end_of_text
 
 const opener = `{{`
 const closer = `}}`
+const raw_closer = `{{end raw}}`
 const blanks = ascii_set(" \t\r")
 
 // Blocks are parsed and filled by recursion, which has to fit on the stack.
@@ -50,6 +52,7 @@ pub fn parse_name(name: Str) -> Pattern {
       :otherwise | :end => fail parser.mistake(`a name can't have {{else}} or {{end}}`)
       _ if not pattern.nodes.is_empty() => fail parser.mistake("a marker has to start the name")
       :open(header) => pattern.markers.push(header)
+      :raw => pattern.is_raw = true
     }
   }
 
@@ -73,6 +76,7 @@ fn Parser.nodes(edit self, depth: Int) -> (List<Node>, Ending) {
     match tag {
       :fill(key) => nodes.push(:fill(key, @tag_line))
       :open(header) => nodes.push(:block(@block(header, depth + 1)))
+      :raw => nodes.push(:text(@raw_text()))
       :otherwise => return (nodes, :otherwise)
       :end => return (nodes, :end)
     }
@@ -98,6 +102,12 @@ fn Parser.block(edit self, header: Header, depth: Int) -> Block {
   }
 }
 
+fn Parser.raw_text(edit self) -> Text {
+  size = @source[@at..].find_bytes(raw_closer) else fail @mistake("this block has no {raw_closer}")
+  start = @at + size
+  @pass_tag(start, start + raw_closer.size, takes_line: true)
+}
+
 // In a longer run of braces the last two open the tag, so that a shell's ${…} can hold one.
 fn Parser.next_opener(self) -> Int? {
   first = @at + try @source[@at..].find_bytes(opener)
@@ -112,15 +122,21 @@ fn Parser.read_through_tag(edit self, start: Int) -> (Text, Tag) {
   inside = @source[start + opener.size..start + size]
   tag = parse_tag(inside) else fail @mistake("{opener}{inside.first_bytes(60)}{closer} isn't a tag")
 
-  (from, to) = if tag is :fill(_) {
-    (start, end)
+  (@pass_tag(start, end, takes_line: tag is not :fill(_)), tag)
+}
+
+// Moves past the tag at start..end, and returns the text before it. With `takes_line`, a tag that's
+// alone on its line leaves no blank line behind.
+fn Parser.pass_tag(edit self, start: Int, end: Int, takes_line: Bool) -> Text {
+  (from, to) = if takes_line and whole_line(@source, start, end) is some(span) {
+    span
   } else {
-    whole_line(@source, start, end) else (start, end)
+    (start, end)
   }
 
   before = @advance_to(from)
   _ = @advance_to(to)
-  (before, tag)
+  before
 }
 
 // Returns the text that it passed.
@@ -153,6 +169,7 @@ fn parse_tag(inside: Str) -> Tag? {
     ["for", item, "in", key] if is_word(item) and is_key(key) => :open(:repeat(item, key))
     ["else"] => :otherwise
     ["end"] => :end
+    ["raw"] => :raw
     [key] if is_key(key) => :fill(key)
     else => none
   }

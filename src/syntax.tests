@@ -6,6 +6,7 @@ test "a malformed tag is a mistake on its line" {
 test "a malformed block is a mistake on its line" {
   block = each(
     `{{if a}}`,
+    `{{raw}}{{end}}`,
     `{{end}}`,
     `{{else}}`,
     `{{if a}}{{else}}{{else}}{{end}}`,
@@ -24,6 +25,8 @@ const fragments: List<Text> = [
   `{{if a}}`,
   `{{else}}`,
   `{{end}}`,
+  `{{raw}}`,
+  `{{end raw}}`,
   "==",
   `"`,
   " ",

@@ -28,7 +28,7 @@ pub type Step = fixed(Text) | named(Pattern)
 
 pub fn read(top: io.Folder, real_path: Str) -> Template {
   var reader = Reader { real_path }
-  items = reader.read_items(top, "")
+  items = reader.read_items(top, "", is_raw: false)
   Template { mode: mode_of(file_details.metadata_of(top)), items, problems: reader.problems }
 }
 
@@ -41,14 +41,14 @@ fn Reader.report(edit self, source: Str, mistake: syntax.Mistake, line: Int? = n
   @problems.push(Problem { source, line, fault: :bad_syntax(mistake.reason) })
 }
 
-fn Reader.read_items(edit self, folder: io.Folder, folder_path: Str) -> List<Item> {
+fn Reader.read_items(edit self, folder: io.Folder, folder_path: Str, is_raw: Bool) -> List<Item> {
   var items = List<Item>()
   for name in folder.list_names() {
     path = names.join(folder_path, name)
     if path == ".git" { continue }  // This is the template's own history.
 
     parsed = @parse_name(name, path)
-    kind = @read_kind(folder, name, path)
+    kind = @read_kind(folder, name, path, is_raw or parsed?.is_raw == true)
     items.push(Item { path, name: parsed, kind })
   }
 
@@ -62,10 +62,11 @@ fn Reader.parse_name(edit self, name: Str, path: Str) -> Pattern? {
   }
 }
 
-fn Reader.read_kind(edit self, folder: io.Folder, name: Str, path: Str) -> Kind {
+fn Reader.read_kind(edit self, folder: io.Folder, name: Str, path: Str, is_raw: Bool) -> Kind {
   metadata = file_details.metadata_in(folder, name) else fail folder.error(name, :missing)
   match metadata.kind {
-    :folder => :folder(mode_of(metadata), @read_items(folder.subfolder(name), path))
+    :folder => :folder(mode_of(metadata), @read_items(folder.subfolder(name), path, is_raw))
+    :file if is_raw => :verbatim(mode_of(metadata), folder.open(name).stat())
     :file => @read_file(folder.open(name), mode_of(metadata), path)
     :link => :link(@parse_target(file_details.link_target_in(folder, name), path))
     else => :special
