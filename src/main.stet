@@ -2,11 +2,16 @@
 import cli
 import error
 import io
+import sockets
 import system
 import ./answers
 import ./expand
 import ./save
 import ./template
+
+// The disk is changed only by saving a plan, and only by one that has no problems.
+claim never uses files except [files.read, save.save_project]
+claim before save.save_project(plan, _, _, _) { plan.problems.is_empty() }
 
 // Creates a new project from a template folder and a file of answers.
 data Options {
@@ -51,6 +56,12 @@ fn destination_refusal(options: Options) -> Text? {
   none
 }
 
+// Lets `work` clear away what it has written before a signal such as Ctrl-C ends the program.
+fn interruptibly<E>(work: fn() fails E) {
+  (_, received) = sockets.until_signal([:int, :term, :hup], 30s, work)
+  if received is some(signal) { Signals.exit_with_signal(signal) }
+}
+
 fn run(options: Options) {
   given = read_answers(options.answers.path())
   folder = io.Folder.open_to_read(options.template.path()) catch e { fail unreadable(e) }
@@ -67,7 +78,8 @@ fn run(options: Options) {
     fail refused(reasons)
   }
 
-  save.save_project(plan, folder, source.mode, options.project.path()) catch e {
+  project = options.project.path()
+  interruptibly(() => save.save_project(plan, folder, source.mode, project)) catch e {
     reason = match e {
       io.Error(cause) => cause.unquoted()
       // Someone else took the name after it was found to be free.

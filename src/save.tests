@@ -1,0 +1,16 @@
+import system { FakeDisk }
+import unix
+import ./answers
+import ./expand
+import ./template as templates
+
+test "a file that changes after it was planned stops the save"
+    with Fs, Disk, FileInfo, FileControl = FakeDisk.new(), Process = unix.FakeProcess.new() {
+  Fs.files["t/logo"] = [0, 1]
+  folder = io.Folder.open_to_read("t")
+  plan = expand.plan_project(templates.read(folder, io.real_path("t")), answers.parse(`{}`))
+
+  io.save("t/logo", `now it's text with a {{tag}}`)
+  expect save_project(plan, folder, 0o755, "app") fails io.Error { reason: :changed, .. }
+  expect io.list_names(".") == ["t"]
+}
