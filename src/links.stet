@@ -35,6 +35,13 @@ pub fn follow(plan: Plan, path: Str) -> Outcome {
 // Rewrites an absolute target that's below `top` as a relative one, for the link at `path` below
 // `top`. Any other target is returned as it is.
 pub fn make_relative(top: Str, path: Str, target: Str) -> Text {
-  below = if target == top { "." } else { target.strip_prefix("{top}/") else return target }
-  "../".repeat(path.count("/")) + below
+  rest = target.strip_prefix(top) else return target
+  if not rest.is_empty() and not rest.starts_with("/") { return target }
+
+  relative = "../".repeat(path.count("/")) + rest[rest.skip(0, "/")..]
+  if relative.is_empty() { "." } else { relative }
 }
+
+expect make_relative("/t", "link", each("/t", "/t/")) == "."
+expect make_relative("/t", "a/link", each("/t/b", "/t//b")) == "../b"
+expect make_relative("/t", "link", "/tmp/b") == "/tmp/b"

@@ -45,7 +45,7 @@ pub fn parse_text(text: Str) -> List<Node> {
 pub fn parse_name(name: Str) -> Pattern {
   var parser = Parser { source: name }, pattern = Pattern {}
   while parser.next_opener() is some(start) {
-    (before, tag) = parser.read_through_tag(start)
+    (before, tag) = parser.read_through_tag(start, has_lines: false)
     if not before.is_empty() { pattern.nodes.push(:text(before)) }
     match tag {
       :fill(key) => pattern.nodes.push(:fill(key, parser.tag_line))
@@ -71,7 +71,7 @@ fn Parser.nodes(edit self, depth: Int) -> (List<Node>, Ending) {
 
   var nodes = List<Node>()
   while @next_opener() is some(start) {
-    (before, tag) = @read_through_tag(start)
+    (before, tag) = @read_through_tag(start, has_lines: true)
     if not before.is_empty() { nodes.push(:text(before)) }
     match tag {
       :fill(key) => nodes.push(:fill(key, @tag_line))
@@ -115,14 +115,14 @@ fn Parser.next_opener(self) -> Int? {
 }
 
 // Reads the tag at `start`, and returns it after the text that led up to it.
-fn Parser.read_through_tag(edit self, start: Int) -> (Text, Tag) {
+fn Parser.read_through_tag(edit self, start: Int, has_lines: Bool) -> (Text, Tag) {
   @tag_line = @line + @source[@at..start].count("\n")
   size = @source[start..].find_bytes(closer) else fail @mistake(`this {{ has no }}`)
   end = start + size + closer.size
   inside = @source[start + opener.size..start + size]
   tag = parse_tag(inside) else fail @mistake("{opener}{inside.first_bytes(60)}{closer} isn't a tag")
 
-  (@pass_tag(start, end, takes_line: tag is not :fill(_)), tag)
+  (@pass_tag(start, end, takes_line: has_lines and tag is not :fill(_)), tag)
 }
 
 // Moves past the tag at start..end, and returns the text before it. With `takes_line`, a tag that's

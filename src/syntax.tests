@@ -43,3 +43,5 @@ test "a name has markers only at its start, and no blocks" {
   expect parse_name(`{{for a in b}}{{if a.c}}x{{a.d}}`).markers.size == 2
   expect parse_name(each(`x{{if a}}y`, `{{a}}{{if b}}`, `{{if a}}x{{end}}`)) fails Mistake { .. }
 }
+
+expect parse_name(`{{raw}} `).nodes == [:text(" ")]
