@@ -31,6 +31,14 @@ cmp t/logo.png app/logo.png
 expect_exit 1 "$PROGRAM" t answers app
 expect_text err 'app: it already exists'
 
+# Modes don't depend on the umask, and a name that isn't UTF-8 keeps its bytes.
+latin1=$(printf 'caf\351')
+echo menu > "t/$latin1-{{greeting}}"
+ln -s "$latin1-{{greeting}}" t/link
+(umask 077 && expect_exit 0 "$PROGRAM" t answers masked)
+[ "$(stat -c %a masked/bin/run)" = 755 ]
+cmp masked/link "masked/$latin1-hello"
+
 # A named pipe is refused without being opened, which would hang.
 mkfifo t/pipe
 expect_exit 1 "$PROGRAM" t answers other

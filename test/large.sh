@@ -1,0 +1,23 @@
+#!/bin/sh
+# Runs the built program, $PROGRAM, on a long list, a deep tree and large files.
+set -eu
+
+repeated='t/{{for n in numbers}}{{n}}'
+deep=deep/$(seq -s/ 300)
+mkdir -p "$repeated" "t/$deep"
+echo '{{name}} {{n}}' > "$repeated/file"
+ln -s file "$repeated/link"
+echo '{{name}}' > "t/$deep/file"
+yes 'hello, {{name}}' | head -n 500000 > t/text
+head -c 50000000 /dev/urandom > t/noise
+head -c 1000000 /dev/zero > t/zeros
+echo "{\"name\": \"shop\", \"numbers\": [$(seq -s, 5000)]}" > answers
+
+"$PROGRAM" t answers app
+
+[ "$(find app -type l | wc -l)" = 5000 ]
+[ "$(cat app/5000/link)" = 'shop 5000' ]
+[ "$(cat "app/$deep/file")" = shop ]
+yes 'hello, shop' | head -n 500000 | cmp - app/text
+cmp t/noise app/noise
+cmp t/zeros app/zeros
