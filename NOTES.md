@@ -15,3 +15,27 @@
 4. A binary file arrives byte for byte.
 5. My project appears whole or not at all, and never replaces something that was there.
 6. My scripts can still be run, and my links lead where they should.
+
+## Other rules
+- Keys are letters, digits, `_`, `-` and anything beyond ASCII, joined by dots. A null is a missing answer,
+  and an answer that nothing uses is ignored.
+- An answer goes in as it was written, so 1.20 stays 1.20. It isn't escaped, and tags in it aren't expanded.
+- A condition's answer can't be left out, and has to be true or false unless it's compared with `==`.
+- A dropped branch needs no answers. So what's under an `if` or a `for` whose own answer is missing isn't
+  asked for until that one is given.
+- Any `{{` that doesn't start a tag is a mistake, even in a dropped branch. Only the first mistake in a
+  file is reported, and that file's missing answers wait until it's mended. Blocks nest up to 1,000 deep.
+- A block's tag that's alone on its line takes the line with it. In `${{{name}}}`, the inner braces are the tag.
+- A name that expands to nothing, `.` or `..`, to over 255 bytes, or to one with a slash or a NUL, stops the
+  run. So does one like `.partial-tree-of-x`, which is kept for unfinished saves.
+- Names clash if their bytes are equal. On a disk that ignores case, `a` and `A` are only found to clash
+  during the save, and no project appears.
+- An absolute link to the template's real path, or below it, becomes a relative one. A target with `..`
+  after a name, such as `a/../b`, is refused, since `a` might be a link.
+- Modes are kept whatever the umask is, but the set-ID bits are dropped, and a folder's owner always has
+  full access. The top folder is readable and writable as the template's is, less the umask.
+- Owners, times, attributes and hard links aren't kept. A pipe, a socket or a device stops the run.
+- A `.git` at the top of the template is left out.
+- The project can't be inside the template, or take the place of an empty folder.
+- If a file that's copied as it is changes between planning and copying, the save fails.
+- A kill or a power loss can leave `.partial-tree-of-NAME` beside the project. The next save of it clears that.

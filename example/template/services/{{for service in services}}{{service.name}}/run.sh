@@ -1,0 +1,2 @@
+#!/bin/sh
+echo "{{name}}: {{service.name}} on port {{service.port}}"

@@ -1,0 +1,1 @@
+services/{{main_service}}/run.sh

@@ -1,0 +1,3 @@
+FROM debian
+COPY . /{{name}}
+CMD ["/{{name}}/start"]
