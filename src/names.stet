@@ -62,7 +62,6 @@ pub fn Place.top() -> Place { Place { path: "" } }
 pub fn Place.child(self, name: Name) -> Place {
   claim is_inside(result.path.bytes)
 
-  proof parts_join(@path.bytes, '/', name.text.bytes)
   Place { path: join(@path, name.text) }
 }
 

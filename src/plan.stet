@@ -54,6 +54,9 @@ pub fn Plan.add(edit self, folder: Place, name: Name, take entry: Entry) -> Bool
   claim if result { @entries.get(folder.child(name).path) == old entry }
   claim every path, earlier in old @entries { @entries.get(path) == earlier }
 
+  // A refusal is always reported, and no earlier problem is forgotten.
+  claim (result or not @problems.is_empty()) and @problems.has_all(old @problems)
+
   path = folder.child(name).path
   @requested = proof_only(@requested + [path])
   if @entries.get(path) is some(first) {
