@@ -56,14 +56,20 @@ fn Expander.expand_copies(
 fn Expander.expand_item(edit self, item: Item, pattern: [Node], folder: Place, scope: Scope) {
   expanded = @expand_name(item, pattern, scope)
   content = @expand_content(item, scope)
+  entry = if content is some(known) {
+    Entry { source: item.path, content: known }
+  } else {
+    Entry.stand_in(item.path)
+  }
 
-  // An empty folder holds the name of what couldn't be expanded, so that a clash is still found.
-  entry = Entry { source: item.path, content: content else :folder(0) }
   is_placed = expanded is some(name) and @plan.add(folder, name, entry)
-  if not is_placed or content is none { @incomplete.add(folder.path) }
+  inside = folder.child(expanded else Name.stand_in())
+  if not is_placed or content is none {
+    @incomplete.add(folder.path)
+    @incomplete.add(inside.path)  // A link may go through what should have been there.
+  }
 
   :folder(_, children) = item.kind else return
-  inside = folder.child(expanded else Name.stand_in())
   if is_placed {
     @expand_items(children, inside, scope)
   } else {

@@ -341,3 +341,22 @@ test "below a raw marker, names are expanded and text isn't" with scenarios {
     expect read_file("app/chart/deep/shop.yaml") == `{{ .Values.x }} {{name}}`
   })
 }
+
+test "a link that leads out doesn't hide its clash" with scenarios {
+  with_files([(`t/{{name}}`, "")], () => {
+    add_link("shop", "/etc")
+    add_link("users", "shop/passwd")
+    expect_problems([
+      `shop: the link to "/etc" could lead out of the project`,
+      `{{name}}: expands to "shop", and so does shop`,
+    ])
+  })
+}
+
+test "a link doesn't look broken because it goes through one that lacks an answer" with scenarios {
+  with_files([("t/docs/index", "")], () => {
+    add_link("current", `{{first}}`)
+    add_link("help", "current/index")
+    expect_problems(["current: there's no answer for first"])
+  })
+}

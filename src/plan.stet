@@ -16,6 +16,9 @@ pub type Content =
 // `source` is the path in the template that this came from.
 pub data Entry { source: Text, content: Content }
 
+// An empty folder that holds the name of an entry with a problem, so that a clash is still found.
+pub fn Entry.stand_in(source: Str) -> Entry { Entry { source, content: :folder(0) } }
+
 // `entries` is keyed by the path in the project, in the order that they were added. `requested` has
 // the path of every call of `add`, whether or not it was accepted.
 pub type Plan {
@@ -29,11 +32,12 @@ pub type Plan {
   claim every path, entry in @entries {
     if entry.content is :link(target) { system.climbs_within(path, target) }
   }
-  // Unless a problem is reported, no path was asked for twice, and none was left out.
-  claim if @problems.is_empty() {
-    every path in @requested {
-      @entries.has(path) and @requested.count(other => other == path) == 1
-    }
+  // No path is left out, and each that was asked for twice has a clash reported, whatever else is
+  // wrong.
+  claim every path in @requested { @entries.has(path) }
+  claim every path in @requested {
+    @requested.count(other => other == path) == 1
+      or any problem in @problems { problem.fault is :clash(taken, _) and taken == path }
   }
 
 pub fn Plan.new() -> Plan { Plan {} }
@@ -66,6 +70,7 @@ pub fn Plan.add(edit self, folder: Place, name: Name, take entry: Entry) -> Bool
 
   if entry.content is :link(target) and not system.climbs_within(path, target) {
     @problems.add(Problem { source: entry.source, fault: :link_leaves(target) })
+    @entries[path] = Entry.stand_in(entry.source)
     return false
   }
 
