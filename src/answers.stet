@@ -29,8 +29,59 @@ pub fn Answers.scope(self) -> Scope { Scope { top: @tree } }
 // `label` says where the value is in the file of answers, as in services[2].port.
 type Found { label: Text, value: read Tree }
 
-// A null counts as a missing answer.
+// The item of the nearest `for` that uses this name.
+spec fn Scope.item_named(self, name: [u8]) -> Found? {
+  @items[try @items.find_last_where(item => item.0 == name)].1
+}
+
+spec fn member_at(tree: Tree, key: Str) -> Tree? {
+  decreases key.size
+
+  (first, rest) = key.cut('.')
+  member = try tree.get(first)
+  if rest is some(below) { member_at(member, below) } else { member }
+}
+
+// What the file of answers has for a key.
+pub spec fn Scope.answer(self, key: Str) -> Tree? {
+  (first, rest) = key.cut('.')
+  item = @item_named(first) else return member_at(@top, key)
+  if rest is some(below) { member_at(item.value, below) } else { item.value }
+}
+
+// How a key is shown to the user.
+spec fn Scope.label(self, key: Str) -> [u8] {
+  (first, _) = key.cut('.')
+  item = @item_named(first) else return key.bytes
+  item.label.bytes + key.bytes[first.size..]
+}
+
+// Whether the answer for a key is absent or null.
+pub spec fn Scope.lacks(self, key: Str) -> Bool { @answer(key) is none | some(:null) }
+
+// Whether that's so, and `label` is how the user should be told.
+pub spec fn Scope.misses(self, key: Str, label: Str) -> Bool {
+  @lacks(key) and label == @label(key)
+}
+
+// What a placeholder stands for, if its answer is of a kind that can fill one.
+pub spec fn Scope.spelling(self, key: Str) -> [u8]? {
+  match try @answer(key) {
+    :text(text) => text.bytes
+    :number(number) => number.source.bytes
+    :bool(true) => "true".bytes
+    :bool(false) => "false".bytes
+    :null | :list(_) | :object(_) => none
+  }
+}
+
 fn Scope.find(self, key: Str) -> Found {
+  claim fails == @lacks(key)
+  claim if fails { fails :missing_answer(label) and label == @label(key) }
+  claim if succeeds {
+    @answer(key) is some(value) and identical(result.value, value)
+  }
+
   (first, rest) = key.cut('.')
   (label, answer) = if @items.last_where(((name, _)) => name == first) is some((_, item)) {
     ("{item.label}{key[first.size..]}", descend(item.value, rest))
@@ -45,12 +96,17 @@ fn Scope.find(self, key: Str) -> Found {
 }
 
 fn descend(tree: Tree, key: Str?) -> read Tree? {
+  claim identical(result, if key is some(path) { member_at(tree, path) } else { some(tree) })
+
   (first, rest) = (key else return tree).cut('.')
   descend(try tree.get(first), rest)
 }
 
 // What a placeholder is filled with. A number is spelled as it was in the file.
 pub fn Scope.text(self, key: Str) -> Text {
+  claim every label: Text { (fails :missing_answer(label)) == @misses(key, label) }
+  claim if @spelling(key) is some(bytes) { succeeds and result == bytes } else { fails }
+
   found = @find(key)
   match found.value {
     :text(text) => text
@@ -62,12 +118,33 @@ pub fn Scope.text(self, key: Str) -> Text {
 
 // Nothing but true and false will do, so that "no" or "false" can't switch a branch on.
 pub fn Scope.flag(self, key: Str) -> Bool {
+  claim every label: Text { (fails :missing_answer(label)) == @misses(key, label) }
+  claim if @answer(key) is some(:bool(flag)) { succeeds and result == flag } else { fails }
+
   found = @find(key)
   found.value.as_bool() else fail Fault.wrong_type(found.label, "true or false")
 }
 
+// Whether this is `outer` with one more item, whose name and value are these.
+pub spec fn Scope.is_within(self, outer: Scope, name: Str, value: Tree) -> Bool {
+  (last_name, item) = @items.last() else return false
+  last_name == name
+    and identical(item.value, value)
+    and identical(@items[..@items.size - 1], outer.items)
+    and identical(@top, outer.top)
+}
+
 // Returns a scope for each item of a list, in which `name` is that item.
 pub fn Scope.for_items(self, name: Str, list_key: Str) -> List<Scope> {
+  claim every label: Text { (fails :missing_answer(label)) == @misses(list_key, label) }
+  claim if @answer(list_key) is some(:list(values)) {
+    succeeds
+      and result.size == values.size
+      and every at, inner in result { inner.is_within(self, name, values[at]) }
+  } else {
+    fails
+  }
+
   found = @find(list_key)
   :list(values) = found.value else fail Fault.wrong_type(found.label, "a list")
   var scopes = List<Scope>()

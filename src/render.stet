@@ -6,13 +6,92 @@ import ./syntax { Block, Condition, Header, Node }
 // Each fault comes with its line. If there are any, the text is incomplete.
 pub data Rendered { text: Text = "", faults: List<(Int, Fault)> = [] }
 
+// Whether a condition is met, or none if its answer is missing or of the wrong kind.
+spec fn verdict(condition: Condition, scope: Scope) -> Bool? {
+  if condition.equals is some(wanted) {
+    given = try scope.spelling(condition.key)
+    return if condition.is_negated { given != wanted } else { given == wanted }
+  }
+
+  :bool(flag) = try scope.answer(condition.key) else return none
+  if condition.is_negated { not flag } else { flag }
+}
+
+// The key of the answer that a header needs.
+pub spec fn key_of(header: Header) -> Text {
+  match header {
+    :when(condition) => condition.key
+    :repeat(_, list_key) => list_key
+  }
+}
+
+// What some nodes stand for, leaving out each part whose answer is missing or of the wrong kind.
+pub spec fn text_of(nodes: [Node], scope: Scope) -> [u8] {
+  nodes.flat_map(node => match node {
+    :text(text) => text.bytes
+    :fill(key, _) => scope.spelling(key) else []
+    :block(block) => text_of_block(block, scope)
+  })
+}
+
+spec fn text_of_block(block: Block, scope: Scope) -> [u8] {
+  if repetitions(block.header, scope) returns scopes {
+    if scopes.is_empty() { return text_of(block.otherwise, scope) }
+    return text_for_each(block.body, scopes)
+  }
+
+  []
+}
+
+spec fn text_for_each(nodes: [Node], scopes: [Scope]) -> [u8] {
+  last = scopes.last() else return []
+  text_for_each(nodes, scopes[..scopes.size - 1]) + text_of(nodes, last)
+}
+
+// Whether a tag on this line, in a part that isn't dropped, needs the missing answer `label`.
+pub spec fn text_misses(nodes: [Node], scope: Scope, line: Int, label: Str) -> Bool {
+  any node in nodes {
+    match node {
+      :text(_) => false
+      :fill(key, at) => at == line and scope.misses(key, label)
+      :block(block) => block_misses(block, scope, line, label)
+    }
+  }
+}
+
+spec fn block_misses(block: Block, scope: Scope, line: Int, label: Str) -> Bool {
+  if repetitions(block.header, scope) returns scopes {
+    if scopes.is_empty() { return text_misses(block.otherwise, scope, line, label) }
+    return any inner in scopes { text_misses(block.body, inner, line, label) }
+  }
+
+  block.line == line and scope.misses(key_of(block.header), label)
+}
+
+pub spec fn Rendered.reports(self, line: Int, label: Str) -> Bool {
+  @faults.has((line, :missing_answer(label)))
+}
+
 pub fn render(nodes: [Node], scope: Scope) -> Rendered {
+  claim result.text == text_of(nodes, scope)
+
+  // Each missing answer is reported with its line, and no other answer is called missing.
+  claim every line: Int, label: Text {
+    result.reports(line, label) == text_misses(nodes, scope, line, label)
+  }
+
   var output = Rendered {}
   output.add(nodes, scope)
   output
 }
 
 fn Rendered.add(edit self, nodes: [Node], scope: Scope) {
+  claim @text == old @text + text_of(nodes, scope)
+  claim every line: Int, label: Text {
+    @reports(line, label)
+      == ((old self).reports(line, label) or text_misses(nodes, scope, line, label))
+  }
+
   for node in nodes {
     match node {
       :text(text) => @text.add(text)
@@ -23,6 +102,12 @@ fn Rendered.add(edit self, nodes: [Node], scope: Scope) {
 }
 
 fn Rendered.add_block(edit self, block: Block, scope: Scope) {
+  claim @text == old @text + text_of_block(block, scope)
+  claim every line: Int, label: Text {
+    @reports(line, label)
+      == ((old self).reports(line, label) or block_misses(block, scope, line, label))
+  }
+
   scopes = repetitions(block.header, scope) catch fault { return @faults.push((block.line, fault)) }
   for inner in scopes { @add(block.body, inner) }
   if scopes.is_empty() { @add(block.otherwise, scope) }
@@ -30,6 +115,25 @@ fn Rendered.add_block(edit self, block: Block, scope: Scope) {
 
 // Returns a scope for each time that what's under a header is used. An `if` has one or none.
 pub fn repetitions(header: Header, scope: Scope) -> List<Scope> {
+  claim every label: Text {
+    (fails :missing_answer(label)) == scope.misses(key_of(header), label)
+  }
+
+  claim match header {
+    :when(condition) => match verdict(condition, scope) {
+      some(true) => succeeds and identical(result, [scope])
+      some(false) => succeeds and result.is_empty()
+      none => fails
+    }
+    :repeat(name, list_key) => if scope.answer(list_key) is some(:list(values)) {
+      succeeds
+        and result.size == values.size
+        and every at, inner in result { inner.is_within(scope, name, values[at]) }
+    } else {
+      fails
+    }
+  }
+
   match header {
     :when(condition) => if holds(condition, scope) { [scope] } else { [] }
     :repeat(item, list_key) => scope.for_items(item, list_key)
