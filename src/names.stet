@@ -29,6 +29,11 @@ pub spec fn is_inside(path: [u8]) -> Bool {
   every part in path.parts('/') { is_step_down(part) }
 }
 
+// The path of something that's directly in a folder. The top's own path is empty.
+pub spec fn path_to(folder: [u8], name: [u8]) -> [u8] {
+  if folder.is_empty() { name } else { folder + ['/'] + name }
+}
+
 pub type Name { pub readonly text: Text }
   claim is_step_down(@text.bytes)
 
@@ -67,5 +72,7 @@ pub fn Place.child(self, name: Name) -> Place {
 
 // Adds a name to a relative path, which is empty for the top.
 pub fn join(folder: Str, name: Str) -> Text {
+  claim result == path_to(folder, name)
+
   if folder.is_empty() { name } else { "{folder}/{name}" }
 }

@@ -10,7 +10,13 @@ import ./problems { Problem }
 import ./syntax { Node, Pattern }
 
 // `problems` are the mistakes in its tags, which are wrong whatever the answers are.
-pub data Template { mode: Mode, items: List<Item>, problems: List<Problem> }
+pub type Template {
+  pub readonly mode: Mode,
+  pub readonly items: List<Item>,
+  pub readonly problems: List<Problem>,
+}
+  // A name or a target that couldn't be parsed is always reported.
+  claim if @problems.is_empty() { are_parsed(@items) }
 
 // `path` is relative to the top of the template. `name` is none if it has a mistake.
 pub data Item { path: Text, name: Pattern?, kind: Kind }
@@ -26,7 +32,27 @@ pub type Kind =
 // template may write, and no answer.
 pub type Step = fixed(Text) | named(Pattern)
 
+// Whether no name or link's target has a mistake, here or further down.
+pub spec fn are_parsed(items: [Item]) -> Bool {
+  every item in items { item.name is not none and is_parsed(item.kind) }
+}
+
+pub spec fn is_parsed(kind: Kind) -> Bool {
+  match kind {
+    :folder(_, children) => are_parsed(children)
+    :link(steps) => steps is not none
+    :text(_, _) | :verbatim(_, _) | :special => true
+  }
+}
+
+spec fn is_binary(contents: [u8]) -> Bool { contents.has(0) or not is_utf8(contents) }
+
 pub fn read(top: io.Folder, real_path: Str) -> Template {
+  claim never uses files except [files.read]
+
+  // No mistake in a file's tags is passed over.
+  claim if succeeds and result.problems.is_empty() { syntax.parse_text never failed }
+
   var reader = Reader { real_path }
   items = reader.read_items(top, "", is_raw: false)
   Template { mode: mode_of(file_details.metadata_of(top)), items, problems: reader.problems }
@@ -41,9 +67,43 @@ fn Reader.report(edit self, source: Str, mistake: syntax.Mistake, line: Int? = n
   @problems.push(Problem { source, line, fault: :bad_syntax(mistake.reason) })
 }
 
+spec fn paths_of(folder_path: Str, listing: [Text]) -> [[u8]] {
+  listing.map(name => names.path_to(folder_path, name)).filter(path => path != ".git")
+}
+
+spec fn was_read(item: Item, folder: io.Folder, folder_path: Str) -> Bool {
+  any Reader.read_kind(_, parent, name, path, _) returned kind {
+    parent.name == folder.name
+      and path == names.path_to(folder_path, name)
+      and item.path == path
+      and identical(item.kind, kind)
+  }
+}
+
 fn Reader.read_items(edit self, folder: io.Folder, folder_path: Str, is_raw: Bool) -> List<Item> {
+  claim if succeeds and @problems.is_empty() { (old @problems).is_empty() and are_parsed(result) }
+  claim if succeeds and @problems.is_empty() { syntax.parse_text never failed }
+
+  // Each name in the folder becomes an item, apart from the top's .git.
+  claim if succeeds {
+    any io.Folder.list_names(listed, below) returned found {
+      listed.name == folder.name
+        and below == ""
+        and result.map(item => item.path.bytes) == paths_of(folder_path, found)
+    }
+  }
+
+  // Each item is what was read at its own path.
+  claim if succeeds {
+    every item in result { was_read(item, folder, folder_path) }
+  }
+
   var items = List<Item>()
-  for name in folder.list_names() {
+  listing = folder.list_names()
+  for at, name in listing {
+    invariant items.map(item => item.path.bytes) == paths_of(folder_path, listing[..at])
+    invariant every item in items { was_read(item, folder, folder_path) }
+
     path = names.join(folder_path, name)
     if path == ".git" { continue }  // This is the template's own history.
 
@@ -62,7 +122,42 @@ fn Reader.parse_name(edit self, name: Str, path: Str) -> Pattern? {
   }
 }
 
+spec fn is_read_from(kind: Kind, metadata: unix.Metadata) -> Bool {
+  match kind {
+    :folder(mode, _) => metadata.kind is :folder and mode == (metadata.mode & 0o1777)
+    :text(mode, _) | :verbatim(mode, _) =>
+      metadata.kind is :file and mode == (metadata.mode & 0o1777)
+    :link(_) => metadata.kind is :link
+    :special => metadata.kind is not :folder | :file | :link
+  }
+}
+
 fn Reader.read_kind(edit self, folder: io.Folder, name: Str, path: Str, is_raw: Bool) -> Kind {
+  claim if succeeds and @problems.is_empty() { (old @problems).is_empty() and is_parsed(result) }
+  claim if succeeds and @problems.is_empty() { syntax.parse_text never failed }
+
+  // A folder keeps all that was read in it.
+  claim if succeeds and result is :folder(_, children) {
+    any Reader.read_items(_, _, folder_path, _) returned items {
+      folder_path == path and identical(items, children)
+    }
+  }
+
+  // An entry keeps its kind and its permissions.
+  claim if succeeds {
+    any file_details.metadata_in(parent, asked) returned some(metadata) {
+      parent.name == folder.name and asked == name and is_read_from(result, metadata)
+    }
+  }
+
+  // A file is left as it is exactly if it's binary, raw or without tags.
+  claim every contents: List<u8> {
+    if succeeds and io.holds(folder.name_of(name), contents) {
+      is_left = is_binary(contents) or is_raw or not contents.contains(`{{`)
+      if is_left { result is not :text(_, _) } else { result is not :verbatim(_, _) }
+    }
+  }
+
   metadata = file_details.metadata_in(folder, name) else fail folder.error(name, :missing)
   match metadata.kind {
     :folder => :folder(mode_of(metadata), @read_items(folder.subfolder(name), path, is_raw))
