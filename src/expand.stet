@@ -2,16 +2,23 @@
 // carries on past each problem, so that they can all be reported together.
 import ./answers { Answers, Scope }
 import ./links
+import ./missing { Gap }
 import ./names { Name, Place }
 import ./plan { Content, Entry, Plan }
 import ./problems { Fault, Problem }
-import ./render { render, repetitions }
+import ./render { render, repetitions, text_misses }
 import ./syntax { Header, Node }
 import ./template { Item, Step, Template }
 
 pub fn plan_project(source: Template, given: Answers) -> Plan uses nothing {
+  // Every missing answer is reported, whatever else is wrong, and no other is called missing.
+  claim every gap: Gap {
+    result.problems.has(gap.problem())
+      == (source.problems.has(gap.problem()) or gap.is_in_items(source.items, given.scope()))
+  }
+
   var expander = Expander { plan: Plan() }
-  for problem in source.problems { expander.plan.report(problem) }
+  expander.plan.report_all(source.problems)
   expander.expand_items(source.items, Place.top(), given.scope())
   expander.check_links()
   expander.plan
@@ -20,11 +27,17 @@ pub fn plan_project(source: Template, given: Answers) -> Plan uses nothing {
 // `incomplete` has the folders in which a problem kept some entry from being worked out.
 type Expander { plan: Plan, incomplete: Set<Text> = Set() }
 
+spec fn Expander.reports(self, gap: Gap) -> Bool { @plan.problems.has(gap.problem()) }
+
 fn Expander.report(edit self, item: Item, fault: Fault, line: Int? = none) {
   @plan.report(Problem { source: item.path, line, fault })
 }
 
 fn Expander.expand_items(edit self, items: [Item], folder: Place, scope: Scope) {
+  claim every gap: Gap {
+    @reports(gap) == ((old self).reports(gap) or gap.is_in_items(items, scope))
+  }
+
   for item in items {
     pattern = item.name else {
       @incomplete.add(folder.path)
@@ -44,6 +57,10 @@ fn Expander.expand_copies(
   folder: Place,
   scope: Scope,
 ) {
+  claim every gap: Gap {
+    @reports(gap) == ((old self).reports(gap) or gap.is_in_copies(item, markers, pattern, scope))
+  }
+
   marker = markers.first() else return @expand_item(item, pattern, folder, scope)
   scopes = repetitions(marker, scope) catch fault {
     @incomplete.add(folder.path)
@@ -54,6 +71,10 @@ fn Expander.expand_copies(
 }
 
 fn Expander.expand_item(edit self, item: Item, pattern: [Node], folder: Place, scope: Scope) {
+  claim every gap: Gap {
+    @reports(gap) == ((old self).reports(gap) or gap.is_in_item(item, pattern, scope))
+  }
+
   expanded = @expand_name(item, pattern, scope)
   content = @expand_content(item, scope)
   entry = if content is some(known) {
@@ -80,15 +101,40 @@ fn Expander.expand_item(edit self, item: Item, pattern: [Node], folder: Place, s
 // Finds the problems inside a folder that has no name, or whose name is taken. Its entries are kept
 // apart, or each might clash with the other folder's and bury the one clash that matters.
 fn Expander.check_only(edit self, items: [Item], folder: Place, scope: Scope) {
+  claim every gap: Gap {
+    @reports(gap) == ((old self).reports(gap) or gap.is_in_items(items, scope))
+  }
+
   var apart = Expander { plan: Plan() }
   apart.expand_items(items, folder, scope)
-  for problem in apart.plan.problems { @plan.report(problem) }
+  @plan.report_all(apart.plan.problems.keys())
 }
 
 // Like the functions below it, this returns none only once the reason has been reported.
 fn Expander.expand_name(edit self, item: Item, pattern: [Node], scope: Scope) -> Name? {
+  claim every gap: Gap {
+    @reports(gap) == ((old self).reports(gap) or gap.is_in_name(item, pattern, scope))
+  }
+
   output = render(pattern, scope)
-  for (_, fault) in output.faults { @report(item, fault) }
+  prove every (line, fault) in output.faults {
+    if fault is :missing_answer(label) {
+      output.reports(line, label) and text_misses(pattern, scope, line, label)
+    }
+  }
+
+  for at, (_, fault) in output.faults {
+    invariant every gap: Gap {
+      @reports(gap)
+        == ((old self).reports(gap)
+          or (gap.source == item.path
+            and gap.line is none
+            and any (_, done) in output.faults[..at] { done == :missing_answer(gap.label) }))
+    }
+
+    @report(item, fault)
+  }
+
   if not output.faults.is_empty() { return none }
 
   Name(output.text) catch flaw {
@@ -98,12 +144,27 @@ fn Expander.expand_name(edit self, item: Item, pattern: [Node], scope: Scope) ->
 }
 
 fn Expander.expand_content(edit self, item: Item, scope: Scope) -> Content? {
+  claim every gap: Gap {
+    @reports(gap) == ((old self).reports(gap) or gap.is_in_content(item, scope))
+  }
+
   match item.kind {
     :folder(mode, _) => :folder(mode)
     :verbatim(mode, seen) => :copied(mode, seen)
     :text(mode, nodes) => {
       output = render(nodes, scope)
-      for (line, fault) in output.faults { @report(item, fault, line) }
+      for at, (line, fault) in output.faults {
+        invariant every gap: Gap {
+          @reports(gap)
+            == ((old self).reports(gap)
+              or (gap.source == item.path
+                and gap.line is some(on)
+                and output.faults[..at].has((on, :missing_answer(gap.label)))))
+        }
+
+        @report(item, fault, line)
+      }
+
       :text(mode, output.text)
     }
     :link(steps) => :link(try @expand_target(item, try steps, scope))
@@ -116,6 +177,10 @@ fn Expander.expand_content(edit self, item: Item, scope: Scope) -> Content? {
 
 // A target can be spelled as the template's entries are, so the markers in it are passed over.
 fn Expander.expand_target(edit self, item: Item, steps: [Step], scope: Scope) -> Text? {
+  claim every gap: Gap {
+    @reports(gap) == ((old self).reports(gap) or gap.is_in_target(item, steps, scope))
+  }
+
   var parts = List<Text>()
   for step in steps {
     match step {
@@ -131,8 +196,12 @@ fn Expander.expand_target(edit self, item: Item, steps: [Step], scope: Scope) ->
 
 // Reports the links that won't work, apart from those that mending another problem may put right.
 fn Expander.check_links(edit self) {
+  claim every gap: Gap { @reports(gap) == (old self).reports(gap) }
+
   var broken = List<Problem>()
   for path, entry in @plan.entries {
+    invariant every problem in broken { problem.fault is not :missing_answer(_) }
+
     :link(target) = entry.content else continue
     fault: Fault = match links.follow(@plan, path) {
       :found => continue
@@ -144,5 +213,5 @@ fn Expander.check_links(edit self) {
     broken.push(Problem { source: entry.source, fault })
   }
 
-  for problem in broken { @plan.report(problem) }
+  @plan.report_all(broken)
 }

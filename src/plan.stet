@@ -44,8 +44,25 @@ pub fn Plan.new() -> Plan { Plan {} }
 
 pub fn Plan.report(edit self, problem: Problem) {
   claim @problems.has(problem) and @problems.has_all(old @problems)
+  claim every other: Problem {
+    @problems.has(other) == (other == problem or (old @problems).has(other))
+  }
 
   @problems.add(problem)
+}
+
+pub fn Plan.report_all(edit self, found: [Problem]) {
+  claim every other: Problem {
+    @problems.has(other) == (found.has(other) or (old @problems).has(other))
+  }
+
+  for at, problem in found {
+    invariant every other: Problem {
+      @problems.has(other) == (found[..at].has(other) or (old @problems).has(other))
+    }
+
+    @report(problem)
+  }
 }
 
 // Adds an entry, or else reports a clash or a link that leads out, and returns false.
