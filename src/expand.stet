@@ -1,20 +1,32 @@
 // Works out the whole project from a template and its answers, without touching the disk. It
 // carries on past each problem, so that they can all be reported together.
 import ./answers { Answers, Scope }
+import ./expected { Listed, listing, shape_of }
 import ./links
 import ./missing { Gap }
 import ./names { Name, Place }
 import ./plan { Content, Entry, Plan }
 import ./problems { Fault, Problem }
-import ./render { render, repetitions, text_misses }
+import ./render { can_fill, render, repetitions, text_misses, text_of }
 import ./syntax { Header, Node }
-import ./template { Item, Step, Template }
+import ./template { Item, Step, Template, are_parsed, is_parsed }
 
 pub fn plan_project(source: Template, given: Answers) -> Plan uses nothing {
   // Every missing answer is reported, whatever else is wrong, and no other is called missing.
   claim every gap: Gap {
     result.problems.has(gap.problem())
       == (source.problems.has(gap.problem()) or gap.is_in_items(source.items, given.scope()))
+  }
+
+  // A plan without problems has just what the template calls for. So no entry is lost, half filled
+  // or a stand-in, and a binary file is a copy of its own source.
+  claim if result.problems.is_empty() {
+    listing(result) == expected.of_items(source.items, "", given.scope())
+  }
+
+  // Two entries that expand to the same path always stop the run.
+  claim if expected.has_clash(expected.of_items(source.items, "", given.scope())) {
+    not result.problems.is_empty()
   }
 
   var expander = Expander { plan: Plan() }
@@ -29,6 +41,22 @@ type Expander { plan: Plan, incomplete: Set<Text> = Set() }
 
 spec fn Expander.reports(self, gap: Gap) -> Bool { @plan.problems.has(gap.problem()) }
 
+spec fn Expander.is_clean(self) -> Bool { @plan.problems.is_empty() }
+
+// Unless there's a problem, there was none `before`, and just these entries have been added since.
+// That's only owed if their items `were_parsed`, since the template's reader reports those that
+// weren't.
+spec fn Expander.adds(self, before: Expander, were_parsed: Bool, entries: [Listed]) -> Bool {
+  if @is_clean() {
+    before.is_clean() and if were_parsed { listing(@plan) == listing(before.plan) + entries }
+  }
+}
+
+// No entry has been added since `before`, and a problem has been reported unless `is_fine`.
+spec fn Expander.only_checks(self, before: Expander, is_fine: Bool) -> Bool {
+  identical(@plan.entries, before.plan.entries) and @is_clean() == (before.is_clean() and is_fine)
+}
+
 fn Expander.report(edit self, item: Item, fault: Fault, line: Int? = none) {
   @plan.report(Problem { source: item.path, line, fault })
 }
@@ -38,7 +66,11 @@ fn Expander.expand_items(edit self, items: [Item], folder: Place, scope: Scope) 
     @reports(gap) == ((old self).reports(gap) or gap.is_in_items(items, scope))
   }
 
-  for item in items {
+  claim @adds(old self, are_parsed(items), expected.of_items(items, folder.path, scope))
+
+  for at, item in items {
+    invariant @adds(old self, are_parsed(items), expected.of_items(items[..at], folder.path, scope))
+
     pattern = item.name else {
       @incomplete.add(folder.path)
       continue
@@ -61,19 +93,35 @@ fn Expander.expand_copies(
     @reports(gap) == ((old self).reports(gap) or gap.is_in_copies(item, markers, pattern, scope))
   }
 
+  claim @adds(
+    old self,
+    is_parsed(item.kind),
+    expected.of_copies(item, markers, pattern, folder.path, scope),
+  )
+
   marker = markers.first() else return @expand_item(item, pattern, folder, scope)
   scopes = repetitions(marker, scope) catch fault {
     @incomplete.add(folder.path)
     return @report(item, fault)
   }
 
-  for inner in scopes { @expand_copies(item, markers[1..], pattern, folder, inner) }
+  for at, inner in scopes {
+    invariant @adds(
+      old self,
+      is_parsed(item.kind),
+      expected.for_each(item, markers[1..], pattern, folder.path, scopes[..at]),
+    )
+
+    @expand_copies(item, markers[1..], pattern, folder, inner)
+  }
 }
 
 fn Expander.expand_item(edit self, item: Item, pattern: [Node], folder: Place, scope: Scope) {
   claim every gap: Gap {
     @reports(gap) == ((old self).reports(gap) or gap.is_in_item(item, pattern, scope))
   }
+
+  claim @adds(old self, is_parsed(item.kind), expected.of_item(item, pattern, folder.path, scope))
 
   expanded = @expand_name(item, pattern, scope)
   content = @expand_content(item, scope)
@@ -105,15 +153,21 @@ fn Expander.check_only(edit self, items: [Item], folder: Place, scope: Scope) {
     @reports(gap) == ((old self).reports(gap) or gap.is_in_items(items, scope))
   }
 
+  claim if @is_clean() { (old self).is_clean() }
+
   var apart = Expander { plan: Plan() }
   apart.expand_items(items, folder, scope)
   @plan.report_all(apart.plan.problems.keys())
 }
 
-// Like the functions below it, this returns none only once the reason has been reported.
 fn Expander.expand_name(edit self, item: Item, pattern: [Node], scope: Scope) -> Name? {
   claim every gap: Gap {
     @reports(gap) == ((old self).reports(gap) or gap.is_in_name(item, pattern, scope))
+  }
+
+  claim @only_checks(old self, result is not none)
+  claim if result is some(name) {
+    can_fill(pattern, scope) and name.text == text_of(pattern, scope)
   }
 
   output = render(pattern, scope)
@@ -146,6 +200,14 @@ fn Expander.expand_name(edit self, item: Item, pattern: [Node], scope: Scope) ->
 fn Expander.expand_content(edit self, item: Item, scope: Scope) -> Content? {
   claim every gap: Gap {
     @reports(gap) == ((old self).reports(gap) or gap.is_in_content(item, scope))
+  }
+
+  claim if is_parsed(item.kind) {
+    @only_checks(old self, result is not none and expected.shape_for(item, scope) is not none)
+  }
+
+  claim if result is some(content) and expected.shape_for(item, scope) is some(shape) {
+    shape_of(content) == shape
   }
 
   match item.kind {
@@ -181,8 +243,19 @@ fn Expander.expand_target(edit self, item: Item, steps: [Step], scope: Scope) ->
     @reports(gap) == ((old self).reports(gap) or gap.is_in_target(item, steps, scope))
   }
 
+  claim @only_checks(old self, result is not none)
+  claim if result is some(target) {
+    expected.can_fill_target(steps, scope) and target == expected.parts_of(steps, scope).join("/")
+  }
+
   var parts = List<Text>()
-  for step in steps {
+  for at, step in steps {
+    invariant parts.size <= at and @only_checks(old self, parts.size == at)
+    invariant if parts.size == at {
+      expected.can_fill_target(steps[..at], scope)
+        and parts == expected.parts_of(steps[..at], scope)
+    }
+
     match step {
       :fixed(text) => parts.push(text)
       :named(pattern) => if @expand_name(item, pattern.nodes, scope) is some(name) {
@@ -197,6 +270,7 @@ fn Expander.expand_target(edit self, item: Item, steps: [Step], scope: Scope) ->
 // Reports the links that won't work, apart from those that mending another problem may put right.
 fn Expander.check_links(edit self) {
   claim every gap: Gap { @reports(gap) == (old self).reports(gap) }
+  claim @adds(old self, true, [])
 
   var broken = List<Problem>()
   for path, entry in @plan.entries {

@@ -48,6 +48,26 @@ spec fn text_for_each(nodes: [Node], scopes: [Scope]) -> [u8] {
   text_for_each(nodes, scopes[..scopes.size - 1]) + text_of(nodes, last)
 }
 
+// Whether each answer that some nodes need is there, and is of the right kind.
+pub spec fn can_fill(nodes: [Node], scope: Scope) -> Bool {
+  every node in nodes {
+    match node {
+      :text(_) => true
+      :fill(key, _) => scope.spelling(key) is not none
+      :block(block) => can_fill_block(block, scope)
+    }
+  }
+}
+
+spec fn can_fill_block(block: Block, scope: Scope) -> Bool {
+  if repetitions(block.header, scope) returns scopes {
+    if scopes.is_empty() { return can_fill(block.otherwise, scope) }
+    return every inner in scopes { can_fill(block.body, inner) }
+  }
+
+  false
+}
+
 // Whether a tag on this line, in a part that isn't dropped, needs the missing answer `label`.
 pub spec fn text_misses(nodes: [Node], scope: Scope, line: Int, label: Str) -> Bool {
   any node in nodes {
@@ -74,6 +94,7 @@ pub spec fn Rendered.reports(self, line: Int, label: Str) -> Bool {
 
 pub fn render(nodes: [Node], scope: Scope) -> Rendered {
   claim result.text == text_of(nodes, scope)
+  claim result.faults.is_empty() == can_fill(nodes, scope)
 
   // Each missing answer is reported with its line, and no other answer is called missing.
   claim every line: Int, label: Text {
@@ -87,6 +108,7 @@ pub fn render(nodes: [Node], scope: Scope) -> Rendered {
 
 fn Rendered.add(edit self, nodes: [Node], scope: Scope) {
   claim @text == old @text + text_of(nodes, scope)
+  claim @faults.is_empty() == ((old @faults).is_empty() and can_fill(nodes, scope))
   claim every line: Int, label: Text {
     @reports(line, label)
       == ((old self).reports(line, label) or text_misses(nodes, scope, line, label))
@@ -103,6 +125,7 @@ fn Rendered.add(edit self, nodes: [Node], scope: Scope) {
 
 fn Rendered.add_block(edit self, block: Block, scope: Scope) {
   claim @text == old @text + text_of_block(block, scope)
+  claim @faults.is_empty() == ((old @faults).is_empty() and can_fill_block(block, scope))
   claim every line: Int, label: Text {
     @reports(line, label)
       == ((old self).reports(line, label) or block_misses(block, scope, line, label))
