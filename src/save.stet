@@ -4,42 +4,111 @@
 import file_trees
 import io
 import system { EntryMetadata, UnpackStep }
-import ./plan { Entry, Mode, Plan }
+import ./plan { Content, Mode, Plan }
+
+// The step that tells the library to make an entry.
+spec fn step_for(path: Text, content: Content) -> UnpackStep {
+  match content {
+    :folder(mode) => :folder(path, EntryMetadata { mode })
+    :text(mode, _) | :copied(mode, _) => :file(path, EntryMetadata { mode })
+    :link(target) => :link(path, target, EntryMetadata {})
+  }
+}
+
+spec fn steps_for(plan: Plan) -> [UnpackStep] {
+  plan.entries.entry_list().map(pair => step_for(pair.key, pair.value.content))
+}
 
 pub fn save_project(plan: Plan, template: io.Folder, top_mode: Mode, project: Path) {
   proved require plan.problems.is_empty()
 
-  paths = plan.entries.keys()
+  // The disk is only changed by one save of a tree, at the project's path, which replaces nothing.
+  claim never uses files except [files.read, file_trees.save_tree_preserving]
+  claim before file_trees.save_tree_preserving(to, options, keep, _, _) {
+    to == project
+      and keep.modes
+      and options.durable
+      and not options.replace_target
+      and not options.allow_empty_target
+  }
+
+  // The library's steps all come from one feeder of this plan, which has got to its end if the save
+  // succeeds.
+  claim Feeder.new.calls.size <= 1
+  claim before Feeder.new(fed) { identical(fed, plan) }
+  claim if succeeds { Feeder.finish returned _ }
+
   keep = file_trees.Preserve { times: false, modes: true }
-  var next = 0, copying: OpenSource? = none
+  var feeder = Feeder(plan)
   _ = file_trees.save_tree_preserving(
     project,
     tree_options(top_mode),
     keep,
     none,
     (_, edit bytes) => {
-      if edit copying is some(source) {
-        if not source.read_chunk(edit bytes) { copying = none }
-        return :bytes
+      // Each step is passed on as it is, with its bytes.
+      claim Feeder.next_step.calls.size <= 1
+      claim if succeeds {
+        any Feeder.next_step(_, from, added) returned step {
+          from.name == template.name and result == step and bytes == added
+        }
       }
 
-      path = paths.get(next) else return :done
-      next += 1
-      entry = plan.entries[path]
-      match entry.content {
-        :folder(mode) => :folder(path, EntryMetadata { mode })
-        :link(target) => :link(path, target, EntryMetadata {})
-        :text(mode, text) => {
-          bytes.extend(text)
-          :file(path, EntryMetadata { mode })
-        }
-        :copied(mode, seen) => {
-          copying = OpenSource { file: template.open(entry.source), seen }
-          :file(path, EntryMetadata { mode })
-        }
-      }
+      feeder.next_step(template, edit bytes)
     },
   )
+
+  feeder.finish()
+}
+
+// Hands a plan to the library a step at a time. `given` has each step so far that starts an entry.
+type Feeder {
+  plan: read Plan,
+  paths: List<Text>,
+  started: Size = 0,
+  copying: OpenSource? = none,
+  given: ProofOnly<List<UnpackStep>> = proof_only([]),
+}
+  claim @paths == @plan.entries.keys() and @started <= @paths.size
+  claim @given == steps_for(@plan)[..@started]
+
+fn Feeder.new(plan: Plan) -> Feeder { Feeder { plan, paths: plan.entries.keys() } }
+
+fn Feeder.finish(self) {
+  proved require @given == steps_for(@plan) and @copying is none
+}
+
+fn Feeder.next_step(edit self, template: io.Folder, edit bytes: List<u8>) -> UnpackStep {
+  claim identical(@plan, old @plan)
+  claim if succeeds {
+    @given == if result is :bytes | :done { old @given } else { old @given + [result] }
+  }
+
+  claim if succeeds and result is :done { @given == steps_for(@plan) and @copying is none }
+
+  if edit @copying is some(source) {
+    if not source.read_chunk(edit bytes) { @copying = none }
+    return :bytes
+  }
+
+  path = @paths.get(@started) else return :done
+  entry = @plan.entries[path]
+  step: UnpackStep = match entry.content {
+    :folder(mode) => :folder(path, EntryMetadata { mode })
+    :link(target) => :link(path, target, EntryMetadata {})
+    :text(mode, text) => {
+      bytes.extend(text)
+      :file(path, EntryMetadata { mode })
+    }
+    :copied(mode, seen) => {
+      @copying = OpenSource { file: template.open(entry.source), seen }
+      :file(path, EntryMetadata { mode })
+    }
+  }
+
+  @started += 1
+  @given = proof_only(@given + [step])
+  step
 }
 
 // The library's default limits are for untrusted archives, so they're lifted.
