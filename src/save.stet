@@ -4,7 +4,7 @@
 import file_trees
 import io
 import system { EntryMetadata, UnpackStep }
-import ./plan { Content, Mode, Plan }
+import ./plan { Content, Entry, Mode, Plan }
 
 // The step that tells the library to make an entry.
 spec fn step_for(path: Text, content: Content) -> UnpackStep {
@@ -79,12 +79,42 @@ fn Feeder.finish(self) {
 }
 
 fn Feeder.next_step(edit self, template: io.Folder, edit bytes: List<u8>) -> UnpackStep {
+  claim never uses files except [files.read]
   claim identical(@plan, old @plan)
   claim if succeeds {
     @given == if result is :bytes | :done { old @given } else { old @given + [result] }
   }
 
   claim if succeeds and result is :done { @given == steps_for(@plan) and @copying is none }
+
+  // An entry starts with its whole text, or else with its own source open at the first byte.
+  claim if succeeds and old @copying is none {
+    match @plan.entries.values().get(old @started) {
+      some(Entry { content: :text(_, text), .. }) =>
+        bytes == old bytes + text.bytes and @copying is none
+      some(Entry { content: :copied(_, seen), source }) => bytes == old bytes
+        and @copying is some(opened)
+        and opened.file.name == template.name_of(source)
+        and opened.seen == seen
+        and opened.offset == 0
+      else => bytes == old bytes and @copying is none
+    }
+  }
+
+  // A copy then goes on to the source's last byte, with none skipped, changed or repeated.
+  claim every contents: List<u8> {
+    if succeeds
+        and old @copying is some(was)
+        and io.holds(was.file.name, contents)
+        and was.offset <= contents.size {
+      result is :bytes and match @copying {
+        some(now) => now.file.name == was.file.name
+          and was.offset < now.offset <= contents.size
+          and bytes == old bytes + contents[was.offset..now.offset]
+        none => bytes == old bytes + contents[was.offset..]
+      }
+    }
+  }
 
   if edit @copying is some(source) {
     if not source.read_chunk(edit bytes) { @copying = none }
@@ -126,14 +156,22 @@ fn tree_options(top_mode: Mode) -> system.TreeOptions {
 }
 
 // A template file that's being copied a chunk at a time, so that it needn't fit in memory.
-type OpenSource { file: io.File, seen: io.Stat, offset: Int = 0 }
+type OpenSource { file: io.File, seen: io.Stat, offset: Offset = 0 }
+
+type Offset = Int where it >= 0
+
+const max_chunk_bytes = 256 * 1024
 
 // Returns false at the end. Fails if the file is no longer the one that the plan was made from.
 fn OpenSource.read_chunk(edit self, edit bytes: List<u8>) -> Bool {
-  size_before = bytes.size
-  has_more = @file.read_more(@offset, edit bytes)
-  @offset += bytes.size - size_before
+  // With room for one byte too many, a small file's first read also finds its end.
+  room = (@seen.size + 1).clamp(1, max_chunk_bytes)
+  start = bytes.size
+  bytes.grow_by(room, 0)
+  count = @file.read_at(@offset, edit bytes[start..])
+  bytes.truncate(start + count)
+  @offset += count
   if @file.stat() != @seen { fail @file.error(:changed) }
 
-  has_more
+  count == room
 }

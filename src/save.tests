@@ -14,3 +14,17 @@ test "a file that changes after it was planned stops the save"
   expect save_project(plan, folder, 0o755, "app") fails io.Error { reason: :changed, .. }
   expect io.list_names(".") == ["t"]
 }
+
+test "a copy is exact at the edges of its chunks"
+    with Fs, Disk, FileInfo, FileControl = FakeDisk.new(), Process = unix.FakeProcess.new() {
+  size = each(0, 1, 2) * max_chunk_bytes + each(0, 1, max_chunk_bytes - 1)
+  contents = List.filled_by(size, at => u8(at % 251))
+  Fs.files["t/a"] = contents
+  Fs.files["t/b"] = [0, 1]
+  folder = io.Folder.open_to_read("t")
+  plan = expand.plan_project(templates.read(folder, io.real_path("t")), answers.parse(`{}`))
+
+  save_project(plan, folder, 0o755, "app")
+  expect io.read("app/a") == contents
+  expect io.read("app/b") == [0, 1]
+}
