@@ -13,6 +13,17 @@ import ./template
 claim never uses files except [files.read, save.save_project]
 claim before save.save_project(plan, _, _, _) { plan.problems.is_empty() }
 
+// That plan is the one that was worked out, and its copies come from the template that was read.
+claim before expand.plan_project(source, given) {
+  (last template.read returned was_read and identical(source, was_read))
+    and (last answers.parse returned parsed and identical(given, parsed))
+}
+
+claim before save.save_project(plan, folder, _, _) {
+  (last expand.plan_project returned planned and identical(plan, planned))
+    and (last template.read(top, _) returned _ and top.name == folder.name)
+}
+
 // Creates a new project from a template folder and a file of answers.
 data Options {
   template: cli.File,  // the folder to expand
@@ -63,6 +74,9 @@ fn interruptibly<E>(work: fn() fails E) {
 }
 
 fn run(options: Options) {
+  claim before save.save_project(_, _, _, project) { project == options.project.path() }
+  claim if succeeds { save.save_project returned _ }
+
   given = read_answers(options.answers.path())
   folder = io.Folder.open_to_read(options.template.path()) catch e { fail unreadable(e) }
   source = template.read(folder, io.real_path(options.template.path())) catch e {
@@ -92,6 +106,9 @@ fn run(options: Options) {
 }
 
 fn main() -> u8 {
+  // A run that was refused, or whose save failed, doesn't look like a success.
+  claim if result == 0 { run never failed }
+
   options = cli.read<Options>("stamp") catch e { return cli.report(e) }
   run(options) catch stopped {
     for reason in stopped.reasons { Log.line("stamp: {system.unquoted_line(reason)}") }
