@@ -29,6 +29,9 @@ pub fn plan_project(source: Template, given: Answers) -> Plan uses nothing {
     not result.problems.is_empty()
   }
 
+  // No link gets past the check that it leads somewhere.
+  claim if result.problems.is_empty() { links.all_work(result.entries) }
+
   var expander = Expander { plan: Plan() }
   expander.plan.report_all(source.problems)
   expander.expand_items(source.items, Place.top(), given.scope())
@@ -48,13 +51,19 @@ spec fn Expander.is_clean(self) -> Bool { @plan.problems.is_empty() }
 // weren't.
 spec fn Expander.adds(self, before: Expander, were_parsed: Bool, entries: [Listed]) -> Bool {
   if @is_clean() {
-    before.is_clean() and if were_parsed { listing(@plan) == listing(before.plan) + entries }
+    before.is_clean()
+      and if were_parsed {
+        listing(@plan) == listing(before.plan) + entries
+          and identical(@incomplete, before.incomplete)
+      }
   }
 }
 
 // No entry has been added since `before`, and a problem has been reported unless `is_fine`.
 spec fn Expander.only_checks(self, before: Expander, is_fine: Bool) -> Bool {
-  identical(@plan.entries, before.plan.entries) and @is_clean() == (before.is_clean() and is_fine)
+  identical(@plan.entries, before.plan.entries)
+    and identical(@incomplete, before.incomplete)
+    and @is_clean() == (before.is_clean() and is_fine)
 }
 
 fn Expander.report(edit self, item: Item, fault: Fault, line: Int? = none) {
@@ -271,13 +280,19 @@ fn Expander.expand_target(edit self, item: Item, steps: [Step], scope: Scope) ->
 fn Expander.check_links(edit self) {
   claim every gap: Gap { @reports(gap) == (old self).reports(gap) }
   claim @adds(old self, true, [])
+  claim if @is_clean() and @incomplete.is_empty() { links.all_work(@plan.entries) }
 
   var broken = List<Problem>()
   for path, entry in @plan.entries {
     invariant every problem in broken { problem.fault is not :missing_answer(_) }
+    invariant if broken.is_empty() and @incomplete.is_empty() {
+      every done, other in @plan.entries {
+        _rest.has(done) or links.works(@plan.entries, done, other)
+      }
+    }
 
     :link(target) = entry.content else continue
-    fault: Fault = match links.follow(@plan, path) {
+    fault: Fault = match links.follow(@plan.entries, path) {
       :found => continue
       :missing_from(folder) if @incomplete.has(folder) => continue
       :missing_from(_) | :through_file => :link_dangles(target)

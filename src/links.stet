@@ -1,12 +1,20 @@
 // Follows a path through a plan, as Linux will once the project exists.
 import ./names
-import ./plan { Plan }
+import ./plan { Entry }
 
 const max_links_followed = 40  // Linux gives up after this many.
 
 pub type Outcome = found | missing_from(folder: Text) | through_file | endless
 
-pub fn follow(plan: Plan, path: Str) -> Outcome {
+pub spec fn all_work(entries: Map<Text, Entry>) -> Bool {
+  every path, entry in entries { works(entries, path, entry) }
+}
+
+pub spec fn works(entries: Map<Text, Entry>, path: Str, entry: Entry) -> Bool {
+  if entry.content is :link(_) { follow(entries, path) is :found }
+}
+
+pub fn follow(entries: Map<Text, Entry>, path: Str) -> Outcome {
   var folders = List<Str>(), links_followed = 0
   var steps_left = path.split('/').list().reversed()
   while steps_left.pop() is some(step) {
@@ -17,7 +25,7 @@ pub fn follow(plan: Plan, path: Str) -> Outcome {
     }
 
     folder = folders.join("/")
-    entry = plan.entries.get(names.join(folder, step)) else return :missing_from(folder)
+    entry = entries.get(names.join(folder, step)) else return :missing_from(folder)
     match entry.content {
       :folder(_) => folders.push(step)
       :text(_, _) | :copied(_, _) => if not steps_left.is_empty() { return :through_file }
