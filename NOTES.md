@@ -32,8 +32,10 @@
   during the save, and no project appears.
 - An absolute link to the template's real path, or below it, becomes a relative one. A target with `..`
   after a name, such as `a/../b`, is refused, since `a` might be a link.
-- Modes are kept whatever the umask is, but the set-ID bits are dropped, and a folder's owner always has
-  full access. The top folder is readable and writable as the template's is, less the umask.
+- Where a link leads is only checked once it has a name that doesn't clash.
+- Modes are kept whatever the umask is, but the set-ID bits and a file's sticky bit are dropped, and a
+  folder's owner always has full access. The top folder is readable and writable as the template's is, less
+  the umask.
 - Owners, times, attributes and hard links aren't kept. A pipe, a socket or a device stops the run.
 - A `.git` at the top of the template is left out.
 - The project can't be inside the template, or take the place of an empty folder.

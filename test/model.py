@@ -1,0 +1,227 @@
+#!/usr/bin/env python3
+"""Checks the built program on random templates against a plain model of README.md and NOTES.md.
+
+Each template is made as a structure, which the model expands without parsing anything. A valid one
+has to give exactly the model's tree, and any other exactly its problems and nothing on the disk.
+"""
+import collections
+import json
+import os
+import random
+import stat
+import subprocess
+
+ANSWERS = {"name": "b", "top": "anchor", "yes": True, "no": False, "two": ["p", "q"], "none": []}
+MARKERS = [("if", "yes"), ("if", "no"), ("if not", "no"), ("for x in", "two"), ("for x in", "none")]
+FILE_MODES = [0o644, 0o755, 0o400, 0o666, 0o710, 0o6755, 0o1644]
+FOLDER_MODES = [0o755, 0o700, 0o1777, 0o2770]
+BINARIES = [b"\0{{name}}\r\n", b"{{lost}}\xff", b"{{" + b" " * 9000 + b"\0"]
+
+# `name` is a list of nodes. So is a text's `body`, and each part of a link's.
+Item = collections.namedtuple("Item", "markers is_raw name kind mode body")
+Fill = collections.namedtuple("Fill", "key")
+Block = collections.namedtuple("Block", "header body otherwise")
+
+rng = random.Random(1)
+
+
+def random_header():
+    word, key = rng.choice(MARKERS)
+    return word, "lost" if rng.random() < 0.03 else key
+
+
+def random_fill(keys):
+    return Fill("gone" if rng.random() < 0.05 else rng.choice(keys))
+
+
+def keys_under(headers, keys):
+    return keys + ["x"] * 4 if any(word == "for x in" for word, _ in headers) else keys
+
+
+def random_nodes(keys, depth):
+    nodes = []
+    for kind in rng.choices(["text", "fill", "block"][: 2 if depth == 2 else 3], k=rng.randrange(4)):
+        if kind == "text":
+            nodes.append(rng.choice(["é ", "} ", "one\ntwo", "a\r\nb"]))
+        elif kind == "fill":
+            nodes.append(random_fill(keys))
+        else:
+            header = random_header()
+            body = random_nodes(keys_under([header], keys), depth + 1)
+            nodes.append(Block(header, body, random_nodes(keys, depth + 1)))
+    return nodes
+
+
+def random_item(keys, depth):
+    markers = [random_header() for _ in range(rng.choice([0, 0, 1, 1, 2]))]
+    keys = keys_under(markers, keys)
+    name = rng.choice([["a"], ["b"], [random_fill(keys)], [random_fill(keys), ".c"]])
+    kind = rng.choice(["text", "binary", "link"] + ["folder"] * (3 - depth))
+    if kind == "folder":
+        body = random_items(keys, depth + 1)
+    elif kind == "link":
+        ups = depth + (rng.random() < 0.1)
+        body = [[".."]] * ups + [rng.choice([["anchor"], [random_fill(["top"])]])]
+    else:
+        body = random_nodes(keys, 0) if kind == "text" else rng.choice(BINARIES) + rng.randbytes(4)
+    mode = rng.choice(FOLDER_MODES if kind == "folder" else FILE_MODES)
+    return Item(markers, rng.random() < 0.1, name, kind, mode, body)
+
+
+def random_items(keys, depth):
+    items = {spell_name(item): item for item in [random_item(keys, depth) for _ in range(rng.randrange(4))]}
+    return [items[name] for name in sorted(items)]
+
+
+def tag(*words):
+    return "{{" + " ".join(words) + "}}"
+
+
+def spell(nodes):
+    def spell_node(node):
+        if isinstance(node, Block):
+            return tag(*node.header) + spell(node.body) + tag("else") + spell(node.otherwise) + tag("end")
+        return tag(node.key) if isinstance(node, Fill) else node
+
+    return "".join(map(spell_node, nodes))
+
+
+def spell_name(item):
+    return "".join(tag(*marker) for marker in item.markers) + tag("raw") * item.is_raw + spell(item.name)
+
+
+def write_template(items, folder):
+    os.makedirs(folder)
+    for item in items:
+        path = f"{folder}/{spell_name(item)}"
+        if item.kind == "link":
+            os.symlink("/".join(map(spell, item.body)), path)
+            continue
+        if item.kind == "folder":
+            write_template(item.body, path)
+        else:
+            with open(path, "wb") as file:
+                file.write(item.body if item.kind == "binary" else spell(item.body).encode())
+        os.chmod(path, item.mode)
+
+
+def repetitions(header, answers):
+    word, key = header
+    if word == "for x in":
+        return [{**answers, "x": value} for value in answers[key]]
+    return [answers] if answers[key] == (word == "if") else []
+
+
+class Model:
+    """Collects each problem as the template path that has it, and its message."""
+
+    def __init__(self):
+        self.problems = set()
+
+    def has(self, key, answers, source):
+        if key not in answers:
+            self.problems.add((source, f"there's no answer for {key}"))
+        return key in answers
+
+    def fill(self, nodes, answers, source):
+        """Returns None if an answer is missing."""
+        pieces = []
+        for node in nodes:
+            if isinstance(node, str):
+                pieces.append(node)
+            elif not self.has(node.key if isinstance(node, Fill) else node.header[1], answers, source):
+                pieces.append(None)
+            elif isinstance(node, Fill):
+                pieces.append(answers[node.key])
+            else:
+                copies = [self.fill(node.body, inner, source) for inner in repetitions(node.header, answers)]
+                pieces += copies or [self.fill(node.otherwise, answers, source)]
+        return None if None in pieces else "".join(pieces)
+
+    def content(self, item, answers, source, is_raw):
+        if item.kind == "folder":
+            return "folder", item.mode & 0o1777
+        if item.kind == "binary":
+            return "file", item.mode & 0o777, item.body
+        if item.kind == "text":
+            text = spell(item.body) if is_raw else self.fill(item.body, answers, source)
+            return None if text is None else ("file", item.mode & 0o777, text.encode())
+        parts = [self.fill(part, answers, source) for part in item.body]
+        return None if None in parts else ("link", "/".join(parts))
+
+    def check_link(self, path, content, source):
+        if content and content[0] == "link" and content[1].count("../") > path.count("/"):
+            self.problems.add((source, f'the link to "{content[1]}" could lead out of the project'))
+
+    def expand(self, items, answers, tree, source_folder="", folder="", is_under_raw=False):
+        for item in items:
+            source, is_raw = source_folder + spell_name(item), is_under_raw or item.is_raw
+            copies = [answers]
+            for marker in item.markers:
+                answered = [outer for outer in copies if self.has(marker[1], outer, source)]
+                copies = [inner for outer in answered for inner in repetitions(marker, outer)]
+            for inner in copies:
+                name = self.fill(item.name, inner, source)
+                content = self.content(item, inner, source, is_raw)
+                path = folder + (name or "?")
+                is_placed = name is not None and path not in tree
+                if is_placed:
+                    tree[path] = content
+                    self.check_link(path, content, source)
+                elif name is not None:
+                    self.problems.add((source, f'expands to "{path}"'))
+                if item.kind == "folder":
+                    self.expand(item.body, inner, tree if is_placed else {}, source + "/", path + "/", is_raw)
+
+
+def read_tree(folder, prefix=""):
+    tree = {}
+    for entry in os.scandir(folder):
+        path, mode = prefix + entry.name, stat.S_IMODE(entry.stat(follow_symlinks=False).st_mode)
+        if entry.is_symlink():
+            tree[path] = "link", os.readlink(entry)
+        elif entry.is_dir():
+            tree[path] = "folder", mode
+            tree.update(read_tree(entry, path + "/"))
+        else:
+            with open(entry, "rb") as file:
+                tree[path] = "file", mode, file.read()
+    return tree
+
+
+def read_problem(line):
+    """Leaves out a problem's line number, and the other party to a clash."""
+    _, place, message = line.split(": ")
+    return place.split(":")[0], message.split(", and so does")[0].removesuffix(" more than once")
+
+
+def check(case):
+    """Returns the first word of each problem, or "valid" for a project of some size."""
+    items = random_items(["name"], 0) + [Item([], False, ["anchor"], "text", 0o644, [])]
+    write_template(items, f"{case}/template")
+    template = read_tree(f"{case}/template")
+    model, tree = Model(), {}
+    model.expand(items, ANSWERS, tree)
+
+    command = [os.environ["PROGRAM"], f"{case}/template", "answers", f"{case}/project"]
+    run = subprocess.run(command, capture_output=True, text=True, umask=rng.choice([0, 0o022, 0o077]))
+    reported = set(map(read_problem, run.stderr.splitlines()[:-1]))
+    assert reported == model.problems, (case, reported ^ model.problems, run.stderr)
+    assert run.returncode == (1 if model.problems else 0), (case, run.stderr)
+    assert read_tree(f"{case}/template") == template
+    if model.problems:
+        assert os.listdir(case) == ["template"], case
+        return {message.split()[0] for _, message in model.problems}
+
+    assert sorted(os.listdir(case)) == ["project", "template"], case
+    project = read_tree(f"{case}/project")
+    assert project == tree, (case, project.items() ^ tree.items())
+    return {"valid"} if len(tree) > 4 else set()
+
+
+with open("answers", "w") as answers_file:
+    json.dump(ANSWERS, answers_file)
+
+# The cases have to include larger valid trees, missing answers, clashes and links that lead out.
+outcomes = collections.Counter(word for case in range(1000) for word in check(str(case)))
+assert all(outcomes[word] >= 20 for word in ["valid", "there's", "expands", "the"]), outcomes
