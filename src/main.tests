@@ -360,3 +360,41 @@ test "a link doesn't look broken because it goes through one that lacks an answe
     expect_problems(["current: there's no answer for first"])
   })
 }
+
+test "a mistake in a name or a target stops the run, even in a dropped branch" with scenarios {
+  with_files([(`t/a{{/b`, ""), (`t/{{if name == "other"}}c/d`, `{{end}}`)], () => {
+    add_link("link", `{{a b}}`)
+    expect_problems([
+      `a{{: this {{ has no }}`,
+      `link: {{a b}} isn't a tag`,
+      `{{if name == "other"}}c/d:1: there's no block to continue or end here`,
+    ])
+  })
+}
+
+test "an answer of the wrong kind stops the run, wherever it's used" with scenarios {
+  with_files([("t/text", `{{list}}`), (`t/{{if word}}a`, ""), (`t/{{list}}`, "")], () => {
+    write_file("answers", `{"list": [], "word": "true"}`)
+    add_link("link", `{{list}}`)
+    expect_problems([
+      "link: the answer for list has to be text, a number, true or false",
+      "text:1: the answer for list has to be text, a number, true or false",
+      `{{if word}}a: the answer for word has to be true or false`,
+      `{{list}}: the answer for list has to be text, a number, true or false`,
+    ])
+  })
+}
+
+test "a link that has the project's name isn't written through" with scenarios {
+  target = each("empty", "nowhere")
+  with_files([("t/a", "")], () => {
+    on_disk(() => {
+      io.make_folders("empty")
+      here = io.Folder.open_to_edit(".")
+      expect unix.FileControl.any_link_in(target, here.handle, "app") is :done
+    })
+
+    expect_problems(["app: it already exists"])
+    expect names_in("empty").is_empty()
+  })
+}
