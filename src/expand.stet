@@ -77,9 +77,7 @@ fn Expander.expand_items(edit self, items: [Item], folder: Place, scope: Scope) 
 
   claim @adds(old self, are_parsed(items), expected.of_items(items, folder.path, scope))
 
-  for at, item in items {
-    invariant @adds(old self, are_parsed(items), expected.of_items(items[..at], folder.path, scope))
-
+  for item in items {
     pattern = item.name else {
       @incomplete.add(folder.path)
       continue

@@ -56,13 +56,7 @@ pub fn Plan.report_all(edit self, found: [Problem]) {
     @problems.has(other) == (found.has(other) or (old @problems).has(other))
   }
 
-  for at, problem in found {
-    invariant every other: Problem {
-      @problems.has(other) == (found[..at].has(other) or (old @problems).has(other))
-    }
-
-    @report(problem)
-  }
+  for problem in found { @report(problem) }
 }
 
 // Adds an entry, or else reports a clash or a link that leads out, and returns false.
