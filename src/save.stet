@@ -24,18 +24,21 @@ pub fn save_project(plan: Plan, template: io.Folder, top_mode: Mode, project: Pa
 
   // The disk is only changed by one save of a tree, at the project's path, which replaces nothing.
   claim never uses files except [files.read, file_trees.save_tree_preserving]
+  claim file_trees.save_tree_preserving.calls.size <= 1
   claim before file_trees.save_tree_preserving(to, options, keep, _, _) {
     to == project
       and keep.modes
       and options.durable
       and not options.replace_target
       and not options.allow_empty_target
+      and options.links_anywhere is none
   }
 
   // The library's steps all come from one feeder of this plan, which has got to its end if the save
   // succeeds.
   claim Feeder.new.calls.size <= 1
   claim before Feeder.new(fed) { identical(fed, plan) }
+  claim before Feeder.finish(finished) { identical(finished.plan, plan) }
   claim if succeeds { Feeder.finish returned _ }
 
   keep = file_trees.Preserve { times: false, modes: true }
@@ -74,6 +77,7 @@ type Feeder {
 
 fn Feeder.new(plan: Plan) -> Feeder { Feeder { plan, paths: plan.entries.keys() } }
 
+// This does nothing as it runs. Its caller has to prove that the whole plan was handed over.
 fn Feeder.finish(self) {
   proved require @given == steps_for(@plan) and @copying is none
 }
