@@ -24,7 +24,9 @@
 - A dropped branch needs no answers. So what's under an `if` or a `for` whose own answer is missing isn't
   asked for until that one is given.
 - Any `{{` that doesn't start a tag is a mistake, even in a dropped branch. Only the first mistake in a
-  file is reported, and that file's missing answers wait until it's mended. Blocks nest up to 1,000 deep.
+  file is reported, and that file's missing answers wait until it's mended. So do those of a link with a
+  mistake in its target, and the missing answers and clashes of an entry with one in its name, or of
+  anything below that. Blocks nest up to 1,000 deep.
 - A block's tag that's alone on its line takes the line with it. In `${{{name}}}`, the inner braces are the tag.
 - A name that expands to nothing, `.` or `..`, to over 255 bytes, or to one with a slash or a NUL, stops the
   run. So does one like `.partial-tree-of-x`, which is kept for unfinished saves.

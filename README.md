@@ -43,16 +43,44 @@ A file is binary if it has a NUL or isn't UTF-8, and is then copied as it is. NO
 
 ## What's proved, and what's tested
 
-Proved about the *plan*, which is the list of what will be written:
+A run reads the template, works out a *plan*, which is the list of what will be written, and saves that.
+What's said of a file's bytes supposes that nothing changes the file while it's read.
+
+**Proved of reading** (src/template.stet):
+- Each name that a folder lists, apart from the top's `.git`, is kept, with its kind and its permissions.
+- A file is left as it is exactly if it's binary, has no `{{`, or is read as raw.
+- A mistake that the parser finds in a name, a target or a text always leaves a problem.
+
+**Proved of the plan** (src/expand.stet and src/plan.stet), given the tags as they were parsed:
 - Every path in it is inside the project: it isn't absolute, and no part is empty, `.` or `..`.
 - Every link in it is relative, goes up no further than the project's top, and after that only goes down.
   Each link is checked for that as it's added, and the proof is that none gets around the check.
-- If a path is added to it twice, it has a problem, and the first entry isn't replaced.
-- Only the step that saves a plan changes the disk, and it's never given a plan that has a problem.
+- Each missing answer in a name, a marker, a text or a target is one of its problems, whatever else is
+  wrong, and no other answer is called missing. That leaves out dropped branches, and what's under an `if`
+  or a `for` whose own answer is missing or of the wrong kind. src/missing.stet has the definition.
+- If it has no problems, it has just the entries that the template and the answers call for, each with its
+  path, its mode and its text or target. So none is lost, half filled or a stand-in, and a binary file is a
+  copy of its own source. src/expected.stet has the definition.
+- If two entries expand to the same path, it has a problem, and no entry is ever replaced.
 
-It's also proved that the test for text turns down whatever has a NUL or isn't UTF-8. That such a file then
-arrives byte for byte is only tested.
+**Proved of the save** (src/main.stet and src/save.stet):
+- Only the save changes the disk. It's given the plan that was worked out, and never one with a problem.
+  A run only succeeds if its save did.
+- It asks Stet's `file_trees` for one synced tree at the project's path, with no leave to replace anything.
+- It hands that library the plan's entries in order, with their paths, modes and targets, and nothing else,
+  and only succeeds once it has handed over all of them.
+- A file's bytes are its planned text, or else those of its own source, from the first to the last.
 
-The rest is only tested too: what the tags expand to, that missing answers are found, that the disk gets
-just what the plan says, modes, that links work (compared with the kernel), and that the project is whole
-or absent after a signal, a kill, a power loss, a failing disk or a second run at the same time.
+The proofs stop there, and don't cover what the library and Linux do with what they're handed.
+
+**Checked on every run:** that each link leads to something in the project, and that a copied file's size,
+time and identity haven't changed since it was read. It's proved that no link gets around its check. That
+the checks themselves are right is only tested, the first against the kernel (test/links.py).
+
+**Only tested:**
+- Parsing tags and answers, which files a `{{raw}}` marker covers, and making absolute links relative.
+- That a valid template is accepted, that every clash is reported at once, and that each problem is printed.
+- That the disk ends up with the plan's files, bytes, modes and links. test/model.py checks this and the
+  line above against a plain model, on random templates.
+- That the project is whole or absent, and replaces nothing, after a signal, a kill, a power loss, a failing
+  disk or a second run at the same time.
