@@ -293,6 +293,17 @@ test "an absolute link into the template leads into the project" with scenarios 
   })
 }
 
+test "an absolute link to the file beside it doesn't lead to another copy of that" with scenarios {
+  folder = `{{for x in sites}}{{x}}/{{for x in apps}}{{x}}`
+  with_files([("t/{folder}/run", "")], () => {
+    write_file("answers", `{"sites": ["admin", "shop"], "apps": ["admin"]}`)
+    top = on_disk(() => io.real_path("t"))
+    add_link("{folder}/start", "{top}/{folder}/run")
+    expect run_command(command) == CommandResult {}
+    expect on_disk(() => io.real_path("app/shop/admin/start")).ends_with("/app/shop/admin/run")
+  })
+}
+
 test "a link can't lead out, even by way of another" with scenarios {
   target = each("/etc/passwd", "..", "../t/sub", "sub/../..", "sub/up/..")
   with_files([("t/sub/a", "")], () => {
