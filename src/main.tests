@@ -304,6 +304,42 @@ test "an absolute link to the file beside it doesn't lead to another copy of tha
   })
 }
 
+// These all use x, so an inner one may hide what an outer one is named by.
+table Level | spelling: Str {
+  plain     | "p"
+  answered  | `{{x}}`
+  repeated  | `{{for x in both}}{{x}}`
+  once      | `{{for x in one}}{{x}}`
+}
+
+test "a link to a file in one of its own folders leads to the one in that same copy" (
+  levels: [Level; 3],
+  is_absolute: Bool,
+) with scenarios {
+  depths = [0, 1, 2, 3]
+  folders = depths.map(depth => levels[..depth].map(level => "{level.spelling}/").join(""))
+  with_files(folders.map(folder => "t/{folder}file").map(path => (path[..], "".bytes)), () => {
+    write_file("answers", `{"x": "p", "both": ["p", "q"], "one": ["q"]}`)
+    top = on_disk(() => io.real_path("t"))
+    for depth, folder in folders {
+      way = if is_absolute { "{top}/{folder}" } else { "../".repeat(3 - depth) }
+      add_link("{folders[3]}link{depth}", "{way}file")
+    }
+
+    expect run_command(command) == CommandResult {}
+    on_disk(() => {
+      project = io.real_path("app")
+      found = io.walk("app", _ => true).filter(entry => entry.stat.kind is :link)
+      expect found.size == 4 << levels.count(level => level is :repeated)
+      for link in found {
+        depth = link.name.last_bytes(1).to_int() else panic("each link's name ends in its depth")
+        own_folder = link.name.split('/').list()[..depth].map(name => "{name}/").join("")
+        expect io.real_path(link.path) == "{project}/{own_folder}file"
+      }
+    })
+  })
+}
+
 test "a link can't lead out, even by way of another" with scenarios {
   target = each("/etc/passwd", "..", "../t/sub", "sub/../..", "sub/up/..")
   with_files([("t/sub/a", "")], () => {
