@@ -32,8 +32,9 @@
   run. So does one like `.partial-tree-of-x`, which is kept for unfinished saves.
 - Names clash if their bytes are equal. On a disk that ignores case, `a` and `A` are only found to clash
   during the save, and no project appears.
-- An absolute link to the template's real path, or below it, becomes a relative one. A target with `..`
-  after a name, such as `a/../b`, is refused, since `a` might be a link.
+- An absolute link to the template's real path, or below it, becomes the shortest relative one, so it stays
+  in its own copy of a repeated folder. A target with `..` after a name, such as `a/../b`, is refused, since
+  `a` might be a link.
 - Where a link leads is only checked once it has a name that doesn't clash.
 - Modes are kept whatever the umask is, but the set-ID bits and a file's sticky bit are dropped, and a
   folder's owner always has full access. The top folder is readable and writable as the template's is, less

@@ -288,7 +288,7 @@ test "an absolute link into the template leads into the project" with scenarios 
     add_link("sub/file", top + `/sub/{{name}}`)
     add_link("top", top)
     expect run_command(command) == CommandResult {}
-    expect target_of("app/sub/file") == "../sub/shop"
+    expect target_of("app/sub/file") == "shop"
     expect target_of("app/top") == "."
   })
 }
