@@ -57,6 +57,14 @@ test "modes are kept, apart from the set-ID bits" with scenarios {
   })
 }
 
+test "those who can't enter the template can't enter the project" with scenarios {
+  with_files([("t/secret", "")], () => {
+    on_disk(() => file_details.chmod("t", 0o744))
+    expect run_command(command) == CommandResult {}
+    expect mode_at("app") == 0o700
+  })
+}
+
 test "nothing that has the project's name is replaced" with scenarios {
   mine = each("app", "app/mine")
   with_files([("t/a", "new"), (mine, "old")], () => {
