@@ -13,15 +13,18 @@ import ./template
 claim never uses files except [files.read, save.save_project]
 claim before save.save_project(plan, _, _, _) { plan.problems.is_empty() }
 
-// That plan is the one that was worked out, and its copies come from the template that was read.
+// That plan is the one that was worked out, and its copies and its top's mode come from the
+// template that was read.
 claim before expand.plan_project(source, given) {
   (last template.read returned was_read and identical(source, was_read))
     and (last answers.parse returned parsed and identical(given, parsed))
 }
 
-claim before save.save_project(plan, folder, _, _) {
+claim before save.save_project(plan, folder, top_mode, _) {
   (last expand.plan_project returned planned and identical(plan, planned))
-    and (last template.read(top, _) returned _ and top.name == folder.name)
+    and (last template.read(top, _) returned source
+      and top.name == folder.name
+      and top_mode == source.mode)
 }
 
 // Creates a new project from a template folder and a file of answers.

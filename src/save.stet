@@ -19,6 +19,18 @@ spec fn steps_for(plan: Plan) -> [UnpackStep] {
   plan.entries.entry_list().map(pair => step_for(pair.key, pair.value.content))
 }
 
+// The top folder's mode, before the umask. The library lets whoever may read it enter it too, and
+// gives it no sticky bit.
+spec fn top_mode_from(options: system.TreeOptions) -> Int {
+  options.mode | ((options.mode & 0o444) >> 2)
+}
+
+// Whether a folder lets its group or others do nothing that `original` doesn't. Without its sticky
+// bit, those who may write could remove each other's files.
+spec fn is_no_more_open(mode: Int, original: Mode) -> Bool {
+  (mode & 0o077 & ~original) == 0 and if (original & 0o1000) != 0 { (mode & 0o022) == 0 }
+}
+
 pub fn save_project(plan: Plan, template: io.Folder, top_mode: Mode, project: Path) {
   proved require plan.problems.is_empty()
 
@@ -32,6 +44,14 @@ pub fn save_project(plan: Plan, template: io.Folder, top_mode: Mode, project: Pa
       and not options.replace_target
       and not options.allow_empty_target
       and options.links_anywhere is none
+  }
+
+  // The top folder is no more open than the template's, and stays open to those who could read and
+  // enter that.
+  claim before file_trees.save_tree_preserving(_, options, _, _, _) {
+    is_no_more_open(top_mode_from(options), top_mode) and every access in [0o050, 0o005] {
+      if (top_mode & access) == access { (top_mode_from(options) & access) == access }
+    }
   }
 
   // The library's steps all come from one feeder of this plan, which has got to its end if the save
