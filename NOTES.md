@@ -37,8 +37,9 @@
   `a` might be a link.
 - Where a link leads is only checked once it has a name that doesn't clash.
 - Modes are kept whatever the umask is, but the set-ID bits and a file's sticky bit are dropped, and a
-  folder's owner always has full access. The top folder is readable and writable as the template's is, less
-  the umask.
+  folder's owner always has full access.
+- The top folder's mode is the template's less the umask, and is never more open. The group and others get
+  to read and enter it only if they can do both in the template, and can't write if that one is sticky.
 - Owners, times, attributes and hard links aren't kept. A pipe, a socket or a device stops the run.
 - A `.git` at the top of the template is left out.
 - The project can't be inside the template, or take the place of an empty folder.

@@ -175,8 +175,16 @@ fn tree_options(top_mode: Mode) -> system.TreeOptions {
     special_files: :inside_links_or_reject,
     allow_control_chars: true,
     // Every entry has its own mode, so this decides only who may use the top folder.
-    mode: 0o600 | (top_mode & 0o066),
+    mode: 0o600 | shared_access(top_mode),
   }
+}
+
+// The bits for the group and others to read and write, less any that would let them do more in the
+// project than in the template.
+fn shared_access(top_mode: Mode) -> Int {
+  may_enter = top_mode & 0o011
+  is_sticky = (top_mode & 0o1000) != 0
+  top_mode & ((may_enter << 2) | if is_sticky { 0 } else { 0o022 })
 }
 
 // A template file that's being copied a chunk at a time, so that it needn't fit in memory.

@@ -39,6 +39,13 @@ ln -s "$latin1-{{greeting}}" t/link
 [ "$(stat -c %a masked/bin/run)" = 755 ]
 cmp masked/link "masked/$latin1-hello"
 
+# The top folder is never more open than the template's, even with no umask.
+for modes in 775:775 744:700 740:700 751:750 1777:755; do
+  chmod "${modes%:*}" t
+  (umask 0 && expect_exit 0 "$PROGRAM" t answers "top-$modes")
+  [ "$(stat -c %a "top-$modes")" = "${modes#*:}" ]
+done
+
 # A named pipe is refused without being opened, which would hang.
 mkfifo t/pipe
 expect_exit 1 "$PROGRAM" t answers other
