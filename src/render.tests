@@ -81,3 +81,8 @@ test "raw text keeps another tool's tags" {
   expect filled([`{{raw}}`, `{{.Values}}`, `  {{end raw}}`, "x"].join("\n"))
     == `{{.Values}}` + "\nx"
 }
+
+test "raw text ends at an end tag that has spaces in it" {
+  expect filled(`{{ raw }}{{a}}{{ end raw }} {{name}} {{raw}}{{b}}{{end raw}}`)
+    == `{{a}} shop {{b}}`
+}
