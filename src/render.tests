@@ -86,3 +86,29 @@ test "raw text ends at an end tag that has spaces in it" {
   expect filled(`{{ raw }}{{a}}{{ end raw }} {{name}} {{raw}}{{b}}{{end raw}}`)
     == `{{a}} shop {{b}}`
 }
+
+// A space in `spelling` stands for blanks that are needed, and a ~ for ones that are optional.
+table Piece  | spelling: Str {
+  word       | "x"
+  newline    | "\n"
+  fill       | `{{~name~}}`
+  kept       | `{{~if not no~}}a{{~else~}}b{{~end~}}`
+  compared   | `{{~if db.kind~==~"pg"~}}c{{~end~}}`
+  repeated   | `{{~for app in apps~}}{{~app.id~}}{{~end~}}`
+  raw        | `{{~raw~}}{{end}}{{endraw}}{{{~end raw~}}`
+  whole_line | `{{~if yes~}}` + "\nd\n" + `{{~end~}}` + "\n"
+}
+
+table Blanks | text: Str {
+  space      | " "
+  several    | " \t "
+}
+
+test "blanks inside a tag change nothing" (pieces: List<(Piece, Blanks?)>) {
+  tight = pieces.map(((piece, _)) => piece.spelling.replace("~", "")).join("")
+  loose = pieces.map(((piece, blanks)) => {
+    piece.spelling.replace(" ", blanks?.text else " ").replace("~", blanks?.text else "")
+  })
+
+  expect filled(loose.join("")) == filled(tight)
+}
