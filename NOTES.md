@@ -27,6 +27,7 @@
   file is reported, and that file's missing answers wait until it's mended. So do those of a link with a
   mistake in its target, and the missing answers and clashes of an entry with one in its name, or of
   anything below that. Blocks nest up to 1,000 deep.
+- Any tag may have blanks inside its braces, as in `{{ name }}` or `{{ end raw }}`.
 - A block's tag that's alone on its line takes the line with it. In `${{{name}}}`, the inner braces are the tag.
 - A name that expands to nothing, `.` or `..`, to over 255 bytes, or to one with a slash or a NUL, stops the
   run. So does one like `.partial-tree-of-x`, which is kept for unfinished saves.

@@ -24,7 +24,7 @@ type Ending = otherwise | end | end_of_text
 
 const opener = `{{`
 const closer = `}}`
-const raw_closer = `{{end raw}}`
+const braces = ascii_set(`{}`)
 const blanks = ascii_set(" \t\r")
 
 // Blocks are parsed and filled by recursion, which has to fit on the stack.
@@ -103,16 +103,11 @@ fn Parser.block(edit self, header: Header, depth: Int) -> Block {
 }
 
 fn Parser.raw_text(edit self) -> Text {
-  size = @source[@at..].find_bytes(raw_closer) else fail @mistake("this block has no {raw_closer}")
-  start = @at + size
-  @pass_tag(start, start + raw_closer.size, takes_line: true)
+  (start, end) = find_end_of_raw(@source, @at) else fail @mistake(`this block has no {{end raw}}`)
+  @pass_tag(start, end, takes_line: true)
 }
 
-// In a longer run of braces the last two open the tag, so that a shell's ${…} can hold one.
-fn Parser.next_opener(self) -> Int? {
-  first = @at + try @source[@at..].find_bytes(opener)
-  @source.skip(first, `{`) - opener.size
-}
+fn Parser.next_opener(self) -> Int? { find_opener(@source, @at) }
 
 // Reads the tag at `start`, and returns it after the text that led up to it.
 fn Parser.read_through_tag(edit self, start: Int, has_lines: Bool) -> (Text, Tag) {
@@ -148,6 +143,25 @@ fn Parser.advance_to(edit self, end: Int) -> Text {
 }
 
 fn Parser.mistake(self, reason: Str) -> Mistake { Mistake { line: @tag_line, reason } }
+
+// In a longer run of braces the last two open the tag, so that a shell's ${…} can hold one.
+fn find_opener(text: Str, from: Int) -> Int? {
+  first = from + try text[from..].find_bytes(opener)
+  text.skip(first, `{`) - opener.size
+}
+
+// Returns the span of the next {{end raw}}. Any other braces on the way are just text.
+fn find_end_of_raw(text: Str, from: Int) -> (Int, Int)? {
+  var at = from
+  loop {
+    start = try find_opener(text, at)
+    inside = start + opener.size
+    at = inside + try text[inside..].find_in(braces)
+    if text[at..].starts_with(closer) and text[inside..at].words().list() is ["end", "raw"] {
+      return (start, at + closer.size)
+    }
+  }
+}
 
 // If start..end has a line to itself, returns the span of that line and its ending.
 fn whole_line(text: Str, start: Int, end: Int) -> (Int, Int)? {

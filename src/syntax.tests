@@ -7,6 +7,8 @@ test "a malformed block is a mistake on its line" {
   block = each(
     `{{if a}}`,
     `{{raw}}{{end}}`,
+    `{{raw}}{{end raw}`,
+    `{{raw}}{{end raw x}}`,
     `{{end}}`,
     `{{else}}`,
     `{{if a}}{{else}}{{else}}{{end}}`,
