@@ -112,3 +112,8 @@ test "blanks inside a tag change nothing" (pieces: List<(Piece, Blanks?)>) {
 
   expect filled(loose.join("")) == filled(tight)
 }
+
+test "a block's tag takes the first line with it, after a byte-order mark too" {
+  lines = ["\u{feff}" + `{{if yes}}`, `<?xml version="1.0"?>`, `{{end}}`, ""]
+  expect filled(lines.join("\r\n")) == "\u{feff}" + `<?xml version="1.0"?>` + "\r\n"
+}
