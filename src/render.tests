@@ -117,3 +117,8 @@ test "a block's tag takes the first line with it, after a byte-order mark too" {
   lines = ["\u{feff}" + `{{if yes}}`, `<?xml version="1.0"?>`, `{{end}}`, ""]
   expect filled(lines.join("\r\n")) == "\u{feff}" + `<?xml version="1.0"?>` + "\r\n"
 }
+
+test "a byte-order mark is kept, and changes nothing else" (indent: Blanks?, pieces: List<Piece>) {
+  text = (indent?.text else "") + pieces.map(piece => piece.spelling.replace("~", "")).join("")
+  expect filled("\u{feff}{text}") == "\u{feff}{filled(text)}"
+}
