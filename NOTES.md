@@ -28,7 +28,8 @@
   mistake in its target, and the missing answers and clashes of an entry with one in its name, or of
   anything below that. Blocks nest up to 1,000 deep.
 - Any tag may have blanks inside its braces, as in `{{ name }}` or `{{ end raw }}`.
-- A block's tag that's alone on its line takes the line with it. In `${{{name}}}`, the inner braces are the tag.
+- A block's tag that's alone on its line takes the line with it, though a file's byte-order mark stays.
+- In `${{{name}}}`, the inner braces are the tag.
 - A name that expands to nothing, `.` or `..`, to over 255 bytes, or to one with a slash or a NUL, stops the
   run. So does one like `.partial-tree-of-x`, which is kept for unfinished saves.
 - Names clash if their bytes are equal. On a disk that ignores case, `a` and `A` are only found to clash

@@ -24,6 +24,7 @@ type Ending = otherwise | end | end_of_text
 
 const opener = `{{`
 const closer = `}}`
+const byte_order_mark = "\u{feff}"
 const braces = ascii_set(`{}`)
 const blanks = ascii_set(" \t\r")
 
@@ -165,9 +166,10 @@ fn find_end_of_raw(text: Str, from: Int) -> (Int, Int)? {
 
 // If start..end has a line to itself, returns the span of that line and its ending.
 fn whole_line(text: Str, start: Int, end: Int) -> (Int, Int)? {
+  first_line = if text.starts_with(byte_order_mark) { byte_order_mark.size } else { 0 }
   var from = start
-  while from > 0 and blanks.has(text[from - 1]) { from -= 1 }
-  if from > 0 and text[from - 1] != '\n' { return none }
+  while from > first_line and blanks.has(text[from - 1]) { from -= 1 }
+  if from > first_line and text[from - 1] != '\n' { return none }
 
   to = text.skip(end, blanks)
   if to == text.size { (from, to) } else if text[to] == '\n' { (from, to + 1) } else { none }
