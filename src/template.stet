@@ -53,6 +53,20 @@ pub fn read(top: io.Folder, real_path: Str) -> Template {
   // No mistake in a file's tags is passed over.
   claim if succeeds and result.problems.is_empty() { syntax.parse_text never failed }
 
+  // The template has all that was read at the top.
+  claim if succeeds {
+    any Reader.read_items(_, listed, folder_path, _) returned items {
+      listed.name == top.name and folder_path == "" and identical(items, result.items)
+    }
+  }
+
+  // The top keeps its permissions.
+  claim if succeeds {
+    any file_details.metadata_of<io.Folder>(asked) returned metadata {
+      asked.name == top.name and result.mode == (metadata.mode & 0o1777)
+    }
+  }
+
   var reader = Reader { real_path }
   items = reader.read_items(top, "", is_raw: false)
   Template { mode: mode_of(file_details.metadata_of(top)), items, problems: reader.problems }
@@ -77,7 +91,12 @@ spec fn was_read(item: Item, folder: io.Folder, folder_path: Str) -> Bool {
       and path == names.path_to(folder_path, name)
       and item.path == path
       and identical(item.kind, kind)
+      and if item.name is some(pattern) { was_parsed_from(pattern, name) }
   }
+}
+
+spec fn was_parsed_from(pattern: Pattern, name: Str) -> Bool {
+  any syntax.parse_name(given) returned parsed { given == name and identical(pattern, parsed) }
 }
 
 fn Reader.read_items(edit self, folder: io.Folder, folder_path: Str, is_raw: Bool) -> List<Item> {
@@ -93,7 +112,7 @@ fn Reader.read_items(edit self, folder: io.Folder, folder_path: Str, is_raw: Boo
     }
   }
 
-  // Each item is what was read at its own path.
+  // Each item is what was read at its own path, and its name is what the parser made of its own.
   claim if succeeds {
     every item in result { was_read(item, folder, folder_path) }
   }
@@ -155,6 +174,18 @@ fn Reader.read_kind(edit self, folder: io.Folder, name: Str, path: Str, is_raw: 
     if succeeds and io.holds(folder.name_of(name), contents) {
       is_left = is_binary(contents) or is_raw or not contents.contains(`{{`)
       if is_left { result is not :text(_, _) } else { result is not :verbatim(_, _) }
+    }
+  }
+
+  // Otherwise its nodes are what the parser made of the whole of it.
+  claim every contents: List<u8> {
+    if succeeds
+        and io.holds(folder.name_of(name), contents)
+        and @problems.is_empty()
+        and result is :text(_, nodes) {
+      any syntax.parse_text(text) returned parsed {
+        text.bytes == contents and identical(nodes, parsed)
+      }
     }
   }
 
