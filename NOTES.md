@@ -2,11 +2,24 @@
 
 ## Open questions
 - **Is a link that leads nowhere ever wanted?** SPEC.md asks that internal links be right. Today a link
-  has to lead to something in the new project, so one to a dropped branch stops the run. So does one to a
-  file that a later build would make, or to a place outside, such as /usr/bin/python3.
+  has to lead to something in the new project, so one to a dropped branch stops the run, unless another
+  entry has that name. So does one to a file that a later build would make, to a place outside, such as
+  /usr/bin/python3, or to the template by an absolute path that goes through a link.
 - **May an answer name several folders at once,** as `com/example/app` would? Today it can't: an answer
   fills part of one name.
 - **Do two folders with the same name clash, or merge?** SPEC.md says "entries", so they clash.
+- **Should text that isn't UTF-8 be filled in, or stop the run?** Today a Latin-1 `.properties` file or a
+  UTF-16 script is judged binary, so its `{{name}}` stays, with no warning. The other way round, a PDF that's
+  all ASCII is judged text, so a `{{name}}` in it is filled unless it's marked `{{raw}}`.
+- **Should the markers in a link's target count?** Today they're ignored. A link to `{{if tls}}site` leads to
+  `{{if not tls}}site` when tls is false, so one link serves both. And from inside two loops that both use
+  `x`, a link to `../../{{for x in a}}{{x}}` takes the inner `x`. Both could be refused instead.
+- **Does the top folder need its exact mode?** Today 711 becomes 700, 751 becomes 750, and the umask applies.
+  The library that saves the tree can't set it exactly, so that would take a chmod after the project appears.
+- **Should a mistake in a tag hold back missing answers and clashes?** SPEC.md has those reported together.
+  Today the ones in that file, or at and below that name, only show once the mistake is mended.
+- **Should a `.git` below the top be left out too?** Today it's copied, so a submodule's still points into
+  the template's history, which the project doesn't have.
 
 ## Rules that always hold
 1. No answer can put anything outside my new project, or make a link that leads out of it.
@@ -37,13 +50,17 @@
 - An absolute link to the template's real path, or below it, becomes the shortest relative one, so it stays
   in its own copy of a repeated folder. A target with `..` after a name, such as `a/../b`, is refused, since
   `a` might be a link.
-- Where a link leads is only checked once it has a name that doesn't clash.
+- Where a link leads is only checked once it has a name that doesn't clash. One that leads to nothing
+  isn't reported while the folder that it points into has an entry whose name or target has a problem.
+- A link whose target expands to over 4,095 bytes is only found during the save, and no project appears.
 - Modes are kept whatever the umask is, but the set-ID bits and a file's sticky bit are dropped, and a
   folder's owner always has full access.
 - The top folder's mode is the template's less the umask, and is never more open. The group and others get
   to read and enter it only if they can do both in the template, and can't write if that one is sticky.
-- Owners, times, attributes and hard links aren't kept. A pipe, a socket or a device stops the run.
+- Owners, times, attributes and hard links aren't kept. A pipe, a socket or a device stops the run, unless
+  it's in a dropped branch.
 - A `.git` at the top of the template is left out.
 - The project can't be inside the template, or take the place of an empty folder.
-- If a file that's copied as it is changes between planning and copying, the save fails.
+- If a file that's copied as it is changes between planning and copying, the save fails. A change that keeps
+  its size and its time isn't noticed.
 - A kill or a power loss can leave `.partial-tree-of-NAME` beside the project. The next save of it clears that.

@@ -36,10 +36,11 @@ The project mustn't exist yet, and the folder above it must. The exit code is 1 
 | `{{raw}}chart` | The text of this file, or of all those below this folder, is left alone |
 
 Those last three are *markers*. They start the name, have no `{{end}}`, and can be combined, as in
-`{{for s in services}}{{if s.public}}{{s.name}}`. A link's target is filled in as names are, so it can
-point at a template entry by its full name, markers and all.
+`{{for s in services}}{{if s.public}}{{s.name}}`. A link's target is filled in as the link's own name
+is, and any markers in it are ignored, so it can point at a template entry by its full name.
 
-A file is binary if it has a NUL or isn't UTF-8, and is then copied as it is. NOTES.md has the finer rules.
+A file is binary if it has a NUL or isn't UTF-8, and is then copied as it is. That includes text in Latin-1 or
+UTF-16, whose tags stay unfilled. NOTES.md has the finer rules.
 
 ## What's proved, and what's tested
 
@@ -49,6 +50,7 @@ What's said of a file's bytes supposes that nothing changes the file while it's 
 **Proved of reading** (src/template.stet):
 - Each name that a folder lists, apart from the top's `.git`, is kept, with its kind and its permissions.
 - A file is left as it is exactly if it's binary, has no `{{`, or is read as raw.
+- The parser is given the whole of each name, and of each other file, and what it makes of them is kept.
 - A mistake that the parser finds in a name, a target or a text always leaves a problem.
 
 **Proved of the plan** (src/expand.stet and src/plan.stet), given the tags as they were parsed:
@@ -56,8 +58,10 @@ What's said of a file's bytes supposes that nothing changes the file while it's 
 - Every link in it is relative, goes up no further than the project's top, and after that only goes down.
   Each link is checked for that as it's added, and the proof is that none gets around the check.
 - Each missing answer in a name, a marker, a text or a target is one of its problems, whatever else is
-  wrong, and no other answer is called missing. That leaves out dropped branches, and what's under an `if`
-  or a `for` whose own answer is missing or of the wrong kind. src/missing.stet has the definition.
+  wrong, and no other answer is called missing. That leaves out dropped branches, what's under an `if` or a
+  `for` whose own answer is missing or of the wrong kind, and markers in a link's target. It also leaves out
+  a text or a target with a mistake in its tags, and all of an entry with one in its name. src/missing.stet
+  has the definition.
 - If it has no problems, it has just the entries that the template and the answers call for, each with its
   path, its mode and its text or target. So none is lost, half filled or a stand-in, and a binary file is a
   copy of its own source. src/expected.stet has the definition.
@@ -69,6 +73,7 @@ What's said of a file's bytes supposes that nothing changes the file while it's 
 - It asks Stet's `file_trees` for one synced tree at the project's path, with no leave to replace anything.
 - It hands that library the plan's entries in order, with their paths, modes and targets, and nothing else,
   and only succeeds once it has handed over all of them.
+- It asks for a top folder that lets the group and others do nothing that the template's doesn't.
 - A file's bytes are its planned text, or else those of its own source, from the first to the last.
 
 The proofs stop there, and don't cover what the library and Linux do with what they're handed.
@@ -78,7 +83,8 @@ time and identity haven't changed since it was read. It's proved that no link ge
 the checks themselves are right is only tested, the first against the kernel (test/links.py).
 
 **Only tested:**
-- Parsing tags and answers, which files a `{{raw}}` marker covers, and making absolute links relative.
+- Parsing tags and answers, and which files a `{{raw}}` marker covers.
+- Reading a link's target, and making an absolute one relative.
 - That a valid template is accepted, that every clash is reported at once, and that each problem is printed.
 - That the disk ends up with the plan's files, bytes, modes and links. test/model.py checks this and the
   line above against a plain model, on random templates.
