@@ -453,3 +453,23 @@ test "a link that has the project's name isn't written through" with scenarios {
     expect names_in("empty").is_empty()
   })
 }
+
+// These are only right for the characters of Latin-1.
+fn latin1(text: Str) -> List<u8> { text.char_list().map(c => u8(Int(c))) }
+
+fn utf16(text: Str, is_big_endian: Bool) -> List<u8> {
+  units = [u16(0xfeff)] + latin1(text).map(byte => u16(byte))
+  units.flat_map(unit => if is_big_endian { unit.be_bytes() } else { unit.le_bytes() })
+}
+
+fn not_utf8(source: Str) -> Text {
+  "{source}: " + `has tags but isn't UTF-8, so save it as UTF-8 or mark it {{raw}} in its name`
+}
+
+test "tags in Latin-1 or UTF-16 stop the run" with scenarios {
+  properties = latin1(`greeting=Bienvenue à {{name}}`)
+  script = utf16(`Write-Host "{{name}}"`, is_big_endian: each(false, true))
+  with_files([("t/messages.properties", properties), ("t/setup.ps1", script)], () => {
+    expect_problems([not_utf8("messages.properties"), not_utf8("setup.ps1")])
+  })
+}
