@@ -47,6 +47,24 @@ pub spec fn is_parsed(kind: Kind) -> Bool {
 
 spec fn is_binary(contents: [u8]) -> Bool { contents.has(0) or not is_utf8(contents) }
 
+// Text that has tags, but in an encoding in which they can't be filled.
+spec fn has_unfillable_tags(contents: [u8]) -> Bool {
+  (not contents.has(0) and not is_utf8(contents) and contents.contains(`{{`))
+    or any at in 0..contents.size { is_utf16_opener(contents, at) }
+}
+
+// Whether there's a UTF-16 byte-order mark, and the two characters that start at `at` are {{.
+spec fn is_utf16_opener(contents: [u8], at: Int) -> Bool {
+  0 <= at <= contents.size - 4 and at % 2 == 0 and any low in 0..2 {
+    contents[low] == 0xff
+      and contents[1 - low] == 0xfe
+      and contents[at + low] == '{'
+      and contents[at + 1 - low] == 0
+      and contents[at + 2 + low] == '{'
+      and contents[at + 3 - low] == 0
+  }
+}
+
 pub fn read(top: io.Folder, real_path: Str) -> Template {
   claim never uses files except [files.read]
 
@@ -185,6 +203,21 @@ fn Reader.read_kind(edit self, folder: io.Folder, name: Str, path: Str, is_raw: 
         and result is :text(_, nodes) {
       any syntax.parse_text(text) returned parsed {
         text.bytes == contents and identical(nodes, parsed)
+      }
+    }
+  }
+
+  // A file whose tags can't be filled is one problem, unless it's raw. No other binary file is any.
+  claim every contents: List<u8> {
+    if succeeds
+        and io.holds(folder.name_of(name), contents)
+        and result is :text(_, _) | :verbatim(_, _) {
+      if has_unfillable_tags(contents) and not is_raw {
+        @problems.last() is some(added)
+          and added.source == path
+          and @problems == old @problems + [added]
+      } else if is_binary(contents) or is_raw {
+        @problems == old @problems
       }
     }
   }

@@ -16,6 +16,8 @@ MARKERS = [("if", "yes"), ("if", "no"), ("if not", "no"), ("for x in", "two"), (
 FILE_MODES = [0o644, 0o755, 0o400, 0o666, 0o710, 0o6755, 0o1644]
 FOLDER_MODES = [0o755, 0o700, 0o1777, 0o2770]
 BINARIES = [b"\0{{name}}\r\n", b"{{lost}}\xff", b"{{" + b" " * 9000 + b"\0"]
+UTF16_MARKS = {b"\xff\xfe": "utf-16-le", b"\xfe\xff": "utf-16-be"}
+NOT_UTF8 = "has tags but isn't UTF-8, so save it as UTF-8 or mark it {{raw}} in its name"
 
 # `name` is a list of nodes. So is a text's `body`, and each part of a link's.
 Item = collections.namedtuple("Item", "markers is_raw name kind mode body")
@@ -52,6 +54,15 @@ def random_nodes(keys, depth):
     return nodes
 
 
+def random_binary():
+    """Half are text in some encoding. U+7B00 and U+7B7B have a brace's byte in UTF-16, and aren't one."""
+    if rng.random() < 0.5:
+        return rng.choice(BINARIES) + rng.randbytes(4)
+    text = "é" + "".join(rng.choices(["{{name}}", "{", " " * 9000, "\u7b00", "\u7b7b", "\0"], k=rng.randrange(4)))
+    mark, encoding = rng.choice([*UTF16_MARKS.items(), (b"", "utf-16-le"), (b"", "latin-1")])
+    return mark + text.encode(encoding, "replace") + rng.choice([b"", b"{"])
+
+
 def random_item(keys, depth):
     markers = [random_header() for _ in range(rng.choice([0, 0, 1, 1, 2]))]
     keys = keys_under(markers, keys)
@@ -63,7 +74,7 @@ def random_item(keys, depth):
         ups = depth + (rng.random() < 0.1)
         body = [[".."]] * ups + [rng.choice([["anchor"], [random_fill(["top"])]])]
     else:
-        body = random_nodes(keys, 0) if kind == "text" else rng.choice(BINARIES) + rng.randbytes(4)
+        body = random_nodes(keys, 0) if kind == "text" else random_binary()
     mode = rng.choice(FOLDER_MODES if kind == "folder" else FILE_MODES)
     return Item(markers, rng.random() < 0.1, name, kind, mode, body)
 
@@ -112,6 +123,13 @@ def repetitions(header, answers):
     return [answers] if answers[key] == (word == "if") else []
 
 
+def has_unfillable_tags(binary):
+    encoding = UTF16_MARKS.get(binary[:2])
+    if encoding and "{{" in binary.decode(encoding, "replace"):
+        return True
+    return b"\0" not in binary and b"{{" in binary
+
+
 class Model:
     """Collects each problem as the template path that has it, and its message."""
 
@@ -152,6 +170,15 @@ class Model:
     def check_link(self, path, content, source):
         if content and content[0] == "link" and content[1].count("../") > path.count("/"):
             self.problems.add((source, f'the link to "{content[1]}" could lead out of the project'))
+
+    def check_encodings(self, items, source_folder=""):
+        """This goes through the template as it's written, so dropped branches count."""
+        for item in items:
+            source = source_folder + spell_name(item)
+            if item.kind == "folder" and not item.is_raw:
+                self.check_encodings(item.body, source + "/")
+            if item.kind == "binary" and not item.is_raw and has_unfillable_tags(item.body):
+                self.problems.add((source, NOT_UTF8))
 
     def expand(self, items, answers, tree, source_folder="", folder="", is_under_raw=False):
         for item in items:
@@ -201,6 +228,7 @@ def check(case):
     write_template(items, f"{case}/template")
     template = read_tree(f"{case}/template")
     model, tree = Model(), {}
+    model.check_encodings(items)
     model.expand(items, ANSWERS, tree)
 
     command = [os.environ["PROGRAM"], f"{case}/template", "answers", f"{case}/project"]
@@ -222,6 +250,7 @@ def check(case):
 with open("answers", "w") as answers_file:
     json.dump(ANSWERS, answers_file)
 
-# The cases have to include larger valid trees, missing answers, clashes and links that lead out.
+# The cases have to include larger valid trees, missing answers, clashes, links that lead out and
+# tags that can't be filled.
 outcomes = collections.Counter(word for case in range(1000) for word in check(str(case)))
-assert all(outcomes[word] >= 20 for word in ["valid", "there's", "expands", "the"]), outcomes
+assert all(outcomes[word] >= 20 for word in ["valid", "there's", "expands", "the", "has"]), outcomes
