@@ -8,9 +8,6 @@
 - **May an answer name several folders at once,** as `com/example/app` would? Today it can't: an answer
   fills part of one name.
 - **Do two folders with the same name clash, or merge?** SPEC.md says "entries", so they clash.
-- **Should text that isn't UTF-8 be filled in, or stop the run?** Today a Latin-1 `.properties` file or a
-  UTF-16 script is judged binary, so its `{{name}}` stays, with no warning. The other way round, a PDF that's
-  all ASCII is judged text, so a `{{name}}` in it is filled unless it's marked `{{raw}}`.
 - **Should the markers in a link's target count?** Today they're ignored. A link to `{{if tls}}site` leads to
   `{{if not tls}}site` when tls is false, so one link serves both. And from inside two loops that both use
   `x`, a link to `../../{{for x in a}}{{x}}` takes the inner `x`. Both could be refused instead.
@@ -25,9 +22,11 @@
 1. No answer can put anything outside my new project, or make a link that leads out of it.
 2. Two template entries that get the same name stop the run, and neither overwrites the other.
 3. If an answer is missing or a name clashes, nothing is written, and I hear of them all at once.
-4. A binary file arrives byte for byte.
+4. Every binary file that arrives does so byte for byte.
 5. My project appears whole or not at all, and never replaces something that was there.
 6. My scripts can still be run, and my links lead where they should.
+7. If a run succeeds, no text in another encoding with tags is in my project, unless I marked it `{{raw}}`.
+   README.md says which files those are.
 
 ## Other rules
 - Keys are letters, digits, `_`, `-` and anything beyond ASCII, joined by dots. A null is a missing answer,
@@ -40,6 +39,9 @@
   file is reported, and that file's missing answers wait until it's mended. So do those of a link with a
   mistake in its target, and the missing answers and clashes of an entry with one in its name, or of
   anything below that. Blocks nest up to 1,000 deep.
+- A file that's all UTF-8 with no NUL is text, even a PDF, so its tags are filled unless it's marked `{{raw}}`.
+- Text in another encoding with tags is one problem, however often it's repeated. Its name is still checked
+  for missing answers and clashes. A `{{raw}}…{{end raw}}` inside it doesn't count as a marker.
 - Any tag may have blanks inside its braces, as in `{{ name }}` or `{{ end raw }}`.
 - A block's tag that's alone on its line takes the line with it, though a file's byte-order mark stays.
 - In `${{{name}}}`, the inner braces are the tag.

@@ -39,8 +39,17 @@ Those last three are *markers*. They start the name, have no `{{end}}`, and can 
 `{{for s in services}}{{if s.public}}{{s.name}}`. A link's target is filled in as the link's own name
 is, and any markers in it are ignored, so it can point at a template entry by its full name.
 
-A file is binary if it has a NUL or isn't UTF-8, and is then copied as it is. That includes text in Latin-1 or
-UTF-16, whose tags stay unfilled. NOTES.md has the finer rules.
+Tags are only filled in *text*, which is a file that's all UTF-8 with no NUL. Any other file is *binary*, and
+nothing is converted. Two kinds of binary file are taken for text in another encoding with tags:
+- One that has no NUL and has `{{`, as a Latin-1 file with tags does.
+- One that starts with a UTF-16 byte-order mark, and has the characters `{{` in that encoding.
+
+Those stop the run, even in a dropped branch. Save such a file as UTF-8, or put a `{{raw}}` marker in its name or
+a folder's above it to have it copied. Every other binary file is copied byte for byte, with no warning. So
+**tags stay unfilled in UTF-16 that has no byte-order mark,** in UTF-32, and in any other file with a NUL, such
+as an image.
+
+NOTES.md has the finer rules.
 
 ## What's proved, and what's tested
 
@@ -50,6 +59,8 @@ What's said of a file's bytes supposes that nothing changes the file while it's 
 **Proved of reading** (src/template.stet):
 - Each name that a folder lists, apart from the top's `.git`, is kept, with its kind and its permissions.
 - A file is left as it is exactly if it's binary, has no `{{`, or is read as raw.
+- A file of the two kinds above leaves exactly one problem, under its path, unless it's read as raw. No
+  other binary file leaves any for what it holds.
 - The parser is given the whole of each name, and of each other file, and what it makes of them is kept.
 - A mistake that the parser finds in a name, a target or a text always leaves a problem.
 

@@ -10,6 +10,7 @@ pub type Fault =
   | wrong_type(key: Text, wanted: Text)
   | bad_name(Text, names.Flaw)
   | bad_syntax(Text)
+  | unfillable_tags
   | link_leaves(target: Text)
   | link_dangles(target: Text)
   | link_loops(target: Text)
@@ -23,6 +24,8 @@ pub fn Problem.text(self) -> Text {
     :wrong_type(key, wanted) => "the answer for {key} has to be {wanted}"
     :bad_name(name, flaw) => "the name \"{name}\" {flaw.text}"
     :bad_syntax(reason) => reason
+    :unfillable_tags =>
+      `has tags but isn't UTF-8, so save it as UTF-8 or mark it {{raw}} in its name`
     :link_leaves(target) => "the link to \"{target}\" could lead out of the project"
     :link_dangles(target) => "the link to \"{target}\" leads to nothing in the project"
     :link_loops(target) => "the link to \"{target}\" loops, or passes through too many links"

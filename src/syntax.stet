@@ -31,7 +31,7 @@ const blanks = ascii_set(" \t\r")
 // Blocks are parsed and filled by recursion, which has to fit on the stack.
 const max_nesting = 1000
 
-pub fn has_tags(text: Str) -> Bool { text.contains(opener) }
+pub fn has_tags(text: [u8]) -> Bool { text.contains(opener) }
 
 pub fn parse_text(text: Str) -> List<Node> {
   var parser = Parser { source: text }

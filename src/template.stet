@@ -245,29 +245,102 @@ fn Reader.parse_target(edit self, stored: [u8], path: Str) -> List<Step>? {
   steps
 }
 
-// A NUL this near the start saves reading the rest of a large binary file.
-const sniffed_bytes = 8192
-
 fn Reader.read_file(edit self, file: io.File, mode: Mode, path: Str) -> Kind {
+  // A file with a problem is still planned, so that a clash with it is found too.
   seen = file.stat()
-  head = file.read_exact(0, min(seen.size, sniffed_bytes)) else fail file.error(:changed)
-  if head.has(0) { return :verbatim(mode, seen) }
+  found = read_text_to_fill(file) catch UnfillableTags(_) {
+    @problems.push(Problem { source: path, fault: :unfillable_tags })
+    none
+  }
 
-  contents = file.read_all()
-  text = text_to_fill(contents) else return :verbatim(mode, seen)
+  text = found else return :verbatim(mode, seen)
   nodes = syntax.parse_text(text) catch mistake {
     @report(path, mistake, mistake.line)
-    List<Node>()  // The file is still planned, so that a clash with it is found too.
+    List<Node>()
   }
 
   :text(mode, nodes)
 }
 
-// Returns none for a file that's binary or has no tags.
-fn text_to_fill(contents: [u8]) -> Str? {
-  claim if contents.has(0) or contents.utf8() is none { result is none }
-  claim if result is some(text) { text.bytes == contents }
+type UnfillableTags {}
 
-  text = try contents.utf8()
-  if contents.has(0) or not syntax.has_tags(text) { none } else { text }
+// A NUL this near the start saves reading the rest of a large binary file.
+const sniffed_bytes = 8192
+
+// Returns none for a file that's to be copied as it is.
+fn read_text_to_fill(file: io.File) -> Text? {
+  size = file.size()
+  head = file.read_exact(0, min(size, sniffed_bytes)) else fail file.error(:changed)
+  if utf16_opener(head) is some(opener) and has_at_even_offset(file, size, opener) {
+    fail UnfillableTags {}
+  }
+
+  if head.has(0) { return none }
+
+  contents = file.read_all()
+  if contents.has(0) or not syntax.has_tags(contents) { return none }
+  contents.into_text() else fail UnfillableTags {}
+}
+
+// How {{ is spelled in a file that starts with a UTF-16 byte-order mark.
+fn utf16_opener(head: [u8]) -> [u8; 4]? {
+  match head {
+    [0xff, 0xfe, ..] => ['{', 0, '{', 0]
+    [0xfe, 0xff, ..] => [0, '{', 0, '{']
+    else => none
+  }
+}
+
+const searched_bytes = 64 * 1024
+
+spec fn is_at_even_offset(contents: [u8], at: Int, wanted: [u8; 4]) -> Bool {
+  0 <= at <= contents.size - 4 and at % 2 == 0 and contents[at..at + 4] == wanted
+}
+
+// Searches a chunk at a time, so that the file needn't fit in memory. The chunks overlap by one
+// pair of bytes, since what's wanted may lie across two of them.
+fn has_at_even_offset(file: io.File, size: Size, wanted: [u8; 4]) -> Bool {
+  claim every contents: List<u8> {
+    if succeeds and io.holds(file.name, contents) and contents.size == size {
+      result == any at in 0..size { is_at_even_offset(contents, at, wanted) }
+    }
+  }
+
+  var start = 0
+  while start < size {
+    invariant start >= 0 and start % 2 == 0
+    invariant every contents: List<u8> {
+      if io.holds(file.name, contents) and contents.size == size {
+        every at in 0..start { not is_at_even_offset(contents, at, wanted) }
+      }
+    }
+
+    chunk =
+      file.read_exact(start, min(size - start, searched_bytes + 2)) else fail file.error(:changed)
+    prove every contents: List<u8> {
+      if io.holds(file.name, contents) and contents.size == size {
+        every at in start..start + searched_bytes {
+          is_at_even_offset(contents, at, wanted) == is_at_even_offset(chunk, at - start, wanted)
+        }
+      }
+    }
+
+    for at in 0..chunk.size - 3 {
+      invariant every before in 0..at { not is_at_even_offset(chunk, before, wanted) }
+
+      if at % 2 == 0 and chunk[at..at + 4] == wanted {
+        prove every contents: List<u8> {
+          if io.holds(file.name, contents) and contents.size == size {
+            is_at_even_offset(contents, start + at, wanted)
+          }
+        }
+
+        return true
+      }
+    }
+
+    start += searched_bytes
+  }
+
+  false
 }

@@ -11,6 +11,7 @@ echo '{{name}}' > "t/$deep/file"
 yes 'hello, {{name}}' | head -n 500000 > t/text
 head -c 50000000 /dev/urandom > t/noise
 head -c 1000000 /dev/zero > t/zeros
+(printf '\377\376' && head -c 50000000 /dev/zero) > t/utf16
 echo "{\"name\": \"shop\", \"numbers\": [$(seq -s, 5000)]}" > answers
 
 "$PROGRAM" t answers app
@@ -21,3 +22,11 @@ echo "{\"name\": \"shop\", \"numbers\": [$(seq -s, 5000)]}" > answers
 yes 'hello, shop' | head -n 500000 | cmp - app/text
 cmp t/noise app/noise
 cmp t/zeros app/zeros
+cmp t/utf16 app/utf16
+
+# A tag at the very end of a large UTF-16 file is found.
+printf '{\0{\0' >> t/utf16
+code=0
+"$PROGRAM" t answers other 2> err || code=$?
+[ "$code" = 1 ]
+grep -qF "utf16: has tags but isn't UTF-8" err
