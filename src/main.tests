@@ -516,3 +516,43 @@ test "any other binary file is copied byte for byte" with scenarios {
     expect read_file_bytes("app/a") == contents
   })
 }
+
+test "a clone in the template comes without its history" with scenarios {
+  with_files(
+    [
+      ("t/README.md", `# {{name}}`),
+      ("t/vendor/lib/lib.c", "int x;\n"),
+      ("t/vendor/lib/.git/logs/HEAD", `Explain {{title}}`),
+      ("t/vendor/lib/.git/COMMIT_EDITMSG", `Use {{ in the docs`),
+    ],
+    () => {
+      expect run_command(command) == CommandResult {}
+      expect files_below("app")
+        == Map.of_pairs([("README.md", "# shop"), ("vendor/lib/lib.c", "int x;\n")])
+      expect names_in("app/vendor/lib") == ["lib.c"]
+    },
+  )
+}
+
+test "a submodule's .git is left out even if it's raw, and names like it are kept" with scenarios {
+  with_files(
+    [
+      ("t/.gitmodules", ""),
+      (`t/{{raw}}vendor/lib/.git`, "gitdir: ../../.git/modules/lib"),
+      (`t/{{raw}}vendor/lib/.gitignore`, "*.o"),
+      (`t/fixture/{{raw}}.git`, "kept"),
+    ],
+    () => {
+      expect run_command(command) == CommandResult {}
+      expect names_in("app") == [".gitmodules", "fixture", "vendor"]
+      expect names_in("app/vendor/lib") == [".gitignore"]
+      expect read_file("app/fixture/.git") == "kept"
+    },
+  )
+}
+
+test "what's beside a .git is reported, and what's in it isn't" with scenarios {
+  with_files([("t/sub/.git/HEAD", `{{`), ("t/sub/.github/ci.yml", `owner: {{owner}}`)], () => {
+    expect_problems(["sub/.github/ci.yml:1: there's no answer for owner"])
+  })
+}
