@@ -68,6 +68,12 @@ spec fn is_utf16_opener(contents: [u8], at: Int) -> Bool {
 pub fn read(top: io.Folder, real_path: Str) -> Template {
   claim never uses files except [files.read]
 
+  // Nothing named .git is looked at, entered or opened, at any depth.
+  claim before file_details.metadata_in(_, name) { name != ".git" }
+  claim before file_details.link_target_in(_, name) { name != ".git" }
+  claim before io.Folder.subfolder(_, name) { name != ".git" }
+  claim before io.Folder.open(_, name) { name != ".git" }
+
   // No mistake in a file's tags is passed over.
   claim if succeeds and result.problems.is_empty() { syntax.parse_text never failed }
 
@@ -100,7 +106,7 @@ fn Reader.report(edit self, source: Str, mistake: syntax.Mistake, line: Int? = n
 }
 
 spec fn paths_of(folder_path: Str, listing: [Text]) -> [[u8]] {
-  listing.map(name => names.path_to(folder_path, name)).filter(path => path != ".git")
+  listing.filter(name => name != ".git").map(name => names.path_to(folder_path, name))
 }
 
 spec fn was_read(item: Item, folder: io.Folder, folder_path: Str) -> Bool {
@@ -121,7 +127,7 @@ fn Reader.read_items(edit self, folder: io.Folder, folder_path: Str, is_raw: Boo
   claim if succeeds and @problems.is_empty() { (old @problems).is_empty() and are_parsed(result) }
   claim if succeeds and @problems.is_empty() { syntax.parse_text never failed }
 
-  // Each name in the folder becomes an item, apart from the top's .git.
+  // Each name in the folder becomes an item, apart from .git.
   claim if succeeds {
     any io.Folder.list_names(listed, below) returned found {
       listed.name == folder.name
@@ -170,6 +176,8 @@ spec fn is_read_from(kind: Kind, metadata: unix.Metadata) -> Bool {
 }
 
 fn Reader.read_kind(edit self, folder: io.Folder, name: Str, path: Str, is_raw: Bool) -> Kind {
+  proved require name != ".git"
+
   claim if succeeds and @problems.is_empty() { (old @problems).is_empty() and is_parsed(result) }
   claim if succeeds and @problems.is_empty() { syntax.parse_text never failed }
 

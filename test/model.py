@@ -67,6 +67,8 @@ def random_item(keys, depth):
     markers = [random_header() for _ in range(rng.choice([0, 0, 1, 1, 2]))]
     keys = keys_under(markers, keys)
     name = rng.choice([["a"], ["b"], [random_fill(keys)], [random_fill(keys), ".c"]])
+    if rng.random() < 0.2:
+        name = [rng.choice([".git", ".git", ".gitignore", "a.git", ".Git"])]
     kind = rng.choice(["text", "binary", "link"] + ["folder"] * (3 - depth))
     if kind == "folder":
         body = random_items(keys, depth + 1)
@@ -114,6 +116,12 @@ def write_template(items, folder):
             with open(path, "wb") as file:
                 file.write(item.body if item.kind == "binary" else spell(item.body).encode())
         os.chmod(path, item.mode)
+
+
+def without_git(items):
+    """Goes by the name in the template, so a .git with a marker stays."""
+    kept = [item for item in items if spell_name(item) != ".git"]
+    return [item._replace(body=without_git(item.body)) if item.kind == "folder" else item for item in kept]
 
 
 def repetitions(header, answers):
@@ -228,8 +236,9 @@ def check(case):
     write_template(items, f"{case}/template")
     template = read_tree(f"{case}/template")
     model, tree = Model(), {}
-    model.check_encodings(items)
-    model.expand(items, ANSWERS, tree)
+    wanted = without_git(items)
+    model.check_encodings(wanted)
+    model.expand(wanted, ANSWERS, tree)
 
     command = [os.environ["PROGRAM"], f"{case}/template", "answers", f"{case}/project"]
     run = subprocess.run(command, capture_output=True, text=True, umask=rng.choice([0, 0o022, 0o077]))
