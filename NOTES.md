@@ -15,8 +15,6 @@
   The library that saves the tree can't set it exactly, so that would take a chmod after the project appears.
 - **Should a mistake in a tag hold back missing answers and clashes?** SPEC.md has those reported together.
   Today the ones in that file, or at and below that name, only show once the mistake is mended.
-- **Should a `.git` below the top be left out too?** Today it's copied, so a submodule's still points into
-  the template's history, which the project doesn't have.
 
 ## Rules that always hold
 1. No answer can put anything outside my new project, or make a link that leads out of it.
@@ -27,6 +25,7 @@
 6. My scripts can still be run, and my links lead where they should.
 7. If a run succeeds, no text in another encoding with tags is in my project, unless I marked it `{{raw}}`.
    README.md says which files those are.
+8. Nothing named `.git` in my template reaches my project, or can stop the run by what it holds.
 
 ## Other rules
 - Keys are letters, digits, `_`, `-` and anything beyond ASCII, joined by dots. A null is a missing answer,
@@ -61,7 +60,8 @@
   to read and enter it only if they can do both in the template, and can't write if that one is sticky.
 - Owners, times, attributes and hard links aren't kept. A pipe, a socket or a device stops the run, unless
   it's in a dropped branch.
-- A `.git` at the top of the template is left out.
+- A `.git` of any kind is left out, and its folder is still made. A link into it leads to nothing, unless
+  another entry there expands to `.git`, as with a dropped branch.
 - The project can't be inside the template, or take the place of an empty folder.
 - If a file that's copied as it is changes between planning and copying, the save fails. A change that keeps
   its size and its time isn't noticed.

@@ -49,6 +49,9 @@ a folder's above it to have it copied. Every other binary file is copied byte fo
 **tags stay unfilled in UTF-16 that has no byte-order mark,** in UTF-32, and in any other file with a NUL, such
 as an image.
 
+Any entry whose name in the template is exactly `.git` is left out, at any depth and even below `{{raw}}`. To
+put a `.git` in the project, name it `{{raw}}.git`.
+
 NOTES.md has the finer rules.
 
 ## What's proved, and what's tested
@@ -57,7 +60,8 @@ A run reads the template, works out a *plan*, which is the list of what will be 
 What's said of a file's bytes supposes that nothing changes the file while it's read.
 
 **Proved of reading** (src/template.stet):
-- Each name that a folder lists, apart from the top's `.git`, is kept, with its kind and its permissions.
+- Each name that a folder lists, apart from `.git`, is kept, with its kind and its permissions.
+- Nothing named `.git`, at any depth, is kept, entered or opened.
 - A file is left as it is exactly if it's binary, has no `{{`, or is read as raw.
 - A file of the two kinds above leaves exactly one problem, under its path, unless it's read as raw. No
   other binary file leaves any for what it holds.

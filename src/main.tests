@@ -33,7 +33,7 @@ test "a tree is copied with its empty folders, but not the template's history" w
       on_disk(() => io.make_folders("t/logs"))
       expect run_command(command) == CommandResult {}
       expect names_in("app") == ["blank", "logs", "src"]
-      expect names_in("app/src") == [".git", "a"]
+      expect names_in("app/src") == ["a"]
       expect read_file("app/src/a") == "a\n"
       expect read_file("app/blank") == ""
     },
@@ -554,5 +554,21 @@ test "a submodule's .git is left out even if it's raw, and names like it are kep
 test "what's beside a .git is reported, and what's in it isn't" with scenarios {
   with_files([("t/sub/.git/HEAD", `{{`), ("t/sub/.github/ci.yml", `owner: {{owner}}`)], () => {
     expect_problems(["sub/.github/ci.yml:1: there's no answer for owner"])
+  })
+}
+
+test "a link into a .git leads to nothing" with scenarios {
+  target = each(".git/HEAD", "sub/.git", "sub/.git/HEAD")
+  with_files([("t/.git/HEAD", ""), ("t/sub/.git/HEAD", "")], () => {
+    add_link("link", target)
+    expect_problems(["link: the link to \"{target}\" leads to nothing in the project"])
+  })
+}
+
+test "a .git doesn't clash with a name that expands to it" with scenarios {
+  with_files([("t/sub/.git/HEAD", ""), (`t/sub/{{history}}`, "kept")], () => {
+    write_file("answers", `{"history": ".git"}`)
+    expect run_command(command) == CommandResult {}
+    expect read_file("app/sub/.git") == "kept"
   })
 }

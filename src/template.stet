@@ -147,9 +147,9 @@ fn Reader.read_items(edit self, folder: io.Folder, folder_path: Str, is_raw: Boo
     invariant items.map(item => item.path.bytes) == paths_of(folder_path, listing[..at])
     invariant every item in items { was_read(item, folder, folder_path) }
 
-    path = names.join(folder_path, name)
-    if path == ".git" { continue }  // This is the template's own history.
+    if name == ".git" { continue }  // This is the history of the template, or of a clone in it.
 
+    path = names.join(folder_path, name)
     parsed = @parse_name(name, path)
     kind = @read_kind(folder, name, path, is_raw or parsed?.is_raw == true)
     items.push(Item { path, name: parsed, kind })

@@ -46,6 +46,13 @@ for modes in 775:775 744:700 740:700 751:750 1777:755; do
   [ "$(stat -c %a "top-$modes")" = "${modes#*:}" ]
 done
 
+# A .git of any kind is left out, and its folder is still made.
+mkdir t/piped t/linked
+mkfifo t/piped/.git
+ln -s /etc t/linked/.git
+expect_exit 0 "$PROGRAM" t answers bare
+[ "$(find bare/piped bare/linked)" = "$(printf 'bare/piped\nbare/linked')" ]
+
 # A named pipe is refused without being opened, which would hang.
 mkfifo t/pipe
 expect_exit 1 "$PROGRAM" t answers other
