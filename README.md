@@ -62,6 +62,7 @@ What's said of a file's bytes supposes that nothing changes the file while it's 
 **Proved of reading** (src/template.stet):
 - Each name that a folder lists, apart from `.git`, is kept, with its kind and its permissions.
 - Nothing named `.git`, at any depth, is kept, entered or opened.
+- A file is read as raw exactly if the parser finds `{{raw}}` in its name, or in a folder's above it.
 - A file is left as it is exactly if it's binary, has no `{{`, or is read as raw.
 - A file of the two kinds above leaves exactly one problem, under its path, unless it's read as raw. No
   other binary file leaves any for what it holds.
@@ -80,6 +81,7 @@ What's said of a file's bytes supposes that nothing changes the file while it's 
 - If it has no problems, it has just the entries that the template and the answers call for, each with its
   path, its mode and its text or target. So none is lost, half filled or a stand-in, and a binary file is a
   copy of its own source. src/expected.stet has the definition.
+- If reading the template left a problem, it has one too.
 - If two entries expand to the same path, it has a problem, and no entry is ever replaced.
 
 **Proved of the save** (src/main.stet and src/save.stet):
@@ -98,7 +100,7 @@ time and identity haven't changed since it was read. It's proved that no link ge
 the checks themselves are right is only tested, the first against the kernel (test/links.py).
 
 **Only tested:**
-- Parsing tags and answers, and which files a `{{raw}}` marker covers.
+- Parsing tags, markers and answers.
 - Reading a link's target, and making an absolute one relative.
 - That a valid template is accepted, that every clash is reported at once, and that each problem is printed.
 - That the disk ends up with the plan's files, bytes, modes and links. test/model.py checks this and the

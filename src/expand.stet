@@ -24,6 +24,9 @@ pub fn plan_project(source: Template, given: Answers) -> Plan uses nothing {
     listing(result) == expected.of_items(source.items, "", given.scope())
   }
 
+  // A problem that was found in reading the template always stops the run.
+  claim if result.problems.is_empty() { source.problems.is_empty() }
+
   // Two entries that expand to the same path always stop the run.
   claim if expected.has_clash(expected.of_items(source.items, "", given.scope())) {
     not result.problems.is_empty()

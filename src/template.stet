@@ -9,7 +9,7 @@ import ./plan { Mode }
 import ./problems { Problem }
 import ./syntax { Node, Pattern }
 
-// `problems` are the mistakes in its tags, which are wrong whatever the answers are.
+// `problems` are the mistakes in its tags and encodings, which are wrong whatever the answers are.
 pub type Template {
   pub readonly mode: Mode,
   pub readonly items: List<Item>,
@@ -77,10 +77,16 @@ pub fn read(top: io.Folder, real_path: Str) -> Template {
   // No mistake in a file's tags is passed over.
   claim if succeeds and result.problems.is_empty() { syntax.parse_text never failed }
 
-  // The template has all that was read at the top.
+  // Nor is a file whose tags can't be filled.
+  claim if succeeds and result.problems.is_empty() { read_text_to_fill never failed }
+
+  // The template has all that was read at the top, which isn't raw.
   claim if succeeds {
-    any Reader.read_items(_, listed, folder_path, _) returned items {
-      listed.name == top.name and folder_path == "" and identical(items, result.items)
+    any Reader.read_items(_, listed, folder_path, is_raw) returned items {
+      listed.name == top.name
+        and folder_path == ""
+        and not is_raw
+        and identical(items, result.items)
     }
   }
 
@@ -109,12 +115,13 @@ spec fn paths_of(folder_path: Str, listing: [Text]) -> [[u8]] {
   listing.filter(name => name != ".git").map(name => names.path_to(folder_path, name))
 }
 
-spec fn was_read(item: Item, folder: io.Folder, folder_path: Str) -> Bool {
-  any Reader.read_kind(_, parent, name, path, _) returned kind {
+spec fn was_read(item: Item, folder: io.Folder, folder_path: Str, is_below_raw: Bool) -> Bool {
+  any Reader.read_kind(_, parent, name, path, is_raw) returned kind {
     parent.name == folder.name
       and path == names.path_to(folder_path, name)
       and item.path == path
       and identical(item.kind, kind)
+      and is_raw == (is_below_raw or (item.name is some(marked) and marked.is_raw))
       and if item.name is some(pattern) { was_parsed_from(pattern, name) }
   }
 }
@@ -126,6 +133,7 @@ spec fn was_parsed_from(pattern: Pattern, name: Str) -> Bool {
 fn Reader.read_items(edit self, folder: io.Folder, folder_path: Str, is_raw: Bool) -> List<Item> {
   claim if succeeds and @problems.is_empty() { (old @problems).is_empty() and are_parsed(result) }
   claim if succeeds and @problems.is_empty() { syntax.parse_text never failed }
+  claim if succeeds and @problems.is_empty() { read_text_to_fill never failed }
 
   // Each name in the folder becomes an item, apart from .git.
   claim if succeeds {
@@ -137,15 +145,16 @@ fn Reader.read_items(edit self, folder: io.Folder, folder_path: Str, is_raw: Boo
   }
 
   // Each item is what was read at its own path, and its name is what the parser made of its own.
+  // It's read as raw exactly if the folder is, or its own name has that marker.
   claim if succeeds {
-    every item in result { was_read(item, folder, folder_path) }
+    every item in result { was_read(item, folder, folder_path, is_raw) }
   }
 
   var items = List<Item>()
   listing = folder.list_names()
   for at, name in listing {
     invariant items.map(item => item.path.bytes) == paths_of(folder_path, listing[..at])
-    invariant every item in items { was_read(item, folder, folder_path) }
+    invariant every item in items { was_read(item, folder, folder_path, is_raw) }
 
     if name == ".git" { continue }  // This is the history of the template, or of a clone in it.
 
@@ -180,11 +189,12 @@ fn Reader.read_kind(edit self, folder: io.Folder, name: Str, path: Str, is_raw: 
 
   claim if succeeds and @problems.is_empty() { (old @problems).is_empty() and is_parsed(result) }
   claim if succeeds and @problems.is_empty() { syntax.parse_text never failed }
+  claim if succeeds and @problems.is_empty() { read_text_to_fill never failed }
 
-  // A folder keeps all that was read in it.
+  // A folder keeps all that was read in it, which is read as raw if the folder is.
   claim if succeeds and result is :folder(_, children) {
-    any Reader.read_items(_, _, folder_path, _) returned items {
-      folder_path == path and identical(items, children)
+    any Reader.read_items(_, _, folder_path, is_below_raw) returned items {
+      folder_path == path and is_below_raw == is_raw and identical(items, children)
     }
   }
 
