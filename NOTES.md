@@ -1,25 +1,13 @@
 # Notes
 
 ## Open questions
-- **Is a link that leads nowhere ever wanted?** SPEC.md asks that internal links be right. Today a link
-  has to lead to something in the new project, so one to a dropped branch stops the run, unless another
-  entry has that name. So does one to a file that a later build would make, to a place outside, such as
-  /usr/bin/python3, or to the template by an absolute path that goes through a link.
-- **May an answer name several folders at once,** as `com/example/app` would? Today it can't: an answer
-  fills part of one name.
-- **Do two folders with the same name clash, or merge?** SPEC.md says "entries", so they clash.
-- **Should the markers in a link's target count?** Today they're ignored. A link to `{{if tls}}site` leads to
-  `{{if not tls}}site` when tls is false, so one link serves both. And from inside two loops that both use
-  `x`, a link to `../../{{for x in a}}{{x}}` takes the inner `x`. Both could be refused instead.
-- **Does the top folder need its exact mode?** Today 711 becomes 700, 751 becomes 750, and the umask applies.
-  The library that saves the tree can't set it exactly, so that would take a chmod after the project appears.
-- **Should a mistake in a tag hold back missing answers and clashes?** SPEC.md has those reported together.
-  Today the ones in that file, or at and below that name, only show once the mistake is mended.
+None.
 
 ## Rules that always hold
 1. No answer can put anything outside my new project, or make a link that leads out of it.
 2. Two template entries that get the same name stop the run, and neither overwrites the other.
-3. If an answer is missing or a name clashes, nothing is written, and I hear of them all at once.
+3. If an answer is missing or a name clashes, nothing is written, and I hear of them all at once, apart from
+   those that a mistake in a tag holds back.
 4. Every binary file that arrives does so byte for byte.
 5. My project appears whole or not at all, and never replaces something that was there.
 6. My scripts can still be run, and my links lead where they should.
@@ -34,20 +22,28 @@
 - A condition's answer can't be left out, and has to be true or false unless it's compared with `==`.
 - A dropped branch needs no answers. So what's under an `if` or a `for` whose own answer is missing isn't
   asked for until that one is given.
-- Any `{{` that doesn't start a tag is a mistake, even in a dropped branch. Only the first mistake in a
+- Any `{{` that doesn't start a tag is a mistake, even in a dropped branch. Blocks nest up to 1,000 deep.
+- A mistake in a tag may hold back the problems of that file or below that name. Only the first mistake in a
   file is reported, and that file's missing answers wait until it's mended. So do those of a link with a
   mistake in its target, and the missing answers and clashes of an entry with one in its name, or of
-  anything below that. Blocks nest up to 1,000 deep.
+  anything below that.
 - A file that's all UTF-8 with no NUL is text, even a PDF, so its tags are filled unless it's marked `{{raw}}`.
 - Text in another encoding with tags is one problem, however often it's repeated. Its name is still checked
   for missing answers and clashes. A `{{raw}}…{{end raw}}` inside it doesn't count as a marker.
 - Any tag may have blanks inside its braces, as in `{{ name }}` or `{{ end raw }}`.
 - A block's tag that's alone on its line takes the line with it, though a file's byte-order mark stays.
 - In `${{{name}}}`, the inner braces are the tag.
+- An answer fills part of one name, so `com/example/app` can't name several folders.
 - A name that expands to nothing, `.` or `..`, to over 255 bytes, or to one with a slash or a NUL, stops the
   run. So does one like `.partial-tree-of-x`, which is kept for unfinished saves.
+- Two folders with the same name clash, and aren't merged.
 - Names clash if their bytes are equal. On a disk that ignores case, `a` and `A` are only found to clash
   during the save, and no project appears.
+- A link that leads to nothing, or outside the project, stops the run. That includes one to a dropped branch,
+  to a file that a later build would make, to /usr/bin/python3, or to the template by an absolute path that
+  goes through a link.
+- Markers in a link's target are ignored. So a link to `{{if tls}}site` leads to `{{if not tls}}site` when tls
+  is false. Where two loops around a link use the same word, the nearer one wins.
 - An absolute link to the template's real path, or below it, becomes the shortest relative one, so it stays
   in its own copy of a repeated folder. A target with `..` after a name, such as `a/../b`, is refused, since
   `a` might be a link.
@@ -56,8 +52,9 @@
 - A link whose target expands to over 4,095 bytes is only found during the save, and no project appears.
 - Modes are kept whatever the umask is, but the set-ID bits and a file's sticky bit are dropped, and a
   folder's owner always has full access.
-- The top folder's mode is the template's less the umask, and is never more open. The group and others get
-  to read and enter it only if they can do both in the template, and can't write if that one is sticky.
+- The top folder's mode needn't be exact, but is never more open than the template's. The umask applies. The
+  group and others get to read and enter it only if they can do both in the template, so 711 becomes 700,
+  and can't write if that one is sticky.
 - Owners, times, attributes and hard links aren't kept. A pipe, a socket or a device stops the run, unless
   it's in a dropped branch.
 - A `.git` of any kind is left out, and its folder is still made. A link into it leads to nothing, unless

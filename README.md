@@ -37,7 +37,9 @@ The project mustn't exist yet, and the folder above it must. The exit code is 1 
 
 Those last three are *markers*. They start the name, have no `{{end}}`, and can be combined, as in
 `{{for s in services}}{{if s.public}}{{s.name}}`. A link's target is filled in as the link's own name
-is, and any markers in it are ignored, so it can point at a template entry by its full name.
+is, and any markers in it are ignored, so it can point at a template entry by its full name. Where two
+loops around a link use the same word, the nearer one wins, even in the part of the target that spells the
+outer loop's folder. So give nested loops different words, as in `for site in sites` and `for app in apps`.
 
 Tags are only filled in *text*, which is a file that's all UTF-8 with no NUL. Any other file is *binary*, and
 nothing is converted. Two kinds of binary file are taken for text in another encoding with tags:

@@ -572,3 +572,30 @@ test "a .git doesn't clash with a name that expands to it" with scenarios {
     expect read_file("app/sub/.git") == "kept"
   })
 }
+
+test "a link to a dropped branch leads to another entry with that name" with scenarios {
+  with_files([(`t/{{if tls}}site`, "secure"), (`t/{{if not tls}}site`, "plain")], () => {
+    write_file("answers", `{"tls": false}`)
+    add_link("link", `{{if tls}}site`)
+    expect run_command(command) == CommandResult {}
+    expect on_disk(() => io.read_text("app/link")) == "plain"
+  })
+}
+
+test "in a link's target, the nearer of two loops with the same word wins" with scenarios {
+  outer = `{{for x in sites}}{{x}}`
+  inner = outer + `/{{for x in apps}}{{x}}`
+  with_files([("t/{inner}/run", "")], () => {
+    write_file("answers", `{"sites": ["admin", "shop"], "apps": ["admin"]}`)
+    add_link("{inner}/site", "../../{outer}")
+    expect run_command(command) == CommandResult {}
+    expect target_of("app/shop/admin/site") == "../../admin"
+  })
+}
+
+test "a PDF that's all UTF-8 is text" with scenarios {
+  with_files([("t/a.pdf", `%PDF-1.4 ({{name}})`)], () => {
+    expect run_command(command) == CommandResult {}
+    expect read_file("app/a.pdf") == "%PDF-1.4 (shop)"
+  })
+}
