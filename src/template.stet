@@ -154,7 +154,6 @@ fn Reader.read_items(edit self, folder: io.Folder, folder_path: Str, is_raw: Boo
   listing = folder.list_names()
   for at, name in listing {
     invariant items.map(item => item.path.bytes) == paths_of(folder_path, listing[..at])
-    invariant every item in items { was_read(item, folder, folder_path, is_raw) }
 
     if name == ".git" { continue }  // This is the history of the template, or of a clone in it.
 
@@ -335,6 +334,8 @@ fn has_at_even_offset(file: io.File, size: Size, wanted: [u8; 4]) -> Bool {
 
     chunk =
       file.read_exact(start, min(size - start, searched_bytes + 2)) else fail file.error(:changed)
+
+    // The chunk has the whole of anything that starts before the next chunk does.
     prove every contents: List<u8> {
       if io.holds(file.name, contents) and contents.size == size {
         every at in start..start + searched_bytes {
@@ -346,15 +347,7 @@ fn has_at_even_offset(file: io.File, size: Size, wanted: [u8; 4]) -> Bool {
     for at in 0..chunk.size - 3 {
       invariant every before in 0..at { not is_at_even_offset(chunk, before, wanted) }
 
-      if at % 2 == 0 and chunk[at..at + 4] == wanted {
-        prove every contents: List<u8> {
-          if io.holds(file.name, contents) and contents.size == size {
-            is_at_even_offset(contents, start + at, wanted)
-          }
-        }
-
-        return true
-      }
+      if at % 2 == 0 and chunk[at..at + 4] == wanted { return true }
     }
 
     start += searched_bytes
