@@ -286,6 +286,13 @@ const sniffed_bytes = 8192
 
 // Returns none for a file that's to be copied as it is.
 fn read_text_to_fill(file: io.File) -> Text? {
+  claim every contents: List<u8> {
+    if succeeds and io.holds(file.name, contents) {
+      not has_unfillable_tags(contents)
+        and if result is some(text) { not is_binary(contents) and text.bytes == contents }
+    }
+  }
+
   size = file.size()
   head = file.read_exact(0, min(size, sniffed_bytes)) else fail file.error(:changed)
   if utf16_opener(head) is some(opener) and has_at_even_offset(file, size, opener) {
