@@ -1,7 +1,8 @@
 # Notes
 
 ## Open questions
-None.
+- **Should a link into a `.git` be refused when another entry beside that expands to `.git`?** Today it leads
+  to the other entry, such as `{{raw}}.git`, as a link to a dropped branch does.
 
 ## Rules that always hold
 1. No answer can put anything outside my new project, or make a link that leads out of it.
@@ -39,9 +40,9 @@ None.
 - Two folders with the same name clash, and aren't merged.
 - Names clash if their bytes are equal. On a disk that ignores case, `a` and `A` are only found to clash
   during the save, and no project appears.
-- A link that leads to nothing, or outside the project, stops the run. That includes one to a dropped branch,
-  to a file that a later build would make, to /usr/bin/python3, or to the template by an absolute path that
-  goes through a link.
+- A link that leads to nothing, or outside the project, stops the run. That includes one to a dropped branch
+  whose name no other entry has, to a file that a later build would make, to /usr/bin/python3, or to the
+  template by an absolute path that goes through a link.
 - Markers in a link's target are ignored. So a link to `{{if tls}}site` leads to `{{if not tls}}site` when tls
   is false. Where two loops around a link use the same word, the nearer one wins.
 - An absolute link to the template's real path, or below it, becomes the shortest relative one, so it stays

@@ -63,11 +63,11 @@ What's said of a file's bytes supposes that nothing changes the file while it's 
 
 **Proved of reading** (src/template.stet):
 - Each name that a folder lists, apart from `.git`, is kept, with its kind and its permissions.
-- Nothing named `.git`, at any depth, is kept, entered or opened.
+- No entry named `.git`, at any depth, is kept or handed to the function that reads an entry.
 - A file is read as raw exactly if the parser finds `{{raw}}` in its name, or in a folder's above it.
 - A file is left as it is exactly if it's binary, has no `{{`, or is read as raw.
-- A file of the two kinds above leaves exactly one problem, under its path, unless it's read as raw. No
-  other binary file leaves any for what it holds.
+- The contents of a file of the two kinds above leave exactly one problem, under its path, unless it's read
+  as raw. Those of any other binary file leave none.
 - The parser is given the whole of each name, and of each other file, and what it makes of them is kept.
 - A mistake that the parser finds in a name, a target or a text always leaves a problem.
 
@@ -103,6 +103,7 @@ the checks themselves are right is only tested, the first against the kernel (te
 
 **Only tested:**
 - Parsing tags, markers and answers.
+- That nothing else looks inside a `.git`, and that a link into one leads to nothing.
 - Reading a link's target, and making an absolute one relative.
 - That a valid template is accepted, that every clash is reported at once, and that each problem is printed.
 - That the disk ends up with the plan's files, bytes, modes and links. test/model.py checks this and the
