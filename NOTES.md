@@ -1,8 +1,7 @@
 # Notes
 
 ## Open questions
-- **Should a link into a `.git` be refused when another entry beside that expands to `.git`?** Today it leads
-  to the other entry, such as `{{raw}}.git`, as a link to a dropped branch does.
+None.
 
 ## Rules that always hold
 1. No answer can put anything outside my new project, or make a link that leads out of it.
@@ -15,11 +14,22 @@
 7. If a run succeeds, no text in another encoding with tags is in my project, unless I marked it `{{raw}}`.
    README.md says which files those are.
 8. Nothing named `.git` in my template reaches my project, or can stop the run by what it holds.
+9. Whatever my answer is, JSON, sh or XML reads its quoted form back as exactly that answer, or the run stops.
+10. No form lets an answer out of my project, or hides a clash.
 
 ## Other rules
 - Keys are letters, digits, `_`, `-` and anything beyond ASCII, joined by dots. A null is a missing answer,
   and an answer that nothing uses is ignored.
-- An answer goes in as it was written, so 1.20 stays 1.20. It isn't escaped, and tags in it aren't expanded.
+- An answer without forms goes in as it was written, so 1.20 stays 1.20, and isn't escaped. Tags in an
+  answer, in a default or in what a form gives aren't expanded.
+- With a form after it, any word is a key, so `{{end | upper}}` and `{{raw | json}}` ask for answers.
+- An unknown, missing or misplaced form is a mistake in the tag, and so is a form in an `if` or a `for`.
+- A refusal names the answer and the first form that refused it. A missing answer is only reported as missing.
+- A default is text, with no escapes. It goes through the other forms, which can only refuse it when it's used.
+- A slash in a default doesn't split a link's target. It's part of one name, as a slash in an answer is.
+- Half a surrogate pair in an answer, such as `"\ud83d"`, is read as U+FFFD. It couldn't be read back, so every
+  spelling and quoting refuses that answer, and `json` refuses a list or an object that has one inside.
+- Names and targets are judged after their forms.
 - A condition's answer can't be left out, and has to be true or false unless it's compared with `==`.
 - A dropped branch needs no answers. So what's under an `if` or a `for` whose own answer is missing isn't
   asked for until that one is given.
@@ -58,8 +68,8 @@
   and can't write if that one is sticky.
 - Owners, times, attributes and hard links aren't kept. A pipe, a socket or a device stops the run, unless
   it's in a dropped branch.
-- A `.git` of any kind is left out, and its folder is still made. A link into it leads to nothing, unless
-  another entry there expands to `.git`, as with a dropped branch.
+- A `.git` of any kind is left out, and its folder is still made. A link into it leads to nothing. But if
+  another entry there expands to `.git`, such as `{{raw}}.git`, the link leads to that one.
 - The project can't be inside the template, or take the place of an empty folder.
 - If a file that's copied as it is changes between planning and copying, the save fails. A change that keeps
   its size and its time isn't noticed.
