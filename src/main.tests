@@ -599,3 +599,11 @@ test "a PDF that's all UTF-8 is text" with scenarios {
     expect read_file("app/a.pdf") == "%PDF-1.4 (shop)"
   })
 }
+
+test "a link into a .git leads to another entry that expands to .git" with scenarios {
+  with_files([("t/.git/HEAD", "history"), (`t/{{raw}}.git/HEAD`, "kept")], () => {
+    add_link("link", ".git/HEAD")
+    expect run_command(command) == CommandResult {}
+    expect on_disk(() => io.read_text("app/link")) == "kept"
+  })
+}
