@@ -1,6 +1,7 @@
 // Reads the file of answers, and looks up what a template asks for by a key such as `db.port`.
 import json { Tree }
 import scan
+import ./forms { Form }
 import ./problems { Fault }
 
 pub type Answers { tree: Tree }
@@ -114,6 +115,16 @@ pub fn Scope.text(self, key: Str) -> Text {
     :bool(flag) => "{flag}"
     else => fail Fault.wrong_type(found.label, "text, a number, true or false")
   }
+}
+
+// The same, for a placeholder that has forms.
+pub fn Scope.formed(self, key: Str, wanted: [Form]) -> Text {
+  require not wanted.is_empty()
+
+  claim every label: Text { (fails :missing_answer(label)) == @misses(key, label) }
+
+  found = @find(key)
+  forms.apply_all(wanted, found.value) catch refusal { fail Fault.refused(found.label, refusal) }
 }
 
 // Nothing but true and false will do, so that "no" or "false" can't switch a branch on.

@@ -607,3 +607,49 @@ test "a link into a .git leads to another entry that expands to .git" with scena
     expect on_disk(() => io.read_text("app/link")) == "kept"
   })
 }
+
+test "one answer is spelled in several ways, in names, text and targets" with scenarios {
+  path = `{{name | snake}}/{{name|pascal}}.txt`
+  text = `{{name | kebab}} {{ name | camel }} {{name | snake | upper}} {{other | snake}}`
+  with_files([("t/{path}", text)], () => {
+    write_file("answers", `{"name": "Order API", "other": "myHTTPServer2Go"}`)
+    add_link("link", path)
+    expect run_command(command) == CommandResult {}
+    expect read_file("app/order_api/OrderApi.txt")
+      == "order-api orderApi ORDER_API my_http_server2_go"
+    expect target_of("app/link") == "order_api/OrderApi.txt"
+  })
+}
+
+test "names that a form makes the same clash" with scenarios {
+  folder = `{{for s in services}}{{s.name | snake}}`
+  with_files([("t/{folder}/run.sh", "x")], () => {
+    write_file("answers", `{"services": [{"name": "Order-API"}, {"name": "order_api"}]}`)
+    expect_problems(["{folder}: expands to \"order_api\" more than once"])
+  })
+}
+
+test "a name is judged after its forms" with scenarios {
+  (folder, file) = (`{{for s in services}}{{s.name | kebab}}`, `{{up | lower}}`)
+  with_files([("t/{folder}/run.sh", "x"), ("t/{file}", "")], () => {
+    write_file("answers", `{"services": [{"name": "a/b"}, {"name": "Été"}], "up": "../X"}`)
+    expect_problems([
+      "{folder}: kebab can't take the answer for services[1].name, which has a character beyond ASCII",
+      "{file}: the name \"../x\" has a slash in it",
+    ])
+  })
+}
+
+test "refusals are reported with the other problems, and hide no clash" with scenarios {
+  text = [`{{name | upper}}`, `{{dashes | upper | pascal}}`, `{{lost | snake}}`].join("\n")
+  with_files([("t/shop", text), (`t/{{name | lower}}`, "")], () => {
+    write_file("answers", `{"name": "Shop", "dashes": "--", "list": []}`)
+    add_link("link", `{{list | kebab}}`)
+    expect_problems([
+      "link: kebab can't take the answer for list, which is a list or an object",
+      "shop:2: pascal can't take the answer for dashes, which has no letters or digits",
+      "shop:3: there's no answer for lost",
+      `{{name | lower}}: expands to "shop", and so does shop`,
+    ])
+  })
+}

@@ -1,4 +1,5 @@
 // What can be wrong with a template and its answers, and how each is worded for the user.
+import ./forms { Refusal }
 import ./names
 
 // `source` is a path in the template. `line` is none unless the fault is in that file's text.
@@ -8,6 +9,7 @@ pub type Fault =
   | clash(path: Text, other_source: Text)
   | missing_answer(key: Text)
   | wrong_type(key: Text, wanted: Text)
+  | refused(key: Text, Refusal)
   | bad_name(Text, names.Flaw)
   | bad_syntax(Text)
   | unfillable_tags
@@ -22,6 +24,8 @@ pub fn Problem.text(self) -> Text {
     :clash(path, other) => "expands to \"{path}\", and so does {other}"
     :missing_answer(key) => "there's no answer for {key}"
     :wrong_type(key, wanted) => "the answer for {key} has to be {wanted}"
+    :refused(key, Refusal { form, objection }) =>
+      "{form.name} can't take the answer for {key}, which {objection.text}"
     :bad_name(name, flaw) => "the name \"{name}\" {flaw.text}"
     :bad_syntax(reason) => reason
     :unfillable_tags =>

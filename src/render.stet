@@ -1,7 +1,7 @@
 // Fills in parsed text. An answer is only ever copied to the output, and never parsed for tags.
 import ./answers { Scope }
 import ./problems { Fault }
-import ./syntax { Block, Condition, Header, Node }
+import ./syntax { Block, Condition, Header, Node, Placeholder }
 
 // Each fault comes with its line. If there are any, the text is incomplete.
 pub data Rendered { text: Text = "", faults: List<(Int, Fault)> = [] }
@@ -25,11 +25,17 @@ pub spec fn key_of(header: Header) -> Text {
   }
 }
 
-// What some nodes stand for, leaving out each part whose answer is missing or of the wrong kind.
+// What a placeholder stands for, or none if its answer is missing, of the wrong kind or refused.
+spec fn filling(placeholder: Placeholder, scope: Scope) -> [u8]? {
+  if placeholder.forms.is_empty() { return scope.spelling(placeholder.key) }
+  if scope.formed(placeholder.key, placeholder.forms) returns text { text.bytes } else { none }
+}
+
+// What some nodes stand for, leaving out each part that can't be filled.
 pub spec fn text_of(nodes: [Node], scope: Scope) -> [u8] {
   nodes.flat_map(node => match node {
     :text(text) => text.bytes
-    :fill(key, _) => scope.spelling(key) else []
+    :fill(placeholder, _) => filling(placeholder, scope) else []
     :block(block) => text_of_block(block, scope)
   })
 }
@@ -48,12 +54,12 @@ spec fn text_for_each(nodes: [Node], scopes: [Scope]) -> [u8] {
   text_for_each(nodes, scopes[..scopes.size - 1]) + text_of(nodes, last)
 }
 
-// Whether each answer that some nodes need is there, and is of the right kind.
+// Whether each answer that some nodes need is there, is of the right kind and suits its forms.
 pub spec fn can_fill(nodes: [Node], scope: Scope) -> Bool {
   every node in nodes {
     match node {
       :text(_) => true
-      :fill(key, _) => scope.spelling(key) is not none
+      :fill(placeholder, _) => filling(placeholder, scope) is not none
       :block(block) => can_fill_block(block, scope)
     }
   }
@@ -73,7 +79,7 @@ pub spec fn text_misses(nodes: [Node], scope: Scope, line: Int, label: Str) -> B
   any node in nodes {
     match node {
       :text(_) => false
-      :fill(key, at) => at == line and scope.misses(key, label)
+      :fill(placeholder, at) => at == line and scope.misses(placeholder.key, label)
       :block(block) => block_misses(block, scope, line, label)
     }
   }
@@ -117,7 +123,9 @@ fn Rendered.add(edit self, nodes: [Node], scope: Scope) {
   for node in nodes {
     match node {
       :text(text) => @text.add(text)
-      :fill(key, line) => @text.add(scope.text(key)) catch fault { @faults.push((line, fault)) }
+      :fill(placeholder, line) => @text.add(fill(placeholder, scope)) catch fault {
+        @faults.push((line, fault))
+      }
       :block(block) => @add_block(block, scope)
     }
   }
@@ -134,6 +142,11 @@ fn Rendered.add_block(edit self, block: Block, scope: Scope) {
   scopes = repetitions(block.header, scope) catch fault { return @faults.push((block.line, fault)) }
   for inner in scopes { @add(block.body, inner) }
   if scopes.is_empty() { @add(block.otherwise, scope) }
+}
+
+fn fill(placeholder: Placeholder, scope: Scope) -> Text {
+  Placeholder { key, forms } = placeholder
+  if forms.is_empty() { scope.text(key) } else { scope.formed(key, forms) }
 }
 
 // Returns a scope for each time that what's under a header is used. An `if` has one or none.

@@ -1,6 +1,9 @@
 // Parses the tags in a template's names and text. README.md describes them.
+import ./forms { Form }
 
-pub type Node = text(Text) | fill(key: Text, line: Int) | block(Block)
+pub type Node = text(Text) | fill(Placeholder, line: Int) | block(Block)
+
+pub data Placeholder { key: Text, forms: List<Form> = [] }
 
 // `header` decides how many times `body` is used, and `otherwise` is used if that's never.
 pub data Block { header: Header, line: Int, body: List<Node>, otherwise: List<Node> }
@@ -17,7 +20,7 @@ pub data Pattern { markers: List<Header> = [], is_raw: Bool = false, nodes: List
 
 pub data Mistake { line: Int, reason: Text }
 
-type Tag = fill(key: Text) | open(Header) | otherwise | end | raw
+type Tag = fill(Placeholder) | open(Header) | otherwise | end | raw
 
 // What a run of nodes stopped at.
 type Ending = otherwise | end | end_of_text
@@ -49,7 +52,7 @@ pub fn parse_name(name: Str) -> Pattern {
     (before, tag) = parser.read_through_tag(start, has_lines: false)
     if not before.is_empty() { pattern.nodes.push(:text(before)) }
     match tag {
-      :fill(key) => pattern.nodes.push(:fill(key, parser.tag_line))
+      :fill(placeholder) => pattern.nodes.push(:fill(placeholder, parser.tag_line))
       :otherwise | :end => fail parser.mistake(`a name can't have {{else}} or {{end}}`)
       _ if not pattern.nodes.is_empty() => fail parser.mistake("a marker has to start the name")
       :open(header) => pattern.markers.push(header)
@@ -75,7 +78,7 @@ fn Parser.nodes(edit self, depth: Int) -> (List<Node>, Ending) {
     (before, tag) = @read_through_tag(start, has_lines: true)
     if not before.is_empty() { nodes.push(:text(before)) }
     match tag {
-      :fill(key) => nodes.push(:fill(key, @tag_line))
+      :fill(placeholder) => nodes.push(:fill(placeholder, @tag_line))
       :open(header) => nodes.push(:block(@block(header, depth + 1)))
       :raw => nodes.push(:text(@raw_text()))
       :otherwise => return (nodes, :otherwise)
@@ -176,6 +179,11 @@ fn whole_line(text: Str, start: Int, end: Int) -> (Int, Int)? {
 }
 
 fn parse_tag(inside: Str) -> Tag? {
+  // Nothing but a placeholder has forms, so here even a word such as `end` is a key.
+  if inside.cut('|') is (first, some(rest)) and is_key(first.trim()) {
+    return :fill(try parse_forms(first.trim(), rest))
+  }
+
   (head, compared) = inside.cut_text("==")
   equals: Text? = if compared is some(quoted) { try unquote(quoted.trim()) } else { none }
   match head.words().list() {
@@ -186,9 +194,16 @@ fn parse_tag(inside: Str) -> Tag? {
     ["else"] => :otherwise
     ["end"] => :end
     ["raw"] => :raw
-    [key] if is_key(key) => :fill(key)
+    [key] if is_key(key) => :fill(Placeholder { key })
     else => none
   }
+}
+
+// `written` is all that follows the key and its bar.
+fn parse_forms(key: Str, written: Str) -> Placeholder? {
+  var placeholder = Placeholder { key }
+  for name in written.split('|') { placeholder.forms.push(try Form.from_name(name.trim())) }
+  placeholder
 }
 
 fn unquote(quoted: Str) -> Str? {

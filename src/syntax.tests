@@ -47,3 +47,39 @@ test "a name has markers only at its start, and no blocks" {
 }
 
 expect parse_name(`{{raw}} `).nodes == [:text(" ")]
+
+test "blanks around a form's bar are optional" {
+  tag = each(
+    `{{a.b|snake|upper}}`,
+    `{{ a.b | snake | upper }}`,
+    `{{a.b` + "\t|snake\n" + `| upper}}`,
+  )
+  expect parse_name(tag).nodes[0] == :fill(Placeholder { key: "a.b", forms: [:snake, :upper] }, 1)
+}
+
+test "with a form, any word is a key" {
+  key = each("end", "else", "raw", "if", "for", "snake", "größe")
+  expect parse_text(`{{` + key + `|upper}}`)[0] == :fill(Placeholder { key, forms: [:upper] }, 1)
+}
+
+test "an unknown or missing form is a mistake, and so is a form in an if or a for" {
+  tag = each(
+    `{{a | shout}}`,
+    `{{a | Snake}}`,
+    `{{a |}}`,
+    `{{a || snake}}`,
+    `{{a | snake |}}`,
+    `{{a | snake upper}}`,
+    `{{| snake}}`,
+    `{{a | snake == "b"}}`,
+    `{{if a | lower}}{{end}}`,
+    `{{if a | lower == "b"}}{{end}}`,
+    `{{if a == "b" | lower}}{{end}}`,
+    `{{for x in a | lower}}{{end}}`,
+    `{{for x | lower in a}}{{end}}`,
+  )
+  expect parse_text("one\n{tag}\n") fails Mistake { line: 2, .. }
+}
+
+expect parse_name(`{{if a=="b | snake"}}`).markers
+  == [:when(Condition { key: "a", equals: "b | snake", is_negated: false })]
