@@ -1,14 +1,26 @@
-// Spells an answer for where it goes, as in {{name | snake | upper}}. README.md describes the
-// forms.
+// Spells and quotes an answer for where it goes, as in {{name | snake | upper}}. README.md
+// describes the forms.
 import json { Tree }
 
-pub type Form = snake | kebab | camel | pascal | upper | lower
+pub table Form | is_quoting: Bool {
+  snake        | false
+  kebab        | false
+  camel        | false
+  pascal       | false
+  upper        | false
+  lower        | false
+  json         | true
+  shell        | true
+  xml          | true
+}
 
 // What a form can have against an answer.
 pub table Objection | text: Str {
   list_or_object    | "is a list or an object"
   beyond_ascii      | "has a character beyond ASCII"
   no_words          | "has no letters or digits"
+  nul               | "has a NUL in it"
+  not_xml           | "has a character that XML doesn't allow"
 }
 
 pub data Refusal { form: Form, objection: Objection }
@@ -27,6 +39,7 @@ pub fn apply_all(forms: [Form], answer: Tree) -> Text {
 fn Form.apply_to_answer(self, answer: Tree) -> Text {
   match answer {
     :text(text) => @apply(text)
+    _ if self is :json => answer.json()
     :number(number) => @apply(number.source)
     :bool(flag) => @apply("{flag}")
     else => fail @refusal(:list_or_object)
@@ -34,13 +47,42 @@ fn Form.apply_to_answer(self, answer: Tree) -> Text {
 }
 
 fn Form.apply(self, text: Str) -> Text {
-  if not text.is_ascii() { fail @refusal(:beyond_ascii) }
+  if not @is_quoting and not text.is_ascii() { fail @refusal(:beyond_ascii) }
 
   match self {
     :snake | :kebab | :camel | :pascal => @respell(text)
     :upper => text.upper_ascii()
     :lower => text.lower_ascii()
+    :json => json.quote(text)
+    :shell => quote_for_shell(text)
+    :xml => quote_for_xml(text)
   }
+}
+
+fn quote_for_shell(text: Str) -> Text {
+  if text.has(0) { fail Form.shell.refusal(:nul) }
+
+  "'" + text.replace("'", `'\''`) + "'"
+}
+
+fn quote_for_xml(text: Str) -> Text {
+  var output = ""
+  for c in text.chars {
+    match c {
+      '&' => output.add("&amp;")
+      '<' => output.add("&lt;")
+      '>' => output.add("&gt;")
+      '"' => output.add("&quot;")
+      '\'' => output.add("&apos;")
+      '\t' => output.add("&#9;")
+      '\n' => output.add("&#10;")
+      '\r' => output.add("&#13;")
+      '\u{0}'..='\u{1f}' | '\u{fffe}' | '\u{ffff}' => fail Form.xml.refusal(:not_xml)
+      else => output.push_char(c)
+    }
+  }
+
+  output
 }
 
 // Writes the words of `text`, and drops what's between them.

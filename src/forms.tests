@@ -1,4 +1,6 @@
-fn applied(forms: [Form], written: Str) -> Text { apply_all(forms, json.parse(written).tree()) }
+fn applied(forms: [Form], written: Str) -> Text {
+  apply_all(forms, json.parse(written).tree() catch e { panic("{e}") })
+}
 
 test "each spelling of a name can be made from any other" {
   name = each("order-api", "order_api", "OrderApi", "orderAPI", "ORDER_API", " Order / API! ")
@@ -47,4 +49,43 @@ test "numbers and flags are spelled as they were written" {
 test "forms apply from left to right" {
   expect applied([:snake, :upper], `"orderApi"`) == "ORDER_API"
   expect applied([:upper, :snake], `"orderApi"`) == "orderapi"
+}
+
+expect Form.json.apply("\"a\\b\"\n\u{0}\u{1f}") == `"\"a\\b\"\n\u0000\u001f"`
+expect Form.shell.apply(`it's $HOME`) == `'it'\''s $HOME'`
+expect Form.shell.apply("") == "''"
+expect Form.xml.apply("&<>\"'\t\n\r&lt;") == "&amp;&lt;&gt;&quot;&apos;&#9;&#10;&#13;&amp;lt;"
+
+test "a quoting leaves every other character as it is" {
+  text = "a /é\u{7f}\u{85}\u{2028}\u{feff}\u{fffd}\u{1fffe}😀"
+  expect Form.json.apply(text) == "\"{text}\""
+  expect applied([:json], "[\"{text}\"]") == "[\"{text}\"]"
+  expect Form.shell.apply(text) == "'{text}'"
+  expect Form.xml.apply(text) == text
+}
+
+expect Form.shell.apply("a\u{0}") fails Refusal { objection: :nul, .. }
+
+test "xml refuses what XML can't hold" {
+  c = each("\u{0}", "\u{8}", "\u{b}", "\u{c}", "\u{e}", "\u{1f}", "\u{fffe}", "\u{ffff}")
+  expect Form.xml.apply("a{c}") fails Refusal { objection: :not_xml, .. }
+}
+
+test "json writes any answer whole, in order and without blanks" {
+  written = each("1.20", "-0", "1E+5", "false", `["a b", 1.20, null]`, `{"z": {}, "a\"": [null]}`)
+  expect applied([:json], written) == written.replace(", ", ",").replace(": ", ":")
+}
+
+test "no other form takes a list or an object" {
+  form = each(Form.all)
+  if form is not :json {
+    expect applied([form, :json], each("[]", `{"a": 1}`)) fails refusal
+      and refusal == Refusal { form, objection: :list_or_object }
+  }
+}
+
+test "every form gives text" {
+  expect applied([each(Form.lower, :json, :xml), :json], "8080") == `"8080"`
+  expect applied([:shell], "true") == "'true'"
+  expect applied([:json, :shell], `["it's\u0000"]`) == `'["it'\''s\u0000"]'`
 }

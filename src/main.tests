@@ -653,3 +653,38 @@ test "refusals are reported with the other problems, and hide no clash" with sce
     ])
   })
 }
+
+test "an answer is quoted for JSON, sh and XML" with scenarios {
+  with_files(
+    [
+      (
+        "t/package.json",
+        `{"description": {{description | json}}, "keywords": {{keywords | json}}}`,
+      ),
+      ("t/run.sh", `echo {{description | shell}}`),
+      ("t/pom.xml", `<d>{{description | xml}}</d>`),
+    ],
+    () => {
+      write_file(
+        "answers",
+        `{"description": "Say \"hi\" \\ it's <ok>", "keywords": ["a", 1.20, null, {"z": true, "b": "é"}]}`,
+      )
+      expect run_command(command) == CommandResult {}
+      expect read_file("app/package.json")
+        == `{"description": "Say \"hi\" \\ it's <ok>", "keywords": ["a",1.20,null,{"z":true,"b":"é"}]}`
+      expect read_file("app/run.sh") == `echo 'Say "hi" \ it'\''s <ok>'`
+      expect read_file("app/pom.xml") == `<d>Say &quot;hi&quot; \ it&apos;s &lt;ok&gt;</d>`
+    },
+  )
+}
+
+test "a bad form is a mistake, even in a dropped branch" with scenarios {
+  text = "FROM x\n" + `LABEL n={{name | json | upper}}`
+  with_files([(`t/{{if docker}}Dockerfile`, text), (`t/{{if docker}}{{name | shout}}`, "")], () => {
+    write_file("answers", `{"name": "shop", "docker": false}`)
+    expect_problems([
+      `{{if docker}}Dockerfile:2: {{name | json | upper}} has upper after json, where only a quoting can go`,
+      `{{if docker}}{{name | shout}}: {{name | shout}} has an unknown or missing form`,
+    ])
+  })
+}

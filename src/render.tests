@@ -122,3 +122,5 @@ test "a byte-order mark is kept, and changes nothing else" (indent: Blanks?, pie
   text = (indent?.text else "") + pieces.map(piece => piece.spelling.replace("~", "")).join("")
   expect filled("\u{feff}{text}") == "\u{feff}{filled(text)}"
 }
+
+expect filled(`{{sly | xml}} {{sly | lower}}`) == `{{name}} {{name}}`

@@ -22,6 +22,9 @@ pub data Mistake { line: Int, reason: Text }
 
 type Tag = fill(Placeholder) | open(Header) | otherwise | end | raw
 
+// What's wrong with a placeholder's forms, worded to follow the tag.
+type BadForms { reason: Text }
+
 // What a run of nodes stopped at.
 type Ending = otherwise | end | end_of_text
 
@@ -119,7 +122,8 @@ fn Parser.read_through_tag(edit self, start: Int, has_lines: Bool) -> (Text, Tag
   size = @source[start..].find_bytes(closer) else fail @mistake(`this {{ has no }}`)
   end = start + size + closer.size
   inside = @source[start + opener.size..start + size]
-  tag = parse_tag(inside) else fail @mistake("{opener}{inside.first_bytes(60)}{closer} isn't a tag")
+  parsed = parse_tag(inside) catch bad { fail @mistake("{shown(inside)} {bad.reason}") }
+  tag = parsed else fail @mistake("{shown(inside)} isn't a tag")
 
   (@pass_tag(start, end, takes_line: has_lines and tag is not :fill(_)), tag)
 }
@@ -147,6 +151,8 @@ fn Parser.advance_to(edit self, end: Int) -> Text {
 }
 
 fn Parser.mistake(self, reason: Str) -> Mistake { Mistake { line: @tag_line, reason } }
+
+fn shown(inside: Str) -> Text { "{opener}{inside.first_bytes(60)}{closer}" }
 
 // In a longer run of braces the last two open the tag, so that a shell's ${…} can hold one.
 fn find_opener(text: Str, from: Int) -> Int? {
@@ -181,7 +187,7 @@ fn whole_line(text: Str, start: Int, end: Int) -> (Int, Int)? {
 fn parse_tag(inside: Str) -> Tag? {
   // Nothing but a placeholder has forms, so here even a word such as `end` is a key.
   if inside.cut('|') is (first, some(rest)) and is_key(first.trim()) {
-    return :fill(try parse_forms(first.trim(), rest))
+    return :fill(parse_forms(first.trim(), rest))
   }
 
   (head, compared) = inside.cut_text("==")
@@ -200,9 +206,18 @@ fn parse_tag(inside: Str) -> Tag? {
 }
 
 // `written` is all that follows the key and its bar.
-fn parse_forms(key: Str, written: Str) -> Placeholder? {
+fn parse_forms(key: Str, written: Str) -> Placeholder {
   var placeholder = Placeholder { key }
-  for name in written.split('|') { placeholder.forms.push(try Form.from_name(name.trim())) }
+  for name in written.split('|') {
+    form = Form.from_name(name.trim())
+      else fail BadForms { reason: "has an unknown or missing form" }
+    if placeholder.forms.last() is some(before) and before.is_quoting and not form.is_quoting {
+      fail BadForms { reason: "has {form.name} after {before.name}, where only a quoting can go" }
+    }
+
+    placeholder.forms.push(form)
+  }
+
   placeholder
 }
 
