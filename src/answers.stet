@@ -1,10 +1,12 @@
 // Reads the file of answers, and looks up what a template asks for by a key such as `db.port`.
 import json { Tree }
 import scan
-import ./forms { Form }
+import ./forms { Form, Refusal }
 import ./problems { Fault }
 
-pub type Answers { tree: Tree }
+// Half a surrogate pair, such as "\ud83d", is U+FFFD in `tree`. `garbled` has the label of each
+// answer that has one, and of each list and object around it.
+pub type Answers { tree: Tree, garbled: Set<Text> }
 
 pub data Malformed { reason: Text }
 
@@ -18,14 +20,42 @@ pub fn parse(contents: Str) -> Answers {
     fail Malformed { reason: "the answers have to be a JSON object" }
   }
 
-  Answers { tree }
+  var garbled = Set<Text>()
+  if json.has_lone_surrogate(contents) {
+    add_garbled_members(edit garbled, "", contents.trim_prefix("\u{feff}").trim())
+  }
+
+  Answers { tree, garbled }
+}
+
+// These take a value as it's written in the file.
+fn add_garbled(edit labels: Set<Text>, label: Str, value: Str) {
+  if not json.has_lone_surrogate(value) { return }
+
+  labels.add(label)
+  if value.starts_with(`{`) { add_garbled_members(edit labels, "{label}.", value) }
+  if value.starts_with("[") {
+    var items = json.Parts.of(value), index = 0
+    while items.next_item() is some(item) {
+      add_garbled(edit labels, "{label}[{index}]", item)
+      index += 1
+    }
+  }
+}
+
+fn add_garbled_members(edit labels: Set<Text>, prefix: Str, object: Str) {
+  var members = json.Parts.of(object)
+  while members.next_member() is some((name, value)) {
+    // No key can ask for a name such as a.b or a[0], and its label would be another answer's.
+    if not name.has('.') and not name.has('[') { add_garbled(edit labels, "{prefix}{name}", value) }
+  }
 }
 
 // The answers as they're seen from one place in a template. `items` has the current item of each
 // `for` around that place, which hides any answer with the same name.
-pub type Scope { top: read Tree, items: List<(Text, Found)> = [] }
+pub type Scope { top: read Tree, garbled: read Set<Text>, items: List<(Text, Found)> = [] }
 
-pub fn Answers.scope(self) -> Scope { Scope { top: @tree } }
+pub fn Answers.scope(self) -> Scope { Scope { top: @tree, garbled: @garbled } }
 
 // `label` says where the value is in the file of answers, as in services[2].port.
 type Found { label: Text, value: read Tree }
@@ -124,6 +154,10 @@ pub fn Scope.formed(self, key: Str, wanted: [Form]) -> Text {
   claim every label: Text { (fails :missing_answer(label)) == @misses(key, label) }
 
   found = @find(key)
+  if @garbled.has(found.label) {
+    fail Fault.refused(found.label, Refusal { form: wanted[0], objection: :half_surrogate })
+  }
+
   forms.apply_all(wanted, found.value) catch refusal { fail Fault.refused(found.label, refusal) }
 }
 
@@ -143,6 +177,7 @@ pub spec fn Scope.is_within(self, outer: Scope, name: Str, value: Tree) -> Bool 
     and identical(item.value, value)
     and identical(@items[..@items.size - 1], outer.items)
     and identical(@top, outer.top)
+    and identical(@garbled, outer.garbled)
 }
 
 // Returns a scope for each item of a list, in which `name` is that item.

@@ -21,3 +21,10 @@ test "a list or an object can't fill a placeholder" {
 test "anything but one JSON object is refused, as is a question that's answered twice" {
   expect parse(each("", "[]", "name = shop", `{"a": 1, "a": 2}`)) fails Malformed { .. }
 }
+
+test "just the answers with half a surrogate pair are garbled, and what's around them" {
+  written = ` { "a" : [ "\ufffd" , { "b" : "x\ud83d" , "c" : "\ud83d\ude00" } ] , "d" : "\\ud83d" ,`
+    + `"\u0065": {"\udc00": 1}, "f": {"g": ["ok"], "g[0]": "\ud800"}, "f.g": "\ud800" } `
+  given = parse(each("", "\u{feff}") + written.replace(" ", each("", " ", "\r\n\t")))
+  expect given.garbled == Set.of<Text>(["a", "a[1]", "a[1].b", "e", "f"])
+}

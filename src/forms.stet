@@ -21,6 +21,7 @@ pub table Objection | text: Str {
   no_words          | "has no letters or digits"
   nul               | "has a NUL in it"
   not_xml           | "has a character that XML doesn't allow"
+  half_surrogate    | "has half a surrogate pair"
 }
 
 pub data Refusal { form: Form, objection: Objection }

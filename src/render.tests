@@ -1,3 +1,5 @@
+import ./forms
+
 const sample = `{"name": "shop", "sly": "{{name}}", "größe": 3, "db": {"kind": "pg"},`
   + `"yes": true, "no": false, "nothing": [],`
   + `"apps": [{"id": "api", "ports": [80, 443], "team": "red"}, {"id": "web", "ports": []}]}`
@@ -124,3 +126,15 @@ test "a byte-order mark is kept, and changes nothing else" (indent: Blanks?, pie
 }
 
 expect filled(`{{sly | xml}} {{sly | lower}}`) == `{{name}} {{name}}`
+
+test "half a surrogate pair is refused by every form, and only where it's used" {
+  given = answers.parse(`{"list": ["\ufffd", "\ud83d"]}`)
+  form = each(forms.Form.all)
+  tag = `{{x|` + form.name + `}}`
+  output = render(syntax.parse_text(`{{for x in list}}{{x}}` + tag + `{{end}}`), given.scope())
+  expect output.faults.last()
+    == (1, :refused("list[1]", forms.Refusal { form, objection: :half_surrogate }))
+  expect output.faults.size == if form.is_quoting { 1 } else { 2 }
+  expect render(syntax.parse_text(`{{list | json}}`), given.scope()).faults
+    == [(1, :refused("list", forms.Refusal { form: :json, objection: :half_surrogate }))]
+}
