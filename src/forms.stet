@@ -32,8 +32,11 @@ fn Form.refusal(self, objection: Objection) -> Refusal { Refusal { form: self, o
 pub fn apply_all(forms: [Form], answer: Tree) -> Text {
   require not forms.is_empty()
 
-  var text = forms[0].apply_to_answer(answer)
-  for form in forms[1..] { text = form.apply(text) }
+  apply_to_text(forms[1..], forms[0].apply_to_answer(answer))
+}
+
+pub fn apply_to_text(forms: [Form], take text: Text) -> Text {
+  for form in forms { text = form.apply(text) }
   text
 }
 

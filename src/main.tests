@@ -659,7 +659,8 @@ test "an answer is quoted for JSON, sh and XML" with scenarios {
     [
       (
         "t/package.json",
-        `{"description": {{description | json}}, "keywords": {{keywords | json}}}`,
+        `{"description": {{description | json}}, "keywords": {{keywords | json}}, `
+          + `"port": {{port | default "8080" | json}}, "debug": {{debug | default "x == y | z" | json}}}`,
       ),
       ("t/run.sh", `echo {{description | shell}}`),
       ("t/pom.xml", `<d>{{description | xml}}</d>`),
@@ -667,13 +668,20 @@ test "an answer is quoted for JSON, sh and XML" with scenarios {
     () => {
       write_file(
         "answers",
-        `{"description": "Say \"hi\" \\ it's <ok>", "keywords": ["a", 1.20, null, {"z": true, "b": "é"}]}`,
+        `{"description": "Say \"hi\" \\ it's <ok>", "keywords": ["a", 1.20, null, {"z": true, "b": "é"}],`
+          + `"port": null, "debug": false}`,
       )
       expect run_command(command) == CommandResult {}
       expect read_file("app/package.json")
-        == `{"description": "Say \"hi\" \\ it's <ok>", "keywords": ["a",1.20,null,{"z":true,"b":"é"}]}`
+        == `{"description": "Say \"hi\" \\ it's <ok>", "keywords": ["a",1.20,null,{"z":true,"b":"é"}], `
+          + `"port": "8080", "debug": false}`
       expect read_file("app/run.sh") == `echo 'Say "hi" \ it'\''s <ok>'`
       expect read_file("app/pom.xml") == `<d>Say &quot;hi&quot; \ it&apos;s &lt;ok&gt;</d>`
+
+      on_disk(() => io.make_folders("check"))
+      write_file("check/f", `{{if port == "8080"}}{{if not debug}}{{description}}{{end}}{{end}}`)
+      expect run_command("check app/package.json again") == CommandResult {}
+      expect read_file("again/f") == `Say "hi" \ it's <ok>`
     },
   )
 }
@@ -687,4 +695,25 @@ test "a bad form is a mistake, even in a dropped branch" with scenarios {
       `{{if docker}}{{name | shout}}: {{name | shout}} has an unknown or missing form`,
     ])
   })
+}
+
+test "a default covers its own tag only" with scenarios {
+  lines = [`{{port | default "80"}}`, `{{port | shell}}`, `{{name | pascal}}`, `{{name | upper}}`]
+  with_files([("t/f.txt", lines.join("\n"))], () => {
+    write_file("answers", `{"name": "--"}`)
+    expect_problems([
+      "f.txt:2: there's no answer for port",
+      "f.txt:3: pascal can't take the answer for name, which has no letters or digits",
+    ])
+  })
+}
+
+test "a default is judged as an answer is, but only if it's used" with scenarios {
+  (up, same) = (`{{lost | default ".."}}`, `{{lost | default "shop"}}`)
+  text = `{{name | default "" | snake}} {{lost | default "" | camel}}`
+  with_files([("t/shop", text), ("t/{up}/a", ""), ("t/{same}", "")], () => expect_problems([
+    "shop:1: camel can't take the default for lost, which has no letters or digits",
+    "{up}: the name \"..\" is . or ..",
+    "{same}: expands to \"shop\", and so does shop",
+  ]))
 }

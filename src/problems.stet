@@ -10,6 +10,7 @@ pub type Fault =
   | missing_answer(key: Text)
   | wrong_type(key: Text, wanted: Text)
   | refused(key: Text, Refusal)
+  | refused_default(key: Text, Refusal)
   | bad_name(Text, names.Flaw)
   | bad_syntax(Text)
   | unfillable_tags
@@ -26,6 +27,8 @@ pub fn Problem.text(self) -> Text {
     :wrong_type(key, wanted) => "the answer for {key} has to be {wanted}"
     :refused(key, Refusal { form, objection }) =>
       "{form.name} can't take the answer for {key}, which {objection.text}"
+    :refused_default(key, Refusal { form, objection }) =>
+      "{form.name} can't take the default for {key}, which {objection.text}"
     :bad_name(name, flaw) => "the name \"{name}\" {flaw.text}"
     :bad_syntax(reason) => reason
     :unfillable_tags =>

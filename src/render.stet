@@ -1,5 +1,6 @@
 // Fills in parsed text. An answer is only ever copied to the output, and never parsed for tags.
 import ./answers { Scope }
+import ./forms
 import ./problems { Fault }
 import ./syntax { Block, Condition, Header, Node, Placeholder }
 
@@ -27,6 +28,14 @@ pub spec fn key_of(header: Header) -> Text {
 
 // What a placeholder stands for, or none if its answer is missing, of the wrong kind or refused.
 spec fn filling(placeholder: Placeholder, scope: Scope) -> [u8]? {
+  if placeholder.default is some(default) and scope.lacks(placeholder.key) {
+    return if forms.apply_to_text(placeholder.forms, default) returns text {
+      text.bytes
+    } else {
+      none
+    }
+  }
+
   if placeholder.forms.is_empty() { return scope.spelling(placeholder.key) }
   if scope.formed(placeholder.key, placeholder.forms) returns text { text.bytes } else { none }
 }
@@ -79,7 +88,8 @@ pub spec fn text_misses(nodes: [Node], scope: Scope, line: Int, label: Str) -> B
   any node in nodes {
     match node {
       :text(_) => false
-      :fill(placeholder, at) => at == line and scope.misses(placeholder.key, label)
+      :fill(placeholder, at) =>
+        at == line and placeholder.default is none and scope.misses(placeholder.key, label)
       :block(block) => block_misses(block, scope, line, label)
     }
   }
@@ -145,8 +155,11 @@ fn Rendered.add_block(edit self, block: Block, scope: Scope) {
 }
 
 fn fill(placeholder: Placeholder, scope: Scope) -> Text {
-  Placeholder { key, forms } = placeholder
-  if forms.is_empty() { scope.text(key) } else { scope.formed(key, forms) }
+  Placeholder { key, default, forms: wanted } = placeholder
+  (if wanted.is_empty() { scope.text(key) } else { scope.formed(key, wanted) }) catch fault {
+    (:missing_answer(label), some(text)) = (fault, default) else fail fault
+    forms.apply_to_text(wanted, text) catch refusal { fail Fault.refused_default(label, refusal) }
+  }
 }
 
 // Returns a scope for each time that what's under a header is used. An `if` has one or none.

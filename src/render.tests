@@ -138,3 +138,25 @@ test "half a surrogate pair is refused by every form, and only where it's used" 
   expect render(syntax.parse_text(`{{list | json}}`), given.scope()).faults
     == [(1, :refused("list", forms.Refusal { form: :json, objection: :half_surrogate }))]
 }
+
+test "a default is used just if the answer is absent or null" {
+  given = answers.parse(`{"null": null, "empty": "", "no": false, "zero": 0, "list": [], "db": {}}`)
+  (key, text) = each(
+    ("absent", `"d"`),
+    ("null", `"d"`),
+    ("db.port", `"d"`),
+    ("empty", `""`),
+    ("no", "false"),
+    ("zero", "0"),
+    ("list", "[]"),
+  )
+  expect render(syntax.parse_text(`{{` + key + `| default "d" | json}}`), given.scope())
+    == Rendered { text }
+}
+
+expect filled(`{{lost | default "{{name"}}}} {{name | default "x"}}`) == `{{name}} shop`
+expect filled(`{{for app in apps}}{{app.team | default "no one" | pascal}}{{end}}`) == "RedNoOne"
+
+test "a default doesn't cover an answer of the wrong kind" {
+  expect rendered(`{{db | default "x"}}`).faults is [(1, :wrong_type("db", _))]
+}

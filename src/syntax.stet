@@ -3,7 +3,8 @@ import ./forms { Form }
 
 pub type Node = text(Text) | fill(Placeholder, line: Int) | block(Block)
 
-pub data Placeholder { key: Text, forms: List<Form> = [] }
+// `default` is used if the answer is absent or null, and goes through `forms` as the answer would.
+pub data Placeholder { key: Text, default: Text? = none, forms: List<Form> = [] }
 
 // `header` decides how many times `body` is used, and `otherwise` is used if that's never.
 pub data Block { header: Header, line: Int, body: List<Node>, otherwise: List<Node> }
@@ -207,8 +208,13 @@ fn parse_tag(inside: Str) -> Tag? {
 
 // `written` is all that follows the key and its bar.
 fn parse_forms(key: Str, written: Str) -> Placeholder {
-  var placeholder = Placeholder { key }
-  for name in written.split('|') {
+  (default, rest) = cut_default(written)
+  var placeholder = Placeholder { key, default }
+  for name in (rest else return placeholder).split('|') {
+    if name.trim().starts_with("default") {
+      fail BadForms { reason: "can only have a default as its first form, with its text in quotes" }
+    }
+
     form = Form.from_name(name.trim())
       else fail BadForms { reason: "has an unknown or missing form" }
     if placeholder.forms.last() is some(before) and before.is_quoting and not form.is_quoting {
@@ -219,6 +225,17 @@ fn parse_forms(key: Str, written: Str) -> Placeholder {
   }
 
   placeholder
+}
+
+// Returns the text of a default, if the forms start with one, and the other forms, if there are
+// any.
+fn cut_default(written: Str) -> (Text?, Str?) {
+  if written.split('"').list() is [word, text, after] and word.trim() == "default" {
+    (gap, others) = after.cut('|')
+    if gap.trim().is_empty() { return (text, others) }
+  }
+
+  (none, written)
 }
 
 fn unquote(quoted: Str) -> Str? {

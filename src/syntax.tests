@@ -93,3 +93,31 @@ test "only a quoting can follow a quoting" {
     expect parse_text(tag)[0] == :fill(Placeholder { key: "a", forms: [first, second] }, 1)
   }
 }
+
+test "a default's text may have anything but a quote and two closing braces" {
+  text = each("", " a ", "x == y | z", `{{a}`, `\`, "a/b", "é\n", "default")
+  (tail, forms) =
+    each(("", List<Form>()), (" ", []), ("|json", [:json]), (" | snake|xml", [:snake, :xml]))
+  expect parse_text(`{{a | default "` + text + `"` + tail + `}}`)[0]
+    == :fill(Placeholder { key: "a", default: text, forms }, 1)
+}
+
+test "a default is a mistake unless it's the first form, and has one text" {
+  tag = each(
+    `{{a | default}}`,
+    `{{a | default b}}`,
+    `{{a | default "b}}`,
+    `{{a | default "b}}"}}`,
+    `{{a | default "b" "c"}}`,
+    `{{a | default "b\"c"}}`,
+    `{{a | default "b" upper}}`,
+    `{{a | default "b" |}}`,
+    `{{a | default "b" | default "c"}}`,
+    `{{a | upper | default "b"}}`,
+    `{{a | upper "b"}}`,
+    `{{a default "b"}}`,
+    `{{if a | default "true"}}{{end}}`,
+    `{{for x in a | default ""}}{{end}}`,
+  )
+  expect parse_text("one\n{tag}\n") fails Mistake { line: 2, .. }
+}
