@@ -717,3 +717,14 @@ test "a default is judged as an answer is, but only if it's used" with scenarios
     "{same}: expands to \"shop\", and so does shop",
   ]))
 }
+
+test "a slash in a target's default is part of one name" with scenarios {
+  with_files([("t/a-b/shop", "")], () => {
+    add_link("good", `{{lost | default "a/b" | kebab}}/{{name | default "c/d"}}`)
+    expect run_command("t answers first") == CommandResult {}
+    expect target_of("first/good") == "a-b/shop"
+
+    add_link("bad", `{{lost | default "a-b/shop"}}`)
+    expect_problems([`bad: the name "a-b/shop" has a slash in it`])
+  })
+}

@@ -68,6 +68,32 @@ pub fn parse_name(name: Str) -> Pattern {
   pattern
 }
 
+// Splits a link's target at its slashes, apart from those among a placeholder's forms, where a
+// default may have one.
+pub fn split_target(target: Str) -> List<Str> {
+  var parts = List<Str>(), from = 0, at = 0
+  while target[at..].find('/') is some(size) {
+    slash = at + size
+    if find_opener(target[..slash], at) is some(start) {
+      at = end_of_tag_with_forms(target, start) else start + opener.size
+      continue
+    }
+
+    parts.push(target[from..slash])
+    from = slash + 1
+    at = from
+  }
+
+  parts.push(target[from..])
+  parts
+}
+
+fn end_of_tag_with_forms(text: Str, start: Int) -> Int? {
+  end = start + try text[start..].find_bytes(closer)
+  _ = try cut_forms(text[start + opener.size..end])
+  end + closer.size
+}
+
 // Everything before `at` has been read, and `line` is the line that it's on. The latest tag began
 // on `tag_line`.
 type Parser { source: Str, at: Int = 0, line: Int = 1, tag_line: Int = 1 }
@@ -186,10 +212,7 @@ fn whole_line(text: Str, start: Int, end: Int) -> (Int, Int)? {
 }
 
 fn parse_tag(inside: Str) -> Tag? {
-  // Nothing but a placeholder has forms, so here even a word such as `end` is a key.
-  if inside.cut('|') is (first, some(rest)) and is_key(first.trim()) {
-    return :fill(parse_forms(first.trim(), rest))
-  }
+  if cut_forms(inside) is some((key, written)) { return :fill(parse_forms(key, written)) }
 
   (head, compared) = inside.cut_text("==")
   equals: Text? = if compared is some(quoted) { try unquote(quoted.trim()) } else { none }
@@ -206,7 +229,14 @@ fn parse_tag(inside: Str) -> Tag? {
   }
 }
 
-// `written` is all that follows the key and its bar.
+// If a tag starts with a key and a bar, returns the key and all that follows the bar. Nothing but a
+// placeholder has forms, so here even a word such as `end` is a key.
+fn cut_forms(inside: Str) -> (Str, Str)? {
+  (first, rest) = inside.cut('|')
+  written = try rest
+  if is_key(first.trim()) { (first.trim(), written) } else { none }
+}
+
 fn parse_forms(key: Str, written: Str) -> Placeholder {
   (default, rest) = cut_default(written)
   var placeholder = Placeholder { key, default }

@@ -121,3 +121,11 @@ test "a default is a mistake unless it's the first form, and has one text" {
   )
   expect parse_text("one\n{tag}\n") fails Mistake { line: 2, .. }
 }
+
+test "a target is split at each slash that isn't in a default" (picks: List<u8>) {
+  names = ["", "..", "é", `{{a}}`, `{{if a}}{{{b | default "/c/"}}}`, `{{a|default "{{/"|kebab}}x`]
+  parts = ["a"] + picks.map(pick => names[Int(pick) % names.size])
+  expect split_target(parts.join("/")) == parts
+}
+
+expect split_target(`{{if a == "b/c"}}/{{d|/`) == [`{{if a == "b`, `c"}}`, `{{d|`, ""]

@@ -253,7 +253,7 @@ fn Reader.parse_target(edit self, stored: [u8], path: Str) -> List<Step>? {
   // Each name expands to one name, so a link is as deep in the project as it is in the template.
   target = links.make_relative(@real_path, path, system.decode_file_name(stored))
   var steps = List<Step>()
-  for part in target.split('/') {
+  for part in syntax.split_target(target) {
     steps.push(
       if part is "" | "." | ".." { :fixed(part) } else { :named(try @parse_name(part, path)) }
     )
