@@ -5,23 +5,29 @@ Each template is made as a structure, which the model expands without parsing an
 has to give exactly the model's tree, and any other exactly its problems and nothing on the disk.
 """
 import collections
+import contextlib
 import json
 import os
 import random
+import re
 import stat
 import subprocess
 
-ANSWERS = {"name": "b", "top": "anchor", "yes": True, "no": False, "two": ["p", "q"], "none": []}
+ANSWERS = {"name": "b", "top": "anchor", "yes": True, "no": False, "two": ["p", "q"], "none": [], "null": None}
 MARKERS = [("if", "yes"), ("if", "no"), ("if not", "no"), ("for x in", "two"), ("for x in", "none")]
 FILE_MODES = [0o644, 0o755, 0o400, 0o666, 0o710, 0o6755, 0o1644]
 FOLDER_MODES = [0o755, 0o700, 0o1777, 0o2770]
 BINARIES = [b"\0{{name}}\r\n", b"{{lost}}\xff", b"{{" + b" " * 9000 + b"\0"]
 UTF16_MARKS = {b"\xff\xfe": "utf-16-le", b"\xfe\xff": "utf-16-be"}
 NOT_UTF8 = "has tags but isn't UTF-8, so save it as UTF-8 or mark it {{raw}} in its name"
+WORD_FORMS = ["snake", "kebab", "camel", "pascal"]
+SPELLINGS = WORD_FORMS + ["upper", "lower"]
+QUOTINGS = ["json", "shell", "xml"]
+ENTITIES = dict(zip("&<>\"'\t\n\r", "&amp; &lt; &gt; &quot; &apos; &#9; &#10; &#13;".split()))
 
 # `name` is a list of nodes. So is a text's `body`, and each part of a link's.
 Item = collections.namedtuple("Item", "markers is_raw name kind mode body")
-Fill = collections.namedtuple("Fill", "key")
+Fill = collections.namedtuple("Fill", "key default forms", defaults=[None, ()])
 Block = collections.namedtuple("Block", "header body otherwise")
 
 rng = random.Random(1)
@@ -36,6 +42,19 @@ def random_fill(keys):
     return Fill("gone" if rng.random() < 0.05 else rng.choice(keys))
 
 
+def random_answer():
+    """Each case has its own, under the key `odd`."""
+    pieces = [*"azAZAZ09-/ '\"\\&<\n", "B", "Go", tag("name")] * 3 + [*"é\0\0\x1f\uffff"]
+    return "".join(rng.choices(pieces, k=rng.randrange(10)))
+
+
+def random_formed(keys):
+    forms = rng.choices(SPELLINGS, k=rng.randrange(3)) + rng.choices(QUOTINGS, k=rng.randrange(3))
+    default = rng.choice(["", "a|B == 'c'"]) if rng.random() < 0.3 else None
+    key = rng.choice(keys + ["odd"] * 6 + ["yes"] + ["null", "gone"] * (default is not None))
+    return Fill("two" if forms and rng.random() < 0.1 else key, default, forms)
+
+
 def keys_under(headers, keys):
     return keys + ["x"] * 4 if any(word == "for x in" for word, _ in headers) else keys
 
@@ -46,7 +65,7 @@ def random_nodes(keys, depth):
         if kind == "text":
             nodes.append(rng.choice(["é ", "} ", "one\ntwo", "a\r\nb"]))
         elif kind == "fill":
-            nodes.append(random_fill(keys))
+            nodes.append(rng.choice([random_fill, random_formed])(keys))
         else:
             header = random_header()
             body = random_nodes(keys_under([header], keys), depth + 1)
@@ -67,6 +86,8 @@ def random_item(keys, depth):
     markers = [random_header() for _ in range(rng.choice([0, 0, 1, 1, 2]))]
     keys = keys_under(markers, keys)
     name = rng.choice([["a"], ["b"], [random_fill(keys)], [random_fill(keys), ".c"]])
+    if rng.random() < 0.15:
+        name = [Fill(rng.choice(["odd", "name", "null"]), "-B", [rng.choice(WORD_FORMS)])]
     if rng.random() < 0.2:
         name = [rng.choice([".git", ".git", ".gitignore", "a.git", ".Git"])]
     kind = rng.choice(["text", "binary", "link"] + ["folder"] * (3 - depth))
@@ -74,7 +95,7 @@ def random_item(keys, depth):
         body = random_items(keys, depth + 1)
     elif kind == "link":
         ups = depth + (rng.random() < 0.1)
-        body = [[".."]] * ups + [rng.choice([["anchor"], [random_fill(["top"])]])]
+        body = [[".."]] * ups + [rng.choice([["anchor"], [random_fill(["top"])], [Fill("gone", "/Anchor", ["snake"])]])]
     else:
         body = random_nodes(keys, 0) if kind == "text" else random_binary()
     mode = rng.choice(FOLDER_MODES if kind == "folder" else FILE_MODES)
@@ -94,7 +115,10 @@ def spell(nodes):
     def spell_node(node):
         if isinstance(node, Block):
             return tag(*node.header) + spell(node.body) + tag("else") + spell(node.otherwise) + tag("end")
-        return tag(node.key) if isinstance(node, Fill) else node
+        if isinstance(node, Fill):
+            default = [] if node.default is None else [f'default "{node.default}"']
+            return tag(" | ".join([node.key, *default, *node.forms]))
+        return node
 
     return "".join(map(spell_node, nodes))
 
@@ -138,6 +162,39 @@ def has_unfillable_tags(binary):
     return b"\0" not in binary and b"{{" in binary
 
 
+class Refusal(Exception):
+    pass
+
+
+def apply_form(form, answer):
+    as_json = json.dumps(answer, ensure_ascii=False, separators=(",", ":"))
+    if form == "json":
+        return as_json
+    if isinstance(answer, list):
+        raise Refusal("is a list or an object")
+    text = answer if isinstance(answer, str) else as_json
+    if form == "shell":
+        if "\0" in text:
+            raise Refusal("has a NUL in it")
+        return "'" + "'\\''".join(text.split("'")) + "'"
+    if form == "xml":
+        if any(c not in ENTITIES and (c < " " or c in "\ufffe\uffff") for c in text):
+            raise Refusal("has a character that XML doesn't allow")
+        return "".join(ENTITIES.get(c, c) for c in text)
+    if not text.isascii():
+        raise Refusal("has a character beyond ASCII")
+    if form in ["upper", "lower"]:
+        return text.upper() if form == "upper" else text.lower()
+    spaced = re.sub("(?<=[a-z0-9])(?=[A-Z])|(?<=[A-Z])(?=[A-Z][a-z])", " ", text)
+    words = re.findall("[a-z0-9]+", spaced.lower())
+    if not words:
+        raise Refusal("has no letters or digits")
+    if form in ["snake", "kebab"]:
+        return ("_" if form == "snake" else "-").join(words)
+    first = words[0] if form == "camel" else words[0].capitalize()
+    return first + "".join(word.capitalize() for word in words[1:])
+
+
 class Model:
     """Collects each problem as the template path that has it, and its message."""
 
@@ -145,20 +202,35 @@ class Model:
         self.problems = set()
 
     def has(self, key, answers, source):
-        if key not in answers:
+        if answers.get(key) is None:
             self.problems.add((source, f"there's no answer for {key}"))
-        return key in answers
+        return answers.get(key) is not None
+
+    def fill_one(self, node, answers, source):
+        if node.default is not None and answers.get(node.key) is None:
+            what, value = "default", node.default
+        elif self.has(node.key, answers, source):
+            what, value = "answer", answers[node.key]
+        else:
+            return None
+        for form in node.forms:
+            try:
+                value = apply_form(form, value)
+            except Refusal as why:
+                self.problems.add((source, f"{form} can't take the {what} for {node.key}, which {why}"))
+                return None
+        return value if isinstance(value, str) else json.dumps(value)
 
     def fill(self, nodes, answers, source):
-        """Returns None if an answer is missing."""
+        """Returns None if an answer is missing or refused."""
         pieces = []
         for node in nodes:
             if isinstance(node, str):
                 pieces.append(node)
-            elif not self.has(node.key if isinstance(node, Fill) else node.header[1], answers, source):
-                pieces.append(None)
             elif isinstance(node, Fill):
-                pieces.append(answers[node.key])
+                pieces.append(self.fill_one(node, answers, source))
+            elif not self.has(node.header[1], answers, source):
+                pieces.append(None)
             else:
                 copies = [self.fill(node.body, inner, source) for inner in repetitions(node.header, answers)]
                 pieces += copies or [self.fill(node.otherwise, answers, source)]
@@ -238,7 +310,10 @@ def check(case):
     model, tree = Model(), {}
     wanted = without_git(items)
     model.check_encodings(wanted)
-    model.expand(wanted, ANSWERS, tree)
+    answers = {**ANSWERS, "odd": random_answer()}
+    model.expand(wanted, answers, tree)
+    with open("answers", "w") as answers_file:
+        json.dump(answers, answers_file)
 
     command = [os.environ["PROGRAM"], f"{case}/template", "answers", f"{case}/project"]
     run = subprocess.run(command, capture_output=True, text=True, umask=rng.choice([0, 0o022, 0o077]))
@@ -256,10 +331,27 @@ def check(case):
     return {"valid"} if len(tree) > 4 else set()
 
 
-with open("answers", "w") as answers_file:
-    json.dump(ANSWERS, answers_file)
-
-# The cases have to include larger valid trees, missing answers, clashes, links that lead out and
-# tags that can't be filled.
-outcomes = collections.Counter(word for case in range(1000) for word in check(str(case)))
+# The cases have to include larger valid trees, missing answers, clashes, links that lead out, tags
+# that can't be filled, and refusals by each form that has any.
+outcomes = collections.Counter(word for case in range(2000) for word in check(str(case)))
 assert all(outcomes[word] >= 20 for word in ["valid", "there's", "expands", "the", "has"]), outcomes
+assert all(outcomes[form] > 0 for form in SPELLINGS + ["shell", "xml"]), outcomes
+
+
+def check_form(form):
+    """Few answers reach a valid tree above, so this gives each form many that it should take."""
+    formed = {}
+    for answer in [random_answer() for _ in range(3000)]:
+        with contextlib.suppress(Refusal):
+            formed[answer] = apply_form(form, answer)
+    nodes = [Block(("for x in", "list"), [Fill("x", None, [form]), "\x01"], [])]
+    write_template([Item([], False, ["file"], "text", 0o644, nodes)], f"{form}/template")
+    with open("answers", "w") as answers_file:
+        json.dump({"list": list(formed)}, answers_file)
+    subprocess.run([os.environ["PROGRAM"], f"{form}/template", "answers", f"{form}/project"], check=True)
+    written = read_tree(f"{form}/project")["file"][2].decode()
+    assert written == "".join(text + "\x01" for text in formed.values()), form
+
+
+for form in SPELLINGS + QUOTINGS:
+    check_form(form)
