@@ -152,6 +152,9 @@ pub fn Scope.formed(self, key: Str, wanted: [Form]) -> Text {
   require not wanted.is_empty()
 
   claim every label: Text { (fails :missing_answer(label)) == @misses(key, label) }
+  claim if succeeds and forms.only_quote(wanted) and @answer(key) is some(:text(text)) {
+    forms.read_back(wanted, result) == text.bytes
+  }
 
   found = @find(key)
   if @garbled.has(found.label) {

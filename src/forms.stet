@@ -1,6 +1,7 @@
 // Spells and quotes an answer for where it goes, as in {{name | snake | upper}}. README.md
 // describes the forms.
 import json { Tree }
+import ./readers
 
 pub table Form | is_quoting: Bool {
   snake        | false
@@ -28,16 +29,76 @@ pub data Refusal { form: Form, objection: Objection }
 
 fn Form.refusal(self, objection: Objection) -> Refusal { Refusal { form: self, objection } }
 
+spec fn Form.reads(self, written: [u8]) -> [u8]? {
+  match self {
+    :json => readers.json_string(written)
+    :shell => readers.shell_word(written)
+    :xml => readers.xml_text(written)
+    :snake | :kebab | :camel | :pascal | :upper | :lower => none
+  }
+}
+
+// What's left once each quoting's reader has had its turn, from the last to the first.
+pub spec fn read_back(forms: [Form], written: [u8]) -> [u8]? {
+  first = forms.first() else return written
+  first.reads(try read_back(forms[1..], written))
+}
+
+pub spec fn only_quote(forms: [Form]) -> Bool {
+  every form in forms { form is :json | :shell | :xml }
+}
+
+spec fn Form.takes(self, text: [u8]) -> Bool {
+  match self {
+    :snake | :kebab | :camel | :pascal =>
+      text.is_ascii() and not letters_and_digits(text).is_empty()
+    :upper | :lower => text.is_ascii()
+    :json => true
+    :shell => not text.has(0)
+    :xml => fits_xml(text)
+  }
+}
+
+spec fn letters_and_digits(text: [u8]) -> [u8] {
+  text.filter(c => c is 'a'..='z' | 'A'..='Z' | '0'..='9').map(c => c.lower_ascii())
+}
+
+// Whether `spelled` has the same letters and digits as `text`, apart from case, and is safe
+// anywhere.
+spec fn respells(spelled: [u8], text: [u8]) -> Bool {
+  letters_and_digits(spelled) == letters_and_digits(text)
+    and every c in spelled { c is 'a'..='z' | 'A'..='Z' | '0'..='9' | '_' | '-' }
+}
+
 // Applies forms from left to right. Only the first sees the answer's kind, since each gives text.
 pub fn apply_all(forms: [Form], answer: Tree) -> Text {
   require not forms.is_empty()
+
+  claim if succeeds and only_quote(forms) and answer is :text(text) {
+    read_back(forms, result) == text.bytes
+  }
 
   apply_to_text(forms[1..], forms[0].apply_to_answer(answer))
 }
 
 pub fn apply_to_text(forms: [Form], take text: Text) -> Text {
-  for form in forms { text = form.apply(text) }
+  claim if succeeds and only_quote(forms) { read_back(forms, result) == (old text).bytes }
+
+  for at, form in forms {
+    invariant if only_quote(forms) { read_back(forms[..at], text) == (old text).bytes }
+
+    spec before = text
+    text = form.apply(text)
+    proof reads_last_first(forms[..at], form, text, before)
+  }
+
   text
+}
+
+proof fn reads_last_first(forms: [Form], last: Form, written: [u8], inner: [u8]) {
+  claim if last.reads(written) == inner {
+    read_back(forms + [last], written) == read_back(forms, inner)
+  }
 }
 
 fn Form.apply_to_answer(self, answer: Tree) -> Text {
@@ -51,6 +112,18 @@ fn Form.apply_to_answer(self, answer: Tree) -> Text {
 }
 
 fn Form.apply(self, text: Str) -> Text {
+  claim succeeds == @takes(text)
+  claim if succeeds {
+    match self {
+      :snake | :kebab | :camel | :pascal => respells(result, text)
+      :upper => result.size == text.size
+        and every at, c in text.bytes { result[at] == c.upper_ascii() }
+      :lower => result.size == text.size
+        and every at, c in text.bytes { result[at] == c.lower_ascii() }
+      :json | :shell | :xml => @reads(result) == text.bytes
+    }
+  }
+
   if not @is_quoting and not text.is_ascii() { fail @refusal(:beyond_ascii) }
 
   match self {
@@ -64,35 +137,77 @@ fn Form.apply(self, text: Str) -> Text {
 }
 
 fn quote_for_shell(text: Str) -> Text {
+  claim fails == text.has(0)
+  claim if succeeds { readers.shell_word(result) == text.bytes }
+
   if text.has(0) { fail Form.shell.refusal(:nul) }
 
+  proof shell_reads_back(text)
   "'" + text.replace("'", `'\''`) + "'"
 }
 
+proof fn shell_reads_back(text: [u8]) {
+  require not text.has(0)
+
+  claim readers.rest_of_word(text.replace("'", `'\''`) + ['\''], true) == text
+
+  if not text.is_empty() { shell_reads_back(text[1..]) }
+}
+
 fn quote_for_xml(text: Str) -> Text {
-  var output = ""
-  for c in text.chars {
+  claim fails == not fits_xml(text)
+  claim if succeeds { readers.xml_text(result) == text.bytes }
+
+  if text.contains("\u{fffe}") or text.contains("\u{ffff}") { fail Form.xml.refusal(:not_xml) }
+
+  var output = List<u8>()
+  for at, c in text.bytes {
+    invariant readers.xml_text(output) == text.bytes[..at]
+
+    spec before = output
     match c {
-      '&' => output.add("&amp;")
-      '<' => output.add("&lt;")
-      '>' => output.add("&gt;")
-      '"' => output.add("&quot;")
-      '\'' => output.add("&apos;")
-      '\t' => output.add("&#9;")
-      '\n' => output.add("&#10;")
-      '\r' => output.add("&#13;")
-      '\u{0}'..='\u{1f}' | '\u{fffe}' | '\u{ffff}' => fail Form.xml.refusal(:not_xml)
-      else => output.push_char(c)
+      '&' => output.extend("&amp;")
+      '<' => output.extend("&lt;")
+      '>' => output.extend("&gt;")
+      '"' => output.extend("&quot;")
+      '\'' => output.extend("&apos;")
+      '\t' => output.extend("&#9;")
+      '\n' => output.extend("&#10;")
+      '\r' => output.extend("&#13;")
+      0..=0x1f => fail Form.xml.refusal(:not_xml)
+      else => output.push(c)
     }
+
+    proof xml_reads_on(before, output[before.size..], c)
   }
 
-  output
+  output.into_text() else panic("only ASCII was replaced, and only by ASCII")
+}
+
+proof fn xml_reads_on(written: [u8], more: [u8], c: u8) {
+  require readers.xml_text(written) is not none, readers.xml_character(more) == (c, more.size)
+
+  claim readers.xml_text(written) is some(text) and readers.xml_text(written + more) == text + [c]
+
+  if readers.xml_character(written) is some((_, size)) { xml_reads_on(written[size..], more, c) }
+}
+
+spec fn fits_xml(text: [u8]) -> Bool {
+  not text.contains("\u{fffe}")
+    and not text.contains("\u{ffff}")
+    and every c in text { c >= ' ' or c is '\t' | '\n' | '\r' }
 }
 
 // Writes the words of `text`, and drops what's between them.
 fn Form.respell(self, text: [u8]) -> Text {
+  claim fails == letters_and_digits(text).is_empty()
+  claim if succeeds { respells(result, text) }
+
   var output = ""
   for at, c in text {
+    invariant respells(output, text[..at])
+      and output.is_empty() == letters_and_digits(text[..at]).is_empty()
+
     if not is_in_word(c) { continue }
 
     is_first = output.is_empty()

@@ -155,6 +155,22 @@ fn Rendered.add_block(edit self, block: Block, scope: Scope) {
 }
 
 fn fill(placeholder: Placeholder, scope: Scope) -> Text {
+  claim if filling(placeholder, scope) is some(bytes) {
+    succeeds and result == bytes
+  } else {
+    fails
+  }
+
+  // Text that's only quoted is read back exactly, whether it's an answer or a default.
+  claim if succeeds and forms.only_quote(placeholder.forms) {
+    read = forms.read_back(placeholder.forms, result)
+    match scope.answer(placeholder.key) {
+      some(:text(text)) => read == text.bytes
+      none | some(:null) => placeholder.default is some(text) and read == text.bytes
+      else => true
+    }
+  }
+
   Placeholder { key, default, forms: wanted } = placeholder
   (if wanted.is_empty() { scope.text(key) } else { scope.formed(key, wanted) }) catch fault {
     (:missing_answer(label), some(text)) = (fault, default) else fail fault
