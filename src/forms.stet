@@ -1,5 +1,7 @@
 // Spells and quotes an answer for where it goes, as in {{name | snake | upper}}. README.md
 // describes the forms.
+part forms_lemmas
+
 import json { Tree }
 import ./readers
 
@@ -95,12 +97,6 @@ pub fn apply_to_text(forms: [Form], take text: Text) -> Text {
   text
 }
 
-proof fn reads_last_first(forms: [Form], last: Form, written: [u8], inner: [u8]) {
-  claim if last.reads(written) == inner {
-    read_back(forms + [last], written) == read_back(forms, inner)
-  }
-}
-
 fn Form.apply_to_answer(self, answer: Tree) -> Text {
   match answer {
     :text(text) => @apply(text)
@@ -146,14 +142,6 @@ fn quote_for_shell(text: Str) -> Text {
   "'" + text.replace("'", `'\''`) + "'"
 }
 
-proof fn shell_reads_back(text: [u8]) {
-  require not text.has(0)
-
-  claim readers.rest_of_word(text.replace("'", `'\''`) + ['\''], true) == text
-
-  if not text.is_empty() { shell_reads_back(text[1..]) }
-}
-
 fn quote_for_xml(text: Str) -> Text {
   claim fails == not fits_xml(text)
   claim if succeeds { readers.xml_text(result) == text.bytes }
@@ -162,6 +150,7 @@ fn quote_for_xml(text: Str) -> Text {
 
   var output = List<u8>()
   for at, c in text.bytes {
+    // What's been written so far reads back as what's been done so far.
     invariant readers.xml_text(output) == text.bytes[..at]
 
     spec before = output
@@ -182,14 +171,6 @@ fn quote_for_xml(text: Str) -> Text {
   }
 
   output.into_text() else panic("only ASCII was replaced, and only by ASCII")
-}
-
-proof fn xml_reads_on(written: [u8], more: [u8], c: u8) {
-  require readers.xml_text(written) is not none, readers.xml_character(more) == (c, more.size)
-
-  claim readers.xml_text(written) is some(text) and readers.xml_text(written + more) == text + [c]
-
-  if readers.xml_character(written) is some((_, size)) { xml_reads_on(written[size..], more, c) }
 }
 
 spec fn fits_xml(text: [u8]) -> Bool {
