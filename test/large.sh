@@ -30,3 +30,17 @@ code=0
 "$PROGRAM" t answers other 2> err || code=$?
 [ "$code" = 1 ]
 grep -qF "utf16: has tags but isn't UTF-8" err
+
+# A large answer goes through each kind of form, and a long list through json.
+mkdir forms
+echo '{{text | snake | upper}}' > forms/spelled
+echo '{{text | xml | json | shell}}' > forms/quoted
+echo '{{numbers | json}}' > forms/list
+repeat() { yes "$1" | head -n 1000000 | tr -d '\n'; }
+echo "{\"text\": \"$(repeat 'aB<')\", \"numbers\": [$(seq -s', ' 500000)], \"half\": \"\\ud83d\"}" > answers
+
+"$PROGRAM" forms answers formed
+
+echo "$(repeat A_B_ | head -c -1)" | cmp - formed/spelled
+echo "'\"$(repeat 'aB&lt;')\"'" | cmp - formed/quoted
+echo "[$(seq -s, 500000)]" | cmp - formed/list
