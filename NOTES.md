@@ -1,7 +1,9 @@
 # Notes
 
 ## Open questions
-None.
+- **Should a quoting in a name refuse the private-use characters U+10FE80 to U+10FEFF?** In a name or a target
+  they stand for the raw bytes 0x80 to 0xFF, with or without forms, so such a name isn't the answer's own UTF-8.
+  In a file's text they're written as they are.
 
 ## Rules that always hold
 1. No answer can put anything outside my new project, or make a link that leads out of it.
@@ -23,7 +25,7 @@ None.
 - An answer without forms goes in as it was written, so 1.20 stays 1.20, and isn't escaped. Tags in an
   answer, in a default or in what a form gives aren't expanded.
 - With a form after it, any word is a key, so `{{end | upper}}` and `{{raw | json}}` ask for answers.
-- An unknown, missing or misplaced form is a mistake in the tag, and so is a form in an `if` or a `for`.
+- An unknown, missing or misplaced form is a mistake, even in a dropped branch, and so is a form in an `if` or a `for`.
 - A refusal names the answer and the first form that refused it. A missing answer is only reported as missing.
 - A default is text, with no escapes. It goes through the other forms, which can only refuse it when it's used.
 - A slash in a default doesn't split a link's target. It's part of one name, as a slash in an answer is.

@@ -24,6 +24,7 @@ The project mustn't exist yet, and the folder above it must. The exit code is 1 
 | In text | |
 |-|-|
 | `{{name}}`, `{{db.port}}` | An answer |
+| `{{name \| snake \| upper}}` | An answer in other *forms*, which are described below |
 | `{{if docker}}…{{else}}…{{end}}` | Optional text. Also `if not docker`, `if db.kind == "pg"` and `if not db.kind == "pg"` |
 | `{{for s in services}}…{{s.name}}…{{end}}` | Text for each item. An `{{else}}` is used if there are none |
 | `{{raw}}…{{end raw}}` | Text whose own `{{` is left alone |
@@ -54,6 +55,35 @@ as an image.
 Any entry whose name in the template is exactly `.git` is left out, at any depth and even below `{{raw}}`. To
 put a `.git` in the project, name it `{{raw}}.git`.
 
+### Forms
+
+A placeholder in a text, a name or a link's target can have forms, which apply from left to right. Blanks around
+`|` are optional. **Without a quoting form, nothing is escaped.**
+
+| Spelling | `Order API` becomes |
+|-|-|
+| `snake`, `kebab` | `order_api`, `order-api` |
+| `camel`, `pascal` | `orderApi`, `OrderApi` |
+| `upper`, `lower` | `ORDER API`, `order api` |
+
+Words are made of letters and digits, and the first four forms drop every other character. A word also starts at
+a capital that follows a small letter or a digit, or that's between a capital and a small letter. So
+`myHTTPServer2Go` is my, http, server2, go. Those four refuse an answer with no words, and all six refuse any
+character beyond ASCII.
+
+| Quoting | Use it as in | It writes | It refuses |
+|-|-|-|-|
+| `json` | `"about": {{about \| json}}` | Text in double quotes, with escapes. A number, true or false as written. A list or an object whole, without blanks | |
+| `shell` | `echo {{about \| shell}}` | One word for sh, always in single quotes | A NUL |
+| `xml` | `<a b="{{about \| xml}}">` | Text for an element or an attribute, with `& < > " '`, tabs and line breaks escaped | Other characters below U+0020, U+FFFE and U+FFFF |
+
+`json` and `shell` bring their own quotes, so don't put them inside yours. Only `json` takes a list or an object.
+The others take numbers, true and false as written. Every form gives text, so `{{port | lower | json}}` has
+quotes, and only a quoting can follow a quoting, as in `json | shell`. An answer that a form refuses is a problem.
+
+`{{port | default "8080"}}` uses that text if the answer is absent or null, and passes on any other, even an empty
+one. `default` has to be the first form, and covers its own tag only. Its text may have anything but `"` and `}}`.
+
 NOTES.md has the finer rules.
 
 ## What's proved, and what's tested
@@ -71,15 +101,24 @@ What's said of a file's bytes supposes that nothing changes the file while it's 
 - The parser is given the whole of each name, and of each other file, and what it makes of them is kept.
 - A mistake that the parser finds in a name, a target or a text always leaves a problem.
 
-**Proved of the plan** (src/expand.stet and src/plan.stet), given the tags as they were parsed:
+**Proved of forms** (src/forms.stet and src/render.stet), given the tags and answers as they were parsed:
+- If an answer or a default is text, and its forms only quote, what they give reads back as exactly that text,
+  through any number of them. src/readers.stet says how JSON, sh and XML are taken to read.
+- Each form refuses just the texts that are listed above.
+- `snake`, `kebab`, `camel` and `pascal` keep each letter and digit in order, apart from its case, and write
+  nothing else but `_` and `-`. `upper` and `lower` change only the case of letters.
+- A default is used exactly if the answer is absent or null.
+
+**Proved of the plan** (src/expand.stet and src/plan.stet), given the tags as they were parsed. Names, texts and
+targets are taken after their forms, whatever those give:
 - Every path in it is inside the project: it isn't absolute, and no part is empty, `.` or `..`.
 - Every link in it is relative, goes up no further than the project's top, and after that only goes down.
   Each link is checked for that as it's added, and the proof is that none gets around the check.
 - Each missing answer in a name, a marker, a text or a target is one of its problems, whatever else is
-  wrong, and no other answer is called missing. That leaves out dropped branches, what's under an `if` or a
-  `for` whose own answer is missing or of the wrong kind, and markers in a link's target. It also leaves out
-  a text or a target with a mistake in its tags, and all of an entry with one in its name. src/missing.stet
-  has the definition.
+  wrong, and no other answer is called missing. That leaves out tags with a default, dropped branches, what's
+  under an `if` or a `for` whose own answer is missing or of the wrong kind, and markers in a link's target.
+  It also leaves out a text or a target with a mistake in its tags, and all of an entry with one in its name.
+  src/missing.stet has the definition.
 - If it has no problems, it has just the entries that the template and the answers call for, each with its
   path, its mode and its text or target. So none is lost, half filled or a stand-in, and a binary file is a
   copy of its own source. src/expected.stet has the definition.
@@ -102,7 +141,12 @@ time and identity haven't changed since it was read. It's proved that no link ge
 the checks themselves are right is only tested, the first against the kernel (test/links.py).
 
 **Only tested:**
-- Parsing tags, markers and answers.
+- Parsing tags, forms, markers and answers.
+- Where words start and which get capitals, a spelling that's combined with other forms, and what forms make of
+  numbers, true, false, lists and objects.
+- That the real sh and real readers of JSON and XML agree with src/readers.stet (test/quoting.py), and that half
+  a surrogate pair is refused.
+- That each refusal is reported, with its answer and its form. It's only proved that the run stops.
 - That nothing else looks inside a `.git`, and that a link into one leads to nothing.
 - Reading a link's target, and making an absolute one relative.
 - That a valid template is accepted, that every clash is reported at once, and that each problem is printed.
