@@ -104,7 +104,7 @@ What's said of a file's bytes supposes that nothing changes the file while it's 
 **Proved of forms** (src/forms.stet and src/render.stet), given the tags and answers as they were parsed:
 - If an answer or a default is text, and its forms only quote, what they give reads back as exactly that text,
   through any number of them. src/readers.stet says how JSON, sh and XML are taken to read.
-- Each form refuses just the texts that are listed above.
+- Each form, when it's handed a text, refuses just those that are listed above.
 - `snake`, `kebab`, `camel` and `pascal` keep each letter and digit in order, apart from its case, and write
   nothing else but `_` and `-`. `upper` and `lower` change only the case of letters.
 - A default is used exactly if the answer is absent or null.
@@ -142,8 +142,8 @@ the checks themselves are right is only tested, the first against the kernel (te
 
 **Only tested:**
 - Parsing tags, forms, markers and answers.
-- Where words start and which get capitals, a spelling that's combined with other forms, and what forms make of
-  numbers, true, false, lists and objects.
+- Where words start, what joins them and which get capitals, and that a tag's spellings are applied in order.
+- What forms make of numbers, true, false, lists and objects.
 - That the real sh and real readers of JSON and XML agree with src/readers.stet (test/quoting.py), and that half
   a surrogate pair is refused.
 - That each refusal is reported, with its answer and its form. It's only proved that the run stops.
