@@ -1,9 +1,8 @@
 # Notes
 
 ## Open questions
-- **Should a quoting in a name refuse the private-use characters U+10FE80 to U+10FEFF?** In a name or a target
-  they stand for the raw bytes 0x80 to 0xFF, with or without forms, so such a name isn't the answer's own UTF-8.
-  In a file's text they're written as they are.
+- **Should a raw byte inside a default count as the template's own?** In `{{name | default "caf?"}}`, where `?` is a
+  byte that isn't UTF-8, it's read as one of U+10FE80 to U+10FEFF. So for now that's a problem when the default is used.
 
 ## Rules that always hold
 1. No answer can put anything outside my new project, or make a link that leads out of it.
@@ -18,6 +17,8 @@
 8. Nothing named `.git` in my template reaches my project, or can stop the run by what it holds.
 9. Whatever my answer is, JSON, sh or XML reads its quoted form back as exactly that answer, or the run stops.
 10. No form lets an answer out of my project, or hides a clash.
+11. Each part of my package is one level, in order, and all that the entry holds arrives in the last.
+12. Without `folders`, an answer still fills part of one name only.
 
 ## Other rules
 - Keys are letters, digits, `_`, `-` and anything beyond ASCII, joined by dots. A null is a missing answer,
@@ -30,8 +31,11 @@
 - A default is text, with no escapes. It goes through the other forms, which can only refuse it when it's used.
 - A slash in a default doesn't split a link's target. It's part of one name, as a slash in an answer is.
 - Half a surrogate pair in an answer, such as `"\ud83d"`, is read as U+FFFD. It couldn't be read back, so every
-  spelling and quoting refuses that answer, and `json` refuses a list or an object that has one inside.
-- Names and targets are judged after their forms.
+  form but `default` refuses that answer, and `json` refuses a list or an object that has one inside.
+- Names and targets are judged after their forms. So is what `folders` is handed: `a/b` is fine after `snake`.
+- `folders` takes numbers, true and false as written, so 1.20 becomes `1/20`, and takes characters beyond ASCII.
+- An answer or a default that puts U+10FE80 to U+10FEFF in a name or a target is a problem, since those stand for
+  raw bytes there. Raw bytes in the template's own names stay as they are, and a file's text may have those characters.
 - A condition's answer can't be left out, and has to be true or false unless it's compared with `==`.
 - A dropped branch needs no answers. So what's under an `if` or a `for` whose own answer is missing isn't
   asked for until that one is given.
@@ -46,10 +50,13 @@
 - Any tag may have blanks inside its braces, as in `{{ name }}` or `{{ end raw }}`.
 - A block's tag that's alone on its line takes the line with it, though a file's byte-order mark stays.
 - In `${{{name}}}`, the inner braces are the tag.
-- An answer fills part of one name, so `com/example/app` can't name several folders.
+- Only the slashes that `folders` gives as a tag's last form make folders. So the answer `com/example/app` can't
+  name several. What's before the tag joins the first part, and what's after it joins the last.
 - A name that expands to nothing, `.` or `..`, to over 255 bytes, or to one with a slash or a NUL, stops the
-  run. So does one like `.partial-tree-of-x`, which is kept for unfinished saves.
-- Two folders with the same name clash, and aren't merged.
+  run. So does one like `.partial-tree-of-x`, which is kept for unfinished saves. Each part of a nested name
+  is judged so, and the first bad one is reported.
+- Two of the template's folders with the same name clash, and aren't merged, even if `folders` names one. Only the
+  folders on the way are shared. A file or a link where one of those has to go is a clash, even a link to a folder.
 - Names clash if their bytes are equal. On a disk that ignores case, `a` and `A` are only found to clash
   during the save, and no project appears.
 - A link that leads to nothing, or outside the project, stops the run. That includes one to a dropped branch
@@ -57,11 +64,15 @@
   template by an absolute path that goes through a link.
 - Markers in a link's target are ignored. So a link to `{{if tls}}site` leads to `{{if not tls}}site` when tls
   is false. Where two loops around a link use the same word, the nearer one wins.
-- An absolute link to the template's real path, or below it, becomes the shortest relative one, so it stays
-  in its own copy of a repeated folder. A target with `..` after a name, such as `a/../b`, is refused, since
+- A link's target is read as it is in the template, so each `..` leaves one of the template's folders, however many
+  levels that became. A link gets one more `../` in front for each folder on the way that it has to leave,
+  including those in its own name.
+- An absolute link to the template's real path, or below it, becomes the shortest relative one in the template, so it
+  stays in its own copy of a repeated folder. A target with `..` after a name, such as `a/../b`, is refused, since
   `a` might be a link.
 - Where a link leads is only checked once it has a name that doesn't clash. One that leads to nothing
   isn't reported while the folder that it points into has an entry whose name or target has a problem.
+  Nor is it while such an entry further up might have filled that folder, by `folders` or by sharing it.
 - A link whose target expands to over 4,095 bytes is only found during the save, and no project appears.
 - Modes are kept whatever the umask is, but the set-ID bits and a file's sticky bit are dropped, and a
   folder's owner always has full access.
