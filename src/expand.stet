@@ -7,7 +7,7 @@ import ./missing { Gap }
 import ./names { Name, Place }
 import ./plan { Content, Entry, Plan }
 import ./problems { Fault, Problem }
-import ./render { can_fill, render, repetitions, text_misses, text_of }
+import ./render { can_fill, check_fillings, render, repetitions, text_misses, text_of }
 import ./syntax { Header, Node }
 import ./template { Item, Step, Template, are_parsed, is_parsed }
 
@@ -201,7 +201,10 @@ fn Expander.expand_name(edit self, item: Item, pattern: [Node], scope: Scope) ->
 
   if not output.faults.is_empty() { return none }
 
-  Name(output.text) catch flaw {
+  {
+    check_fillings(pattern, scope)
+    Name(output.text)
+  } catch flaw {
     @report(item, :bad_name(output.text, flaw))
     return none
   }

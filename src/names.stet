@@ -55,6 +55,12 @@ pub fn Name.new(text: Str) -> Name {
   Name { text }
 }
 
+// Whether some text has U+10FE80 to U+10FEFF, which a name on the disk has as the bytes 0x80 to
+// 0xFF.
+pub fn has_raw_bytes(text: Str) -> Bool {
+  not text.is_ascii() and system.raw_name_bytes(text) != text.bytes
+}
+
 // Stands for a name that couldn't be worked out, in messages about what's below it.
 pub fn Name.stand_in() -> Name { Name { text: "?" } }
 

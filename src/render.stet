@@ -1,6 +1,7 @@
 // Fills in parsed text. An answer is only ever copied to the output, and never parsed for tags.
 import ./answers { Scope }
 import ./forms
+import ./names { Flaw }
 import ./problems { Fault }
 import ./syntax { Block, Condition, Header, Node, Placeholder }
 
@@ -120,6 +121,14 @@ pub fn render(nodes: [Node], scope: Scope) -> Rendered {
   var output = Rendered {}
   output.add(nodes, scope)
   output
+}
+
+// Fails if a placeholder puts something in a name that only the template itself may.
+pub fn check_fillings(name: [Node], scope: Scope) {
+  for at, node in name {
+    if node is :text(_) { continue }
+    if names.has_raw_bytes(render(name[at..at + 1], scope).text) { fail Flaw.ambiguous }
+  }
 }
 
 fn Rendered.add(edit self, nodes: [Node], scope: Scope) {
