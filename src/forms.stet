@@ -5,16 +5,17 @@ part forms_lemmas
 import json { Tree }
 import ./readers
 
-pub table Form | is_quoting: Bool {
-  snake        | false
-  kebab        | false
-  camel        | false
-  pascal       | false
-  upper        | false
-  lower        | false
-  json         | true
-  shell        | true
-  xml          | true
+pub table Form | is_spelling: Bool | is_quoting: Bool {
+  snake        | true              | false
+  kebab        | true              | false
+  camel        | true              | false
+  pascal       | true              | false
+  upper        | true              | false
+  lower        | true              | false
+  folders      | false             | false
+  json         | false             | true
+  shell        | false             | true
+  xml          | false             | true
 }
 
 // What a form can have against an answer.
@@ -22,6 +23,8 @@ pub table Objection | text: Str {
   list_or_object    | "is a list or an object"
   beyond_ascii      | "has a character beyond ASCII"
   no_words          | "has no letters or digits"
+  slash             | "has a slash in it"
+  empty_part        | "has an empty part"
   nul               | "has a NUL in it"
   not_xml           | "has a character that XML doesn't allow"
   half_surrogate    | "has half a surrogate pair"
@@ -36,7 +39,7 @@ spec fn Form.reads(self, written: [u8]) -> [u8]? {
     :json => readers.json_string(written)
     :shell => readers.shell_word(written)
     :xml => readers.xml_text(written)
-    :snake | :kebab | :camel | :pascal | :upper | :lower => none
+    :snake | :kebab | :camel | :pascal | :upper | :lower | :folders => none
   }
 }
 
@@ -55,6 +58,7 @@ spec fn Form.takes(self, text: [u8]) -> Bool {
     :snake | :kebab | :camel | :pascal =>
       text.is_ascii() and not letters_and_digits(text).is_empty()
     :upper | :lower => text.is_ascii()
+    :folders => not text.has('/') and every part in text.parts('.') { not part.is_empty() }
     :json => true
     :shell => not text.has(0)
     :xml => fits_xml(text)
@@ -116,20 +120,29 @@ fn Form.apply(self, text: Str) -> Text {
         and every at, c in text.bytes { result[at] == c.upper_ascii() }
       :lower => result.size == text.size
         and every at, c in text.bytes { result[at] == c.lower_ascii() }
+      :folders => result.bytes.parts('/') == text.bytes.parts('.')
       :json | :shell | :xml => @reads(result) == text.bytes
     }
   }
 
-  if not @is_quoting and not text.is_ascii() { fail @refusal(:beyond_ascii) }
+  if @is_spelling and not text.is_ascii() { fail @refusal(:beyond_ascii) }
 
   match self {
     :snake | :kebab | :camel | :pascal => @respell(text)
     :upper => text.upper_ascii()
     :lower => text.lower_ascii()
+    :folders => nest(text)
     :json => json.quote(text)
     :shell => quote_for_shell(text)
     :xml => quote_for_xml(text)
   }
+}
+
+fn nest(text: Str) -> Text {
+  if text.has('/') { fail Form.folders.refusal(:slash) }
+  if text.split('.').any(part => part.is_empty()) { fail Form.folders.refusal(:empty_part) }
+
+  text.replace(".", "/")
 }
 
 fn quote_for_shell(text: Str) -> Text {

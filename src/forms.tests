@@ -89,3 +89,25 @@ test "every form gives text" {
   expect applied([:shell], "true") == "'true'"
   expect applied([:json, :shell], `["it's\u0000"]`) == `'["it'\''s\u0000"]'`
 }
+
+test "folders turns each dot into a slash, and changes nothing else" {
+  expect Form.folders.apply("com.acme.orders") == "com/acme/orders"
+  expect Form.folders.apply("Été. a-B_\\\n.\u{0}") == "Été/ a-B_\\\n/\u{0}"
+  expect Form.folders.apply("shop") == "shop"
+  expect applied([:folders], "1.20") == "1/20"
+  expect applied([:folders], "true") == "true"
+}
+
+test "folders refuses a slash or an empty part in what it's handed" {
+  expect Form.folders.apply(each("com/acme.orders", "/", "../up")) fails Refusal {
+    objection: :slash,
+    ..,
+  }
+
+  expect Form.folders.apply(each("com..acme", ".acme", "acme.", "", ".", "..")) fails Refusal {
+    objection: :empty_part,
+    ..,
+  }
+
+  expect applied([:snake, :folders], `"a/b..c"`) == "a_b_c"
+}

@@ -762,3 +762,32 @@ test "a text may have those characters, and a name may have their neighbors" wit
     expect read_file("app/\u{10fe7f}\u{10ff00}") == "\u{10fe80}"
   })
 }
+
+test "a package is written as a path in a text" with scenarios {
+  text = `{{p|folders}} {{p | lower | folders | json}} {{lost | default "a.b" | folders | shell}}`
+  with_files([("t/paths.txt", text)], () => {
+    write_file("answers", `{"p": "com.Acme"}`)
+    expect run_command(command) == CommandResult {}
+    expect read_file("app/paths.txt") == `com/Acme "com/acme" 'a/b'`
+  })
+}
+
+test "what folders refuses is reported with the other problems" with scenarios {
+  lines = [
+    `{{for s in services}}{{s.package | folders}}{{end}}`,
+    `{{java_package | folders}}`,
+    `{{lost | default "" | folders}}`,
+  ]
+  with_files([("t/late.txt", `{{p | folders | upper}}`), ("t/paths.txt", lines.join("\n"))], () => {
+    write_file(
+      "answers",
+      `{"services": [{"package": "com.acme"}, {"package": "com..acme"}], "java_package": "com/acme.orders"}`,
+    )
+    expect_problems([
+      `late.txt:1: {{p | folders | upper}} has upper after folders, where only a quoting can go`,
+      "paths.txt:1: folders can't take the answer for services[1].package, which has an empty part",
+      "paths.txt:2: folders can't take the answer for java_package, which has a slash in it",
+      "paths.txt:3: folders can't take the default for lost, which has an empty part",
+    ])
+  })
+}

@@ -134,7 +134,7 @@ test "half a surrogate pair is refused by every form, and only where it's used" 
   output = render(syntax.parse_text(`{{for x in list}}{{x}}` + tag + `{{end}}`), given.scope())
   expect output.faults.last()
     == (1, :refused("list[1]", forms.Refusal { form, objection: :half_surrogate }))
-  expect output.faults.size == if form.is_quoting { 1 } else { 2 }
+  expect output.faults.size == if form.is_spelling { 2 } else { 1 }
   expect render(syntax.parse_text(`{{list | json}}`), given.scope()).faults
     == [(1, :refused("list", forms.Refusal { form: :json, objection: :half_surrogate }))]
 }

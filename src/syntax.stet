@@ -247,7 +247,7 @@ fn parse_forms(key: Str, written: Str) -> Placeholder {
 
     form = Form.from_name(name.trim())
       else fail BadForms { reason: "has an unknown or missing form" }
-    if placeholder.forms.last() is some(before) and before.is_quoting and not form.is_quoting {
+    if placeholder.forms.last() is some(before) and not before.is_spelling and not form.is_quoting {
       fail BadForms { reason: "has {form.name} after {before.name}, where only a quoting can go" }
     }
 

@@ -84,10 +84,10 @@ test "an unknown or missing form is a mistake, and so is a form in an if or a fo
 expect parse_name(`{{if a=="b | snake"}}`).markers
   == [:when(Condition { key: "a", equals: "b | snake", is_negated: false })]
 
-test "only a quoting can follow a quoting" {
+test "only a quoting can follow a quoting or folders" {
   (first, second) = (each(Form.all), each(Form.all))
   tag = `{{a|` + "{first.name}|{second.name}" + `}}`
-  if first is :json | :shell | :xml and second is not :json | :shell | :xml {
+  if first is :folders | :json | :shell | :xml and second is not :json | :shell | :xml {
     expect parse_text(tag) fails Mistake { .. }
   } else {
     expect parse_text(tag)[0] == :fill(Placeholder { key: "a", forms: [first, second] }, 1)
