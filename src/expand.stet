@@ -4,7 +4,7 @@ import ./answers { Answers, Scope }
 import ./expected { Listed, listing, shape_of }
 import ./links
 import ./missing { Gap }
-import ./names { Name, Place }
+import ./names { Place, Subpath }
 import ./plan { Content, Entry, Plan }
 import ./problems { Fault, Problem }
 import ./render { can_fill, check_fillings, render, repetitions, text_misses, text_of }
@@ -142,7 +142,7 @@ fn Expander.expand_item(edit self, item: Item, pattern: [Node], folder: Place, s
   }
 
   is_placed = expanded is some(name) and @plan.add(folder, name, entry)
-  inside = folder.child(expanded else Name.stand_in())
+  inside = folder.child(expanded else Subpath.stand_in())
   if not is_placed or content is none {
     @incomplete.add(folder.path)
     @incomplete.add(inside.path)  // A link may go through what should have been there.
@@ -170,7 +170,7 @@ fn Expander.check_only(edit self, items: [Item], folder: Place, scope: Scope) {
   @plan.report_all(apart.plan.problems.keys())
 }
 
-fn Expander.expand_name(edit self, item: Item, pattern: [Node], scope: Scope) -> Name? {
+fn Expander.expand_name(edit self, item: Item, pattern: [Node], scope: Scope) -> Subpath? {
   claim every gap: Gap {
     @reports(gap) == ((old self).reports(gap) or gap.is_in_name(item, pattern, scope))
   }
@@ -201,11 +201,13 @@ fn Expander.expand_name(edit self, item: Item, pattern: [Node], scope: Scope) ->
 
   if not output.faults.is_empty() { return none }
 
-  {
-    check_fillings(pattern, scope)
-    Name(output.text)
-  } catch flaw {
+  check_fillings(pattern, scope) catch flaw {
     @report(item, :bad_name(output.text, flaw))
+    return none
+  }
+
+  Subpath(output.text) catch bad {
+    @report(item, :bad_name(bad.text, bad.flaw))
     return none
   }
 }

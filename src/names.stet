@@ -34,10 +34,10 @@ pub spec fn path_to(folder: [u8], name: [u8]) -> [u8] {
   if folder.is_empty() { name } else { folder + ['/'] + name }
 }
 
-pub type Name { pub readonly text: Text }
+type Name { text: Text }
   claim is_step_down(@text.bytes)
 
-pub fn Name.new(text: Str) -> Name {
+fn Name.new(text: Str) -> Name {
   claim if succeeds { result.text == text }
 
   if text.is_empty() { fail Flaw.empty }
@@ -61,8 +61,24 @@ pub fn has_raw_bytes(text: Str) -> Bool {
   not text.is_ascii() and system.raw_name_bytes(text) != text.bytes
 }
 
+// One name, or several with slashes between them, of which all but the last are folders on the way.
+pub type Subpath { pub readonly text: Text }
+  claim is_inside(@text.bytes)
+
+pub data BadName { text: Text, flaw: Flaw }
+
+pub fn Subpath.new(text: Str) -> Subpath {
+  claim if succeeds { result.text == text }
+
+  for part in text.split('/') {
+    _ = Name(part) catch flaw { fail BadName { text: part, flaw } }
+  }
+
+  Subpath { text }
+}
+
 // Stands for a name that couldn't be worked out, in messages about what's below it.
-pub fn Name.stand_in() -> Name { Name { text: "?" } }
+pub fn Subpath.stand_in() -> Subpath { Subpath { text: "?" } }
 
 // The top of the project, whose path is empty, or a place below it.
 pub type Place { pub readonly path: Text }
@@ -70,7 +86,7 @@ pub type Place { pub readonly path: Text }
 
 pub fn Place.top() -> Place { Place { path: "" } }
 
-pub fn Place.child(self, name: Name) -> Place {
+pub fn Place.child(self, name: Subpath) -> Place {
   claim is_inside(result.path.bytes)
 
   Place { path: join(@path, name.text) }
@@ -81,4 +97,10 @@ pub fn join(folder: Str, name: Str) -> Text {
   claim result == path_to(folder, name)
 
   if folder.is_empty() { name } else { "{folder}/{name}" }
+}
+
+// The path of the folder that has this one in it, or none if that's the top.
+pub fn folder_of(path: Str) -> Str? {
+  (folder, name) = path.cut_last('/')
+  if name is none { none } else { folder }
 }

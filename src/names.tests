@@ -27,4 +27,17 @@ test "no private-use character stands for a dot or a slash" {
 }
 
 expect Name(".partial-tree-of-app") fails Flaw.reserved
-expect Place.top().child(Name("a")).child(Name("b")).path == "a/b"
+expect Place.top().child(Subpath("a")).child(Subpath("b/c")).path == "a/b/c"
+
+test "each part of a subpath is judged as a name" {
+  (text, flaw) = each(
+    ("", Flaw.empty),
+    ("..", :dots),
+    ("x".repeat(256), Flaw.too_long),
+    (".partial-tree-of-app", :reserved),
+  )
+  expect Subpath(each("{text}/a", "a/{text}/b", "a/{text}")) fails bad
+    and bad == BadName { text, flaw }
+}
+
+expect Subpath("x".repeat(255) + "/" + "y".repeat(255)).text.size == 511

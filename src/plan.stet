@@ -1,7 +1,7 @@
 // The whole new project, worked out in memory, along with whatever stands in its way.
 import io
 import system
-import ./names { Name, Place, is_inside }
+import ./names { Place, Subpath, folder_of, is_inside }
 import ./problems { Problem }
 
 // The permission bits and the sticky bit.
@@ -13,11 +13,18 @@ pub type Content =
   | link(target: Text)
   | copied(Mode, seen: io.Stat)  // the bytes of the source, which has to be as it was seen
 
+// A folder that's `on_the_way` is only there because a name, such as com/acme, leads through it.
+pub type Role = own | stand_in | on_the_way
+
 // `source` is the path in the template that this came from.
-pub data Entry { source: Text, content: Content }
+pub data Entry { source: Text, content: Content, role: Role = :own }
 
 // An empty folder that holds the name of an entry with a problem, so that a clash is still found.
-pub fn Entry.stand_in(source: Str) -> Entry { Entry { source, content: :folder(0) } }
+pub fn Entry.stand_in(source: Str) -> Entry {
+  Entry { source, content: :folder(0), role: :stand_in }
+}
+
+fn Entry.is_folder(self) -> Bool { @content is :folder(_) and @role is not :stand_in }
 
 // `entries` is keyed by the path in the project, in the order that they were added. `requested` has
 // the path of every call of `add`, whether or not it was accepted.
@@ -60,7 +67,7 @@ pub fn Plan.report_all(edit self, found: [Problem]) {
 }
 
 // Adds an entry, or else reports a clash or a link that leads out, and returns false.
-pub fn Plan.add(edit self, folder: Place, name: Name, take entry: Entry) -> Bool {
+pub fn Plan.add(edit self, folder: Place, name: Subpath, take entry: Entry) -> Bool {
   // A file or a folder always gets a path that's free, and no entry is ever replaced.
   claim if (old entry).content is not :link(_) {
     result == not (old @entries).has(folder.child(name).path)
@@ -87,4 +94,30 @@ pub fn Plan.add(edit self, folder: Place, name: Name, take entry: Entry) -> Bool
 
   @entries[path] = entry
   true
+}
+
+// Adds each folder that an entry is below, unless it's an entry itself, and reports a clash with
+// whatever else is in its place. This comes after all the entries, so their order doesn't matter.
+pub fn Plan.add_folders_on_the_way(edit self) {
+  var needed = Map<Text, Entry>()
+  for path, entry in @entries {
+    var below: Str = path
+    while folder_of(below) is some(folder) {
+      if @entries.get(folder) is some(other) {
+        if not other.is_folder() {
+          @problems.add(Problem { source: entry.source, fault: :clash(folder, other.source) })
+        }
+
+        break
+      }
+
+      if not needed.has(folder) {
+        needed[folder] = Entry { source: entry.source, content: :folder(0o755), role: :on_the_way }
+      }
+
+      below = folder
+    }
+  }
+
+  for path, entry in take needed { @entries[path] = entry }
 }

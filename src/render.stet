@@ -123,11 +123,12 @@ pub fn render(nodes: [Node], scope: Scope) -> Rendered {
   output
 }
 
-// Fails if a placeholder puts something in a name that only the template itself may.
+// Fails if a name gets a slash or a raw byte from a node that may not give it one.
 pub fn check_fillings(name: [Node], scope: Scope) {
   for at, node in name {
-    if node is :text(_) { continue }
-    if names.has_raw_bytes(render(name[at..at + 1], scope).text) { fail Flaw.ambiguous }
+    text = render(name[at..at + 1], scope).text
+    if text.has('/') { fail Flaw.slash }
+    if node is not :text(_) and names.has_raw_bytes(text) { fail Flaw.ambiguous }
   }
 }
 

@@ -116,7 +116,7 @@ fn Feeder.next_step(edit self, template: io.Folder, edit bytes: List<u8>) -> Unp
     match @plan.entries.values().get(old @started) {
       some(Entry { content: :text(_, text), .. }) =>
         bytes == old bytes + text.bytes and @copying is none
-      some(Entry { content: :copied(_, seen), source }) => bytes == old bytes
+      some(Entry { content: :copied(_, seen), source, .. }) => bytes == old bytes
         and @copying is some(opened)
         and opened.file.name == template.name_of(source)
         and opened.seen == seen
