@@ -38,6 +38,7 @@ pub fn plan_project(source: Template, given: Answers) -> Plan uses nothing {
   var expander = Expander { plan: Plan() }
   expander.plan.report_all(source.problems)
   expander.expand_items(source.items, Place.top(), given.scope())
+  expander.plan.add_folders_on_the_way()
   expander.check_links()
   expander.plan
 }
@@ -167,6 +168,7 @@ fn Expander.check_only(edit self, items: [Item], folder: Place, scope: Scope) {
 
   var apart = Expander { plan: Plan() }
   apart.expand_items(items, folder, scope)
+  apart.plan.add_folders_on_the_way()
   @plan.report_all(apart.plan.problems.keys())
 }
 

@@ -791,3 +791,130 @@ test "what folders refuses is reported with the other problems" with scenarios {
     ])
   })
 }
+
+test "a package becomes nested folders, and what its entry holds arrives in the last"
+    with scenarios {
+  folder = `t/src/{{package | folders}}`
+  with_files(
+    [
+      ("{folder}/App.java", `package {{package}};`),
+      ("{folder}/next.json", `{"path": {{package | folders | json}}}`),
+      ("t/README", `See src/{{package|folders}}.`),
+    ],
+    () => {
+      write_file("answers", `{"package": "com.acme.orders"}`)
+      expect run_command(command) == CommandResult {}
+      expect files_below("app") == Map.of_pairs([
+        ("README", "See src/com/acme/orders."),
+        ("src/com/acme/orders/App.java", "package com.acme.orders;"),
+        ("src/com/acme/orders/next.json", `{"path": "com/acme/orders"}`),
+      ])
+    },
+  )
+}
+
+test "packages share the folders on the way, whatever their order" with scenarios {
+  with_files(
+    [
+      (`t/{{for p in packages}}{{p | lower | folders}}/x.json`, `{{p | json}}`),
+      (`t/{{module | default "acme.cli" | folders}}.json`, `{}`),
+    ],
+    () => {
+      write_file("answers", `{"packages": ["Com.Acme.API", "com.acme", "com.acme.worker"]}`)
+      expect run_command(command) == CommandResult {}
+      expect files_below("app") == Map.of_pairs([
+        ("acme/cli.json", `{}`),
+        ("com/acme/x.json", `"com.acme"`),
+        ("com/acme/api/x.json", `"Com.Acme.API"`),
+        ("com/acme/worker/x.json", `"com.acme.worker"`),
+      ])
+    },
+  )
+}
+
+test "a folder on the way has mode 755, unless it's an entry with its own" with scenarios {
+  own = each("com", `{{z}}`)  // These come before and after the package.
+  with_files([("t/{own}/a", ""), (`t/{{p | folders}}/b`, "")], () => {
+    write_file("answers", `{"p": "com.acme.api", "z": "com"}`)
+    on_disk(() => {
+      file_details.chmod("t/{own}", 0o700)
+      file_details.chmod(`t/{{p | folders}}`, 0o770)
+    })
+
+    expect run_command(command) == CommandResult {}
+    expect [mode_at("app/com"), mode_at("app/com/acme"), mode_at("app/com/acme/api")]
+      == [0o700, 0o755, 0o770]
+    expect names_in("app/com") == ["a", "acme"]
+  })
+}
+
+test "what's around a package joins its first and last parts" with scenarios {
+  with_files([(`t/<{{p | folders}}-{{p | folders}}.{{p}}`, "")], () => {
+    write_file("answers", `{"p": "a.b"}`)
+    expect run_command(command) == CommandResult {}
+    expect files_below("app").keys() == ["<a/b-a/b.a.b"]
+  })
+}
+
+test "no other slash makes a folder, even beside a package" with scenarios {
+  (name, text) = each(
+    (`{{p | folders}}{{path}}`, "a/bc/d"),
+    (`{{path | lower}}{{p | folders}}`, "c/da/b"),
+    (`{{p | folders | xml}}`, "a/b"),
+  )
+  with_files([("t/{name}", "")], () => {
+    write_file("answers", `{"p": "a.b", "path": "c/d"}`)
+    expect_problems(["{name}: the name \"{text}\" has a slash in it"])
+  })
+}
+
+test "each part of a package is judged as a name" with scenarios {
+  (name, long) = (`{{p | folders}}`, "x".repeat(256))
+  with_files([("t/{name}", "")], () => {
+    write_file("answers", "\{\"p\": \"a.{long}.b\"}")
+    expect_problems(["{name}: the name \"{long}\" is longer than 255 bytes"])
+  })
+}
+
+test "a package's own folder isn't merged with another entry's" with scenarios {
+  name = `{{for p in packages}}{{p | folders}}`
+  with_files([("t/com/acme/a", ""), ("t/{name}/b", "")], () => {
+    write_file("answers", `{"packages": ["com.acme", "org.a.b", "org.a", "org.a"]}`)
+    expect_problems([
+      "{name}: expands to \"com/acme\", and so does com/acme",
+      "{name}/b: expands to \"org/a/b\", and so does {name}",
+      "{name}: expands to \"org/a\" more than once",
+    ])
+  })
+}
+
+test "a file or a link on the way is a clash, and hides no other problem" with scenarios {
+  (other, kind) = (each("com", `{{z}}`), each("file", "link", "link without an answer"))
+  (one, two) = (`{{p | folders}}`, `{{p|folders}}`)
+  with_files([("t/{one}/a", `{{lost}}`), ("t/{two}", ""), ("t/sub/b", "")], () => {
+    write_file("answers", `{"p": "com.acme", "z": "com"}`)
+    match kind {
+      "file" => write_file("t/{other}", "")
+      "link" => add_link(other, "sub")
+      else => add_link(other, `{{gone}}`)
+    }
+
+    result = run_command(command)
+    expect result.exit_code == 1 and not names_in(".").has("app")
+    expect result.stderr.contains("{one}: expands to \"com\", and so does {other}\n")
+    expect result.stderr.contains("{two}: expands to \"com/acme\", and so does {one}\n")
+    expect result.stderr.contains("{one}/a:1: there's no answer for lost\n")
+  })
+}
+
+test "a clash on the way is found in a folder that has no name yet" with scenarios {
+  with_files(
+    [(`t/{{lost}}/com`, ""), (`t/{{lost}}/{{p | default "com.acme" | folders}}`, "")],
+    () => {
+      expect_problems([
+        `{{lost}}: there's no answer for lost`,
+        `{{lost}}/{{p | default "com.acme" | folders}}: expands to "?/com", and so does {{lost}}/com`,
+      ])
+    },
+  )
+}

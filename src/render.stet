@@ -127,9 +127,14 @@ pub fn render(nodes: [Node], scope: Scope) -> Rendered {
 pub fn check_fillings(name: [Node], scope: Scope) {
   for at, node in name {
     text = render(name[at..at + 1], scope).text
-    if text.has('/') { fail Flaw.slash }
+    if text.has('/') and not makes_folders(node) { fail Flaw.slash }
     if node is not :text(_) and names.has_raw_bytes(text) { fail Flaw.ambiguous }
   }
+}
+
+// What a quoting gives is plain text, even after `folders`.
+fn makes_folders(node: Node) -> Bool {
+  node is :fill(placeholder, _) and placeholder.forms.last() is some(:folders)
 }
 
 fn Rendered.add(edit self, nodes: [Node], scope: Scope) {

@@ -16,7 +16,7 @@ spec fn step_for(path: Text, content: Content) -> UnpackStep {
 }
 
 spec fn steps_for(plan: Plan) -> [UnpackStep] {
-  plan.entries.entry_list().map(pair => step_for(pair.key, pair.value.content))
+  plan.entries.keys().sorted().map(path => step_for(path, plan.entries[path].content))
 }
 
 // The top folder's mode, before the umask. The library lets whoever may read it enter it too, and
@@ -92,10 +92,11 @@ type Feeder {
   copying: OpenSource? = none,
   given: ProofOnly<List<UnpackStep>> = proof_only([]),
 }
-  claim @paths == @plan.entries.keys() and @started <= @paths.size
+  claim @paths == @plan.entries.keys().sorted() and @started <= @paths.size
   claim @given == steps_for(@plan)[..@started]
 
-fn Feeder.new(plan: Plan) -> Feeder { Feeder { plan, paths: plan.entries.keys() } }
+// Sorting puts each folder before what's in it, as the library needs.
+fn Feeder.new(plan: Plan) -> Feeder { Feeder { plan, paths: plan.entries.keys().sorted() } }
 
 // This does nothing as it runs. Its caller has to prove that the whole plan was handed over.
 fn Feeder.finish(self) {
@@ -113,7 +114,7 @@ fn Feeder.next_step(edit self, template: io.Folder, edit bytes: List<u8>) -> Unp
 
   // An entry starts with its whole text, or else with its own source open at the first byte.
   claim if succeeds and old @copying is none {
-    match @plan.entries.values().get(old @started) {
+    match if @paths.get(old @started) is some(path) { @plan.entries.get(path) } else { none } {
       some(Entry { content: :text(_, text), .. }) =>
         bytes == old bytes + text.bytes and @copying is none
       some(Entry { content: :copied(_, seen), source, .. }) => bytes == old bytes
