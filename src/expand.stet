@@ -135,7 +135,8 @@ fn Expander.expand_item(edit self, item: Item, pattern: [Node], folder: Place, s
   claim @adds(old self, is_parsed(item.kind), expected.of_item(item, pattern, folder.path, scope))
 
   expanded = @expand_name(item, pattern, scope)
-  content = @expand_content(item, scope)
+  inside = folder.child(expanded else Subpath.stand_in())
+  content = @expand_content(item, inside, scope)
   entry = if content is some(known) {
     Entry { source: item.path, content: known }
   } else {
@@ -143,7 +144,6 @@ fn Expander.expand_item(edit self, item: Item, pattern: [Node], folder: Place, s
   }
 
   is_placed = expanded is some(name) and @plan.add(folder, name, entry)
-  inside = folder.child(expanded else Subpath.stand_in())
   if not is_placed or content is none {
     @incomplete.add(folder.path)
     @incomplete.add(inside.path)  // A link may go through what should have been there.
@@ -214,7 +214,7 @@ fn Expander.expand_name(edit self, item: Item, pattern: [Node], scope: Scope) ->
   }
 }
 
-fn Expander.expand_content(edit self, item: Item, scope: Scope) -> Content? {
+fn Expander.expand_content(edit self, item: Item, place: Place, scope: Scope) -> Content? {
   claim every gap: Gap {
     @reports(gap) == ((old self).reports(gap) or gap.is_in_content(item, scope))
   }
@@ -246,7 +246,8 @@ fn Expander.expand_content(edit self, item: Item, scope: Scope) -> Content? {
 
       :text(mode, output.text)
     }
-    :link(steps) => :link(try @expand_target(item, try steps, scope))
+    :link(steps) =>
+      :link(links.relocate(try @expand_target(item, try steps, scope), place.extra_levels))
     :special => {
       @report(item, :special_file)
       none

@@ -40,6 +40,16 @@ pub fn follow(entries: Map<Text, Entry>, path: Str) -> Outcome {
   :found
 }
 
+// Rewrites a target that's written for a link's place in the template, for its place in the
+// project. The link also has to climb out of the folders on the way that its own name made, and
+// those of each folder that a `..` leaves.
+pub fn relocate(target: Str, extra_levels: [Size]) -> Text {
+  if target.starts_with("/") { return target }
+
+  ups = target.split('/').list().count(part => part == "..")
+  "../".repeat(extra_levels.last_items(ups + 1).sum()) + target
+}
+
 // Rewrites an absolute target that's below `top` as a relative one, for the link at `path` below
 // `top`. Any other target is returned as it is.
 //
@@ -67,3 +77,9 @@ expect make_relative("/t", "a/link", each("/t/a", "/t/a/")) == "."
 expect make_relative("/t", "a/link", "/t/ab/a") == "../ab/a"
 expect make_relative("/t", "a/b/link", each("/t/a/c/b/", "/t//a//c/b/")) == "../c/b/"
 expect make_relative("/t", "link", "/tmp/b") == "/tmp/b"
+
+expect relocate("./a", [4, 2, 0]) == "./a"
+expect relocate("a", [4, 2, 1]) == "../a"
+expect relocate("./../a", [4, 2, 0]) == "../.././../a"
+expect relocate("../../..", [1, 0]) == "../../../.."
+expect relocate("/etc", [1]) == "/etc"

@@ -918,3 +918,54 @@ test "a clash on the way is found in a folder that has no name yet" with scenari
     },
   )
 }
+
+test "a link leads into a package, out of one, and from a name in one" with scenarios {
+  (folder, module) = (`src/{{p | folders}}`, `{{m | folders}}`)
+  with_files([("t/{folder}/App", "app"), ("t/README", "help"), ("t/{module}.py", "code")], () => {
+    write_file("answers", `{"p": "com.acme.orders", "m": "acme.cli"}`)
+    add_link("app", "{folder}/App")
+    add_link("{folder}/beside", "App")
+    add_link("{folder}/help", "../../README")
+    add_link("{module}.link", "{module}.py")
+    expect run_command(command) == CommandResult {}
+    expect target_of("app/app") == "src/com/acme/orders/App"
+    expect target_of("app/src/com/acme/orders/beside") == "App"
+    expect target_of("app/src/com/acme/orders/help") == "../../../../README"
+    expect target_of("app/acme/cli.link") == "../acme/cli.py"
+  })
+}
+
+test "a link leads to the same file as in the template, however deep its packages are"
+    with scenarios {
+  (outer, inner, name) = (each("a", "a.b.c"), each("d", "d.e"), each("link", "f.link"))
+  folders = ["", `{{outer | folders}}/`, `{{outer | folders}}/{{inner | folders}}/`]
+  with_files(folders.map(folder => "t/{folder}file").map(path => (path[..], "".bytes)), () => {
+    write_file("answers", "\{\"outer\": \"{outer}\", \"inner\": \"{inner}\", \"name\": \"{name}\"}")
+    top = on_disk(() => io.real_path("t"))
+    for depth, folder in folders {
+      link = folders[2] + `{{name | folders}}` + "{depth}"
+      add_link("{link}-relative", "./" + "../".repeat(2 - depth) + "file")
+      add_link("{link}-absolute", "{top}/{folder}file")
+    }
+
+    expect run_command(command) == CommandResult {}
+    project: Path = "app"
+    for depth, folder in ["", "{outer}/", "{outer}/{inner}/"] {
+      for kind in ["relative", "absolute"] {
+        link = "{outer}/{inner}/{name}{depth}-{kind}".replace(".", "/")
+        expect on_disk(() => io.real_path(project.inside(link) else panic("it only goes down")))
+          .ends_with("/app/{folder.replace(".", "/")}file")
+      }
+    }
+  })
+}
+
+test "a link that leads out of the template can't hide in a package's depth" with scenarios {
+  link = `{{p | folders}}/{{p | folders}}`
+  (target, shown) = each(("../../etc", "../../../../etc"), ("/etc", "/etc"))
+  with_files([(`t/{{p | folders}}/etc`, ""), ("t/etc", "")], () => {
+    write_file("answers", `{"p": "a.b"}`)
+    add_link(link, target)
+    expect_problems(["{link}: the link to \"{shown}\" could lead out of the project"])
+  })
+}

@@ -80,8 +80,9 @@ pub fn Subpath.new(text: Str) -> Subpath {
 // Stands for a name that couldn't be worked out, in messages about what's below it.
 pub fn Subpath.stand_in() -> Subpath { Subpath { text: "?" } }
 
-// The top of the project, whose path is empty, or a place below it.
-pub type Place { pub readonly path: Text }
+// The top of the project, whose path is empty, or a place below it. For each of the template's
+// names from the top down to here, `extra_levels` says how many folders on the way it made.
+pub type Place { pub readonly path: Text, pub readonly extra_levels: List<Size> = [] }
   claim @path.is_empty() or is_inside(@path.bytes)
 
 pub fn Place.top() -> Place { Place { path: "" } }
@@ -89,7 +90,7 @@ pub fn Place.top() -> Place { Place { path: "" } }
 pub fn Place.child(self, name: Subpath) -> Place {
   claim is_inside(result.path.bytes)
 
-  Place { path: join(@path, name.text) }
+  Place { path: join(@path, name.text), extra_levels: @extra_levels + [name.text.count("/")] }
 }
 
 // Adds a name to a relative path, which is empty for the top.

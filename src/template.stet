@@ -250,7 +250,8 @@ fn Reader.read_kind(edit self, folder: io.Folder, name: Str, path: Str, is_raw: 
 }
 
 fn Reader.parse_target(edit self, stored: [u8], path: Str) -> List<Step>? {
-  // Each name expands to one name, so a link is as deep in the project as it is in the template.
+  // This goes by the link's depth in the template. `links.relocate` allows for any more in the
+  // project.
   target = links.make_relative(@real_path, path, system.decode_file_name(stored))
   var steps = List<Step>()
   for part in syntax.split_target(target) {
