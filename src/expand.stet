@@ -4,10 +4,12 @@ import ./answers { Answers, Scope }
 import ./expected { Listed, listing, shape_of }
 import ./links
 import ./missing { Gap }
-import ./names { Place, Subpath }
+import ./names { Place, Subpath, folder_of }
 import ./plan { Content, Entry, Plan }
 import ./problems { Fault, Problem }
-import ./render { can_fill, check_fillings, render, repetitions, text_misses, text_of }
+import ./render {
+  can_fill, check_fillings, makes_folders, render, repetitions, text_misses, text_of,
+}
 import ./syntax { Header, Node }
 import ./template { Item, Step, Template, are_parsed, is_parsed }
 
@@ -43,8 +45,18 @@ pub fn plan_project(source: Template, given: Answers) -> Plan uses nothing {
   expander.plan
 }
 
-// `incomplete` has the folders in which a problem kept some entry from being worked out.
-type Expander { plan: Plan, incomplete: Set<Text> = Set() }
+// Where an entry might have gone, if a problem hadn't kept it from being worked out.
+type Hole = directly_in(folder: Text) | anywhere_below(folder: Text)
+
+fn hole_for(pattern: [Node], folder: Place) -> Hole {
+  if pattern.any(node => makes_folders(node)) {
+    :anywhere_below(folder.path)
+  } else {
+    :directly_in(folder.path)
+  }
+}
+
+type Expander { plan: Plan, incomplete: Set<Hole> = Set() }
 
 spec fn Expander.reports(self, gap: Gap) -> Bool { @plan.problems.has(gap.problem()) }
 
@@ -83,7 +95,7 @@ fn Expander.expand_items(edit self, items: [Item], folder: Place, scope: Scope) 
 
   for item in items {
     pattern = item.name else {
-      @incomplete.add(folder.path)
+      @incomplete.add(:directly_in(folder.path))
       continue
     }
 
@@ -112,7 +124,7 @@ fn Expander.expand_copies(
 
   marker = markers.first() else return @expand_item(item, pattern, folder, scope)
   scopes = repetitions(marker, scope) catch fault {
-    @incomplete.add(folder.path)
+    @incomplete.add(hole_for(pattern, folder))
     return @report(item, fault)
   }
 
@@ -145,8 +157,10 @@ fn Expander.expand_item(edit self, item: Item, pattern: [Node], folder: Place, s
 
   is_placed = expanded is some(name) and @plan.add(folder, name, entry)
   if not is_placed or content is none {
-    @incomplete.add(folder.path)
-    @incomplete.add(inside.path)  // A link may go through what should have been there.
+    @incomplete.add(hole_for(pattern, folder))
+
+    // A link may go through what should have been there.
+    @incomplete.add(:directly_in(inside.path))
   }
 
   :folder(_, children) = item.kind else return
@@ -303,7 +317,8 @@ fn Expander.check_links(edit self) {
     :link(target) = entry.content else continue
     fault: Fault = match links.follow(@plan.entries, path) {
       :found => continue
-      :missing_from(folder) if @incomplete.has(folder) => continue
+      _ if @plan.is_blocked(path) => continue
+      :missing_from(folder) if @may_lack_entries(folder) => continue
       :missing_from(_) | :through_file => :link_dangles(target)
       :endless => :link_loops(target)
     }
@@ -312,4 +327,18 @@ fn Expander.check_links(edit self) {
   }
 
   @plan.report_all(broken)
+}
+
+// Whether mending some problem might put more in a folder. One that's only on the way may turn out
+// to be an entry that's missing from the folder above.
+fn Expander.may_lack_entries(self, folder: Str) -> Bool {
+  var above = folder, is_shared = true
+  loop {
+    if @incomplete.has(:anywhere_below(above)) { return true }
+    if is_shared and @incomplete.has(:directly_in(above)) { return true }
+    if above.is_empty() { return false }
+
+    is_shared = is_shared and @plan.entries[above].role is :on_the_way
+    above = folder_of(above) else ""
+  }
 }

@@ -969,3 +969,40 @@ test "a link that leads out of the template can't hide in a package's depth" wit
     expect_problems(["{link}: the link to \"{shown}\" could lead out of the project"])
   })
 }
+
+test "a link doesn't look broken because an entry that shares its folders lacks an answer"
+    with scenarios {
+  (sharer, lost) = each(
+    (`{{lost | folders}}`, "lost"),
+    (`{{for p in list}}{{p | folders}}`, "list"),
+    (`{{if flag}}com`, "flag"),
+  )
+  with_files([(`t/src/{{p | folders}}`, ""), ("t/src/{sharer}/a", ""), ("t/docs/a", "")], () => {
+    write_file("answers", `{"p": "com.acme.api"}`)
+    add_link("pending", "src/com/acme/a")
+    add_link("wrong", "docs/b")
+    expect_problems([
+      "src/{sharer}: there's no answer for {lost}",
+      `wrong: the link to "docs/b" leads to nothing in the project`,
+    ])
+  })
+}
+
+test "an entry without folders can't mend a link into another entry's own folder" with scenarios {
+  with_files([(`t/{{p | folders}}/a`, ""), (`t/{{lost}}`, "")], () => {
+    write_file("answers", `{"p": "com.acme"}`)
+    add_link("link", "com/acme/b")
+    expect_problems([
+      `{{lost}}: there's no answer for lost`,
+      `link: the link to "com/acme/b" leads to nothing in the project`,
+    ])
+  })
+}
+
+test "a link doesn't look broken because a file is in its own way" with scenarios {
+  with_files([("t/acme", "")], () => {
+    write_file("answers", `{"m": "acme.cli.link"}`)
+    add_link(`{{m | folders}}`, "acme")
+    expect_problems([`{{m | folders}}: expands to "acme", and so does acme`])
+  })
+}

@@ -121,3 +121,14 @@ pub fn Plan.add_folders_on_the_way(edit self) {
 
   for path, entry in take needed { @entries[path] = entry }
 }
+
+// Whether something else has the place of a folder that a path goes through.
+pub fn Plan.is_blocked(self, path: Str) -> Bool {
+  var below = path
+  while folder_of(below) is some(folder) {
+    if not @entries[folder].is_folder() { return true }
+    below = folder
+  }
+
+  false
+}

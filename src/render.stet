@@ -133,7 +133,7 @@ pub fn check_fillings(name: [Node], scope: Scope) {
 }
 
 // What a quoting gives is plain text, even after `folders`.
-fn makes_folders(node: Node) -> Bool {
+pub fn makes_folders(node: Node) -> Bool {
   node is :fill(placeholder, _) and placeholder.forms.last() is some(:folders)
 }
 
