@@ -44,3 +44,16 @@ echo "{\"text\": \"$(repeat 'aB<')\", \"numbers\": [$(seq -s', ' 500000)], \"hal
 echo "$(repeat A_B_ | head -c -1)" | cmp - formed/spelled
 echo "'\"$(repeat 'aB&lt;')\"'" | cmp - formed/quoted
 echo "[$(seq -s, 500000)]" | cmp - formed/list
+
+# Many packages share their folders, and one is deeper than a path may be long.
+package='packages/{{for p in packages}}{{p | folders}}'
+mkdir -p "$package"
+echo top > packages/README
+ln -s ../README "$package/link"
+echo "{\"packages\": [$(seq -f '"com.acme.n%g.api"' -s, 5000), \"$(seq -f 'part%g' -s. 800)\"]}" > answers
+
+"$PROGRAM" packages answers nested
+
+[ "$(find nested -type l | wc -l)" = 5001 ]
+[ "$(cat nested/com/acme/n5000/api/link)" = top ]
+[ "$(find nested/part1 -name link -execdir cat link \;)" = top ]

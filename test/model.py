@@ -44,12 +44,18 @@ def random_fill(keys):
 
 def random_answer():
     """Each case has its own, under the key `odd`."""
-    pieces = [*"azAZAZ09-/ '\"\\&<\n", "B", "Go", tag("name")] * 3 + [*"é\0\0\x1f\uffff"]
+    pieces = [*"azAZAZ09-./ '\"\\&<\n", "B", "Go", tag("name")] * 3 + [*"é\0\0\x1f\uffff"]
     return "".join(rng.choices(pieces, k=rng.randrange(10)))
 
 
+def random_package():
+    """Each case has two. Their parts are the names that other entries have, so folders are often shared."""
+    return ".".join(rng.choices(["a", "b", "p"] * 10 + ["", "a/b"], k=rng.randint(1, 3)))
+
+
 def random_formed(keys):
-    forms = rng.choices(SPELLINGS, k=rng.randrange(3)) + rng.choices(QUOTINGS, k=rng.randrange(3))
+    forms = rng.choices(SPELLINGS, k=rng.randrange(3)) + ["folders"] * (rng.random() < 0.1)
+    forms += rng.choices(QUOTINGS, k=rng.randrange(3))
     default = rng.choice(["", "a|B == 'c'"]) if rng.random() < 0.3 else None
     key = rng.choice(keys + ["odd"] * 6 + ["yes"] + ["null", "gone"] * (default is not None))
     return Fill("two" if forms and rng.random() < 0.1 else key, default, forms)
@@ -88,6 +94,9 @@ def random_item(keys, depth):
     name = rng.choice([["a"], ["b"], [random_fill(keys)], [random_fill(keys), ".c"]])
     if rng.random() < 0.15:
         name = [Fill(rng.choice(["odd", "name", "null"]), "-B", [rng.choice(WORD_FORMS)])]
+    if rng.random() < 0.3:
+        package = Fill(rng.choice(["package", "module"]), None, ["folders"])
+        name = rng.choice([[package], [package], [package, ".c"], [random_fill(keys), package]])
     if rng.random() < 0.2:
         name = [rng.choice([".git", ".git", ".gitignore", "a.git", ".Git"])]
     kind = rng.choice(["text", "binary", "link"] + ["folder"] * (3 - depth))
@@ -181,6 +190,12 @@ def apply_form(form, answer):
         if any(c not in ENTITIES and (c < " " or c in "\ufffe\uffff") for c in text):
             raise Refusal("has a character that XML doesn't allow")
         return "".join(ENTITIES.get(c, c) for c in text)
+    if form == "folders":
+        if "/" in text:
+            raise Refusal("has a slash in it")
+        if "" in text.split("."):
+            raise Refusal("has an empty part")
+        return "/".join(text.split("."))
     if not text.isascii():
         raise Refusal("has a character beyond ASCII")
     if form in ["upper", "lower"]:
@@ -200,6 +215,7 @@ class Model:
 
     def __init__(self):
         self.problems = set()
+        self.is_blocked = False
 
     def has(self, key, answers, source):
         if answers.get(key) is None:
@@ -236,7 +252,7 @@ class Model:
                 pieces += copies or [self.fill(node.otherwise, answers, source)]
         return None if None in pieces else "".join(pieces)
 
-    def content(self, item, answers, source, is_raw):
+    def content(self, item, answers, source, path, is_raw):
         if item.kind == "folder":
             return "folder", item.mode & 0o1777
         if item.kind == "binary":
@@ -244,8 +260,10 @@ class Model:
         if item.kind == "text":
             text = spell(item.body) if is_raw else self.fill(item.body, answers, source)
             return None if text is None else ("file", item.mode & 0o777, text.encode())
-        parts = [self.fill(part, answers, source) for part in item.body]
-        return None if None in parts else ("link", "/".join(parts))
+        # A link climbs to the top, or one further, and has to do the same from its place in the project.
+        name = self.fill(item.body[-1], answers, source)
+        ups_past_top = len(item.body) - 1 - source.count("/")
+        return None if name is None else ("link", "../" * (path.count("/") + ups_past_top) + name)
 
     def check_link(self, path, content, source):
         if content and content[0] == "link" and content[1].count("../") > path.count("/"):
@@ -269,16 +287,32 @@ class Model:
                 copies = [inner for outer in answered for inner in repetitions(marker, outer)]
             for inner in copies:
                 name = self.fill(item.name, inner, source)
-                content = self.content(item, inner, source, is_raw)
                 path = folder + (name or "?")
+                content = self.content(item, inner, source, path, is_raw)
                 is_placed = name is not None and path not in tree
                 if is_placed:
-                    tree[path] = content
+                    tree[path] = source, content
                     self.check_link(path, content, source)
                 elif name is not None:
                     self.problems.add((source, f'expands to "{path}"'))
                 if item.kind == "folder":
-                    self.expand(item.body, inner, tree if is_placed else {}, source + "/", path + "/", is_raw)
+                    below = tree if is_placed else {}
+                    self.expand(item.body, inner, below, source + "/", path + "/", is_raw)
+                    if not is_placed:
+                        self.with_folders_on_the_way(below)
+
+    def with_folders_on_the_way(self, tree):
+        """Takes each entry's source and content, and returns the content of all that's in the project."""
+        project = {path: content for path, (_, content) in tree.items()}
+        for path, (source, _) in tree.items():
+            above = [path[:at] for at, c in enumerate(path) if c == "/"]
+            for folder in above:
+                project.setdefault(folder, ("folder", 0o755))
+            for nearest in [folder for folder in above if folder in tree][-1:]:
+                if not project[nearest] or project[nearest][0] != "folder":
+                    self.problems.add((source, f'expands to "{nearest}"'))
+                    self.is_blocked = True
+        return project
 
 
 def read_tree(folder, prefix=""):
@@ -303,15 +337,19 @@ def read_problem(line):
 
 
 def check(case):
-    """Returns the first word of each problem, or "valid" for a project of some size."""
+    """Returns the first word of each problem, or "valid" for a project of some size.
+
+    It adds "nested" if a folder on the way was made, and "blocked" if one couldn't be.
+    """
     items = random_items(["name"], 0) + [Item([], False, ["anchor"], "text", 0o644, [])]
     write_template(items, f"{case}/template")
     template = read_tree(f"{case}/template")
-    model, tree = Model(), {}
+    model, entries = Model(), {}
     wanted = without_git(items)
     model.check_encodings(wanted)
-    answers = {**ANSWERS, "odd": random_answer()}
-    model.expand(wanted, answers, tree)
+    answers = {**ANSWERS, "odd": random_answer(), "package": random_package(), "module": random_package()}
+    model.expand(wanted, answers, entries)
+    tree = model.with_folders_on_the_way(entries)
     with open("answers", "w") as answers_file:
         json.dump(answers, answers_file)
 
@@ -323,19 +361,19 @@ def check(case):
     assert read_tree(f"{case}/template") == template
     if model.problems:
         assert os.listdir(case) == ["template"], case
-        return {message.split()[0] for _, message in model.problems}
+        return {message.split()[0] for _, message in model.problems} | ({"blocked"} if model.is_blocked else set())
 
     assert sorted(os.listdir(case)) == ["project", "template"], case
     project = read_tree(f"{case}/project")
     assert project == tree, (case, project.items() ^ tree.items())
-    return {"valid"} if len(tree) > 4 else set()
+    return {word for word, is_so in [("valid", len(tree) > 4), ("nested", len(tree) > len(entries))] if is_so}
 
 
 # The cases have to include larger valid trees, missing answers, clashes, links that lead out, tags
-# that can't be filled, and refusals by each form that has any.
-outcomes = collections.Counter(word for case in range(2000) for word in check(str(case)))
-assert all(outcomes[word] >= 20 for word in ["valid", "there's", "expands", "the", "has"]), outcomes
-assert all(outcomes[form] > 0 for form in SPELLINGS + ["shell", "xml"]), outcomes
+# that can't be filled, folders on the way that are made or blocked, and refusals by each form that has any.
+outcomes = collections.Counter(word for case in range(4000) for word in check(str(case)))
+assert all(outcomes[word] >= 20 for word in ["valid", "there's", "expands", "the", "has", "nested", "blocked"]), outcomes
+assert all(outcomes[form] > 0 for form in SPELLINGS + ["folders", "shell", "xml"]), outcomes
 
 
 def check_form(form):
@@ -353,5 +391,5 @@ def check_form(form):
     assert written == "".join(text + "\x01" for text in formed.values()), form
 
 
-for form in SPELLINGS + QUOTINGS:
+for form in SPELLINGS + ["folders"] + QUOTINGS:
     check_form(form)
