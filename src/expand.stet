@@ -1,15 +1,13 @@
 // Works out the whole project from a template and its answers, without touching the disk. It
 // carries on past each problem, so that they can all be reported together.
 import ./answers { Answers, Scope }
-import ./expected { Listed, listing, shape_of }
+import ./expected { Listed, listing, shape_of, spot_of }
 import ./links
 import ./missing { Gap }
 import ./names { Place, Subpath, folder_of }
-import ./plan { Content, Entry, Plan }
+import ./plan { Content, Entry, Plan, is_tree }
 import ./problems { Fault, Problem }
-import ./render {
-  can_fill, check_fillings, makes_folders, render, repetitions, text_misses, text_of,
-}
+import ./render { check_fillings, makes_folders, render, repetitions, text_misses, text_of }
 import ./syntax { Header, Node }
 import ./template { Item, Step, Template, are_parsed, is_parsed }
 
@@ -23,14 +21,19 @@ pub fn plan_project(source: Template, given: Answers) -> Plan uses nothing {
   // A plan without problems has just what the template calls for. So no entry is lost, half filled
   // or a stand-in, and a binary file is a copy of its own source.
   claim if result.problems.is_empty() {
-    listing(result) == expected.of_items(source.items, "", given.scope())
+    listing(result) == expected.of_items(source.items, spot_of(Place.top()), given.scope())
   }
+
+  // Each entry is directly in one of the plan's folders, so nothing is written through a link.
+  claim if result.problems.is_empty() { is_tree(result.entries) }
 
   // A problem that was found in reading the template always stops the run.
   claim if result.problems.is_empty() { source.problems.is_empty() }
 
   // Two entries that expand to the same path always stop the run.
-  claim if expected.has_clash(expected.of_items(source.items, "", given.scope())) {
+  claim if expected.has_clash(
+    expected.of_items(source.items, spot_of(Place.top()), given.scope())
+  ) {
     not result.problems.is_empty()
   }
 
@@ -91,7 +94,7 @@ fn Expander.expand_items(edit self, items: [Item], folder: Place, scope: Scope) 
     @reports(gap) == ((old self).reports(gap) or gap.is_in_items(items, scope))
   }
 
-  claim @adds(old self, are_parsed(items), expected.of_items(items, folder.path, scope))
+  claim @adds(old self, are_parsed(items), expected.of_items(items, spot_of(folder), scope))
 
   for item in items {
     pattern = item.name else {
@@ -119,7 +122,7 @@ fn Expander.expand_copies(
   claim @adds(
     old self,
     is_parsed(item.kind),
-    expected.of_copies(item, markers, pattern, folder.path, scope),
+    expected.of_copies(item, markers, pattern, spot_of(folder), scope),
   )
 
   marker = markers.first() else return @expand_item(item, pattern, folder, scope)
@@ -132,7 +135,7 @@ fn Expander.expand_copies(
     invariant @adds(
       old self,
       is_parsed(item.kind),
-      expected.for_each(item, markers[1..], pattern, folder.path, scopes[..at]),
+      expected.for_each(item, markers[1..], pattern, spot_of(folder), scopes[..at]),
     )
 
     @expand_copies(item, markers[1..], pattern, folder, inner)
@@ -144,10 +147,18 @@ fn Expander.expand_item(edit self, item: Item, pattern: [Node], folder: Place, s
     @reports(gap) == ((old self).reports(gap) or gap.is_in_item(item, pattern, scope))
   }
 
-  claim @adds(old self, is_parsed(item.kind), expected.of_item(item, pattern, folder.path, scope))
+  claim @adds(
+    old self,
+    is_parsed(item.kind),
+    expected.of_item(item, pattern, spot_of(folder), scope),
+  )
 
   expanded = @expand_name(item, pattern, scope)
   inside = folder.child(expanded else Subpath.stand_in())
+  prove if expanded is not none {
+    identical(spot_of(inside), spot_of(folder).child(text_of(pattern, scope)))
+  }
+
   content = @expand_content(item, inside, scope)
   entry = if content is some(known) {
     Entry { source: item.path, content: known }
@@ -162,6 +173,8 @@ fn Expander.expand_item(edit self, item: Item, pattern: [Node], folder: Place, s
     // A link may go through what should have been there.
     @incomplete.add(:directly_in(inside.path))
   }
+
+  prove @adds(old self, is_parsed(item.kind), [expected.own_entry(item, spot_of(inside), scope)])
 
   :folder(_, children) = item.kind else return
   if is_placed {
@@ -193,7 +206,7 @@ fn Expander.expand_name(edit self, item: Item, pattern: [Node], scope: Scope) ->
 
   claim @only_checks(old self, result is not none)
   claim if result is some(name) {
-    can_fill(pattern, scope) and name.text == text_of(pattern, scope)
+    expected.can_name(pattern, scope) and name.text == text_of(pattern, scope)
   }
 
   output = render(pattern, scope)
@@ -234,10 +247,14 @@ fn Expander.expand_content(edit self, item: Item, place: Place, scope: Scope) ->
   }
 
   claim if is_parsed(item.kind) {
-    @only_checks(old self, result is not none and expected.shape_for(item, scope) is not none)
+    @only_checks(
+      old self,
+      result is not none and expected.shape_for(item, spot_of(place), scope) is not none,
+    )
   }
 
-  claim if result is some(content) and expected.shape_for(item, scope) is some(shape) {
+  claim if result is some(content)
+      and expected.shape_for(item, spot_of(place), scope) is some(shape) {
     shape_of(content) == shape
   }
 
@@ -303,12 +320,14 @@ fn Expander.expand_target(edit self, item: Item, steps: [Step], scope: Scope) ->
 fn Expander.check_links(edit self) {
   claim every gap: Gap { @reports(gap) == (old self).reports(gap) }
   claim @adds(old self, true, [])
-  claim if @is_clean() and @incomplete.is_empty() { links.all_work(@plan.entries) }
+  claim if @is_clean() and @incomplete.is_empty() and is_tree(@plan.entries) {
+    links.all_work(@plan.entries)
+  }
 
   var broken = List<Problem>()
   for path, entry in @plan.entries {
     invariant every problem in broken { problem.fault is not :missing_answer(_) }
-    invariant if broken.is_empty() and @incomplete.is_empty() {
+    invariant if broken.is_empty() and @incomplete.is_empty() and is_tree(@plan.entries) {
       every done, other in @plan.entries {
         _rest.has(done) or links.works(@plan.entries, done, other)
       }
@@ -332,6 +351,8 @@ fn Expander.check_links(edit self) {
 // Whether mending some problem might put more in a folder. One that's only on the way may turn out
 // to be an entry that's missing from the folder above.
 fn Expander.may_lack_entries(self, folder: Str) -> Bool {
+  claim if @incomplete.is_empty() { not result }
+
   var above = folder, is_shared = true
   loop {
     if @incomplete.has(:anywhere_below(above)) { return true }

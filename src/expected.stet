@@ -2,9 +2,9 @@
 // the code in expand.stet that it checks.
 import io
 import ./answers { Scope }
-import ./names { path_to }
+import ./names { Place, path_to }
 import ./plan { Content, Plan }
-import ./render { can_fill, repetitions, text_of }
+import ./render { can_fill, has_no_stray, repetitions, text_of }
 import ./syntax { Header, Node }
 import ./template { Item, Step }
 
@@ -17,6 +17,17 @@ pub spec type Shape =
 // `unknown` stands for what can't be worked out, and no plan lists that.
 pub spec type Listed = entry(path: List<u8>, source: Text, Shape) | unknown
 
+// A path in the project, and how many folders on the way each of the template's names added to it.
+pub spec data Spot { path: [u8], extra_levels: [Int] }
+
+pub spec fn spot_of(place: Place) -> Spot {
+  Spot { path: place.path.bytes, extra_levels: place.extra_levels }
+}
+
+pub spec fn Spot.child(self, name: [u8]) -> Spot {
+  Spot { path: path_to(@path, name), extra_levels: @extra_levels + [name.count_occurrences("/")] }
+}
+
 pub spec fn shape_of(content: Content) -> Shape {
   match content {
     :folder(mode) => :folder(mode)
@@ -26,9 +37,9 @@ pub spec fn shape_of(content: Content) -> Shape {
   }
 }
 
-// What a plan really has, in order.
+// What a plan really has, in order, apart from the folders that are only on the way.
 pub spec fn listing(plan: Plan) -> [Listed] {
-  plan.entries.entry_list()
+  plan.named_entries()
     .map(pair => Listed.entry(pair.key.bytes, pair.value.source, shape_of(pair.value.content)))
 }
 
@@ -41,7 +52,7 @@ pub spec fn has_clash(entries: [Listed]) -> Bool {
 }
 
 // What a plan should have for these items, if they go in `folder`.
-pub spec fn of_items(items: [Item], folder: [u8], scope: Scope) -> [Listed] {
+pub spec fn of_items(items: [Item], folder: Spot, scope: Scope) -> [Listed] {
   decreases (weight_of_all(items), 0, 0)
 
   last = items.last() else return []
@@ -54,7 +65,7 @@ pub spec fn of_copies(
   item: Item,
   markers: [Header],
   name: [Node],
-  folder: [u8],
+  folder: Spot,
   scope: Scope,
 ) -> [Listed] {
   decreases (weight(item), markers.size, 0)
@@ -71,7 +82,7 @@ pub spec fn for_each(
   item: Item,
   markers: [Header],
   name: [Node],
-  folder: [u8],
+  folder: Spot,
   scopes: [Scope],
 ) -> [Listed] {
   decreases (weight(item), markers.size, scopes.size)
@@ -81,30 +92,39 @@ pub spec fn for_each(
     + of_copies(item, markers, name, folder, last)
 }
 
-pub spec fn of_item(item: Item, name: [Node], folder: [u8], scope: Scope) -> [Listed] {
+pub spec fn of_item(item: Item, name: [Node], folder: Spot, scope: Scope) -> [Listed] {
   decreases (weight(item) - 1, 0, 0)
 
-  if not can_fill(name, scope) { return [:unknown] }
+  if not can_name(name, scope) { return [:unknown] }
 
-  shape = shape_for(item, scope) else return [:unknown]
-  path = path_to(folder, text_of(name, scope))
-  own = Listed.entry(path, item.path, shape)
-  if item.kind is :folder(_, children) { [own] + of_items(children, path, scope) } else { [own] }
+  spot = folder.child(text_of(name, scope))
+  own = own_entry(item, spot, scope)
+  if item.kind is :folder(_, children) { [own] + of_items(children, spot, scope) } else { [own] }
 }
 
-pub spec fn shape_for(item: Item, scope: Scope) -> Shape? {
+pub spec fn own_entry(item: Item, spot: Spot, scope: Scope) -> Listed {
+  shape = shape_for(item, spot, scope) else return :unknown
+  :entry(spot.path, item.path, shape)
+}
+
+pub spec fn can_name(name: [Node], scope: Scope) -> Bool {
+  can_fill(name, scope) and has_no_stray(name, scope)
+}
+
+pub spec fn shape_for(item: Item, spot: Spot, scope: Scope) -> Shape? {
   match item.kind {
     :folder(mode, _) => :folder(mode)
     :verbatim(mode, seen) => :copied(mode, seen)
     :text(mode, nodes) if can_fill(nodes, scope) => :text(mode, text_of(nodes, scope))
-    :link(some(steps)) if can_fill_target(steps, scope) => :link(parts_of(steps, scope).join("/"))
+    :link(some(steps)) if can_fill_target(steps, scope) =>
+      :link(relocated(parts_of(steps, scope).join("/"), spot.extra_levels))
     :text(_, _) | :link(_) | :special => none
   }
 }
 
 pub spec fn can_fill_target(steps: [Step], scope: Scope) -> Bool {
   every step in steps {
-    if step is :named(pattern) { can_fill(pattern.nodes, scope) }
+    if step is :named(pattern) { can_name(pattern.nodes, scope) }
   }
 }
 
@@ -113,6 +133,15 @@ pub spec fn parts_of(steps: [Step], scope: Scope) -> [[u8]] {
     :fixed(text) => text.bytes
     :named(pattern) => text_of(pattern.nodes, scope)
   })
+}
+
+// A relative target also climbs the extra levels of the link's own name, and of each that it
+// leaves.
+pub spec fn relocated(target: [u8], extra_levels: [Int]) -> [u8] {
+  if target.first() == '/' { return target }
+
+  ups = target.parts('/').count(part => part == "..".bytes)
+  "../".bytes.repeat(max(extra_levels.last_items(ups + 1).sum(), 0)) + target
 }
 
 // These only show that the recursion above ends.

@@ -142,6 +142,7 @@ fn nest(text: Str) -> Text {
   if text.has('/') { fail Form.folders.refusal(:slash) }
   if text.split('.').any(part => part.is_empty()) { fail Form.folders.refusal(:empty_part) }
 
+  proof nests_each_part(text)
   text.replace(".", "/")
 }
 

@@ -1,4 +1,4 @@
-// The inductions behind the claims that quoted text reads back.
+// The inductions behind the claims that quoted text reads back, and that `folders` keeps each part.
 part of forms
 
 import ./readers
@@ -23,4 +23,15 @@ proof fn xml_reads_on(written: [u8], more: [u8], c: u8) {
   claim readers.xml_text(written) is some(text) and readers.xml_text(written + more) == text + [c]
 
   if readers.xml_character(written) is some((_, size)) { xml_reads_on(written[size..], more, c) }
+}
+
+proof fn nests_each_part(text: [u8]) {
+  require not text.has('/')
+
+  claim text.replace(".", "/").parts('/') == text.parts('.')
+
+  if text.find('.') is some(dot) {
+    nests_each_part(text[dot + 1..])
+    parts_join(text[..dot], '/', text[dot + 1..].replace(".", "/"))
+  }
 }

@@ -34,6 +34,11 @@ pub spec fn path_to(folder: [u8], name: [u8]) -> [u8] {
   if folder.is_empty() { name } else { folder + ['/'] + name }
 }
 
+// In UTF-8, U+10FE80 to U+10FEFF are all that start with these bytes.
+pub spec fn stands_for_raw_bytes(text: [u8]) -> Bool {
+  any at in 0..text.size { text[at..] is [0xf4, 0x8f, 0xba | 0xbb, ..] }
+}
+
 type Name { text: Text }
   claim is_step_down(@text.bytes)
 
@@ -58,7 +63,9 @@ fn Name.new(text: Str) -> Name {
 // Whether some text has U+10FE80 to U+10FEFF, which a name on the disk has as the bytes 0x80 to
 // 0xFF.
 pub fn has_raw_bytes(text: Str) -> Bool {
-  not text.is_ascii() and system.raw_name_bytes(text) != text.bytes
+  claim result == stands_for_raw_bytes(text)
+
+  text.bytes.contains([0xf4, 0x8f, 0xba]) or text.bytes.contains([0xf4, 0x8f, 0xbb])
 }
 
 // One name, or several with slashes between them, of which all but the last are folders on the way.
@@ -102,6 +109,9 @@ pub fn join(folder: Str, name: Str) -> Text {
 
 // The path of the folder that has this one in it, or none if that's the top.
 pub fn folder_of(path: Str) -> Str? {
+  claim if is_inside(path.bytes) and result is some(folder) { is_inside(folder.bytes) }
+
   (folder, name) = path.cut_last('/')
+  proof parts_join(folder, '/', name else "")
   if name is none { none } else { folder }
 }

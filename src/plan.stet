@@ -39,6 +39,12 @@ pub type Plan {
   claim every path, entry in @entries {
     if entry.content is :link(target) { system.climbs_within(path, target) }
   }
+  // A folder that's only on the way has mode 755, and has something in it.
+  claim every path, entry in @entries {
+    if entry.role is :on_the_way {
+      entry.content == :folder(0o755) and any inner, _ in @entries { folder_of(inner) == path }
+    }
+  }
   // No path is left out, and each that was asked for twice has a clash reported, whatever else is
   // wrong.
   claim every path in @requested { @entries.has(path) }
@@ -46,6 +52,21 @@ pub type Plan {
     @requested.count(other => other == path) == 1
       or any problem in @problems { problem.fault is :clash(taken, _) and taken == path }
   }
+
+pub spec fn Plan.named_entries(self) -> [MapEntry<Text, Entry>] {
+  @entries.entry_list().filter(pair => pair.value.role is not :on_the_way)
+}
+
+// Whether each entry is at the top, or else directly in a folder that's an entry too.
+pub spec fn is_tree(entries: Map<Text, Entry>) -> Bool {
+  every path, _ in entries { is_in_folder(entries, path) }
+}
+
+spec fn is_in_folder(entries: Map<Text, Entry>, path: Str) -> Bool {
+  if folder_of(path) is some(folder) {
+    entries.get(folder) is some(Entry { content: :folder(_), role: :own | :on_the_way, .. })
+  }
+}
 
 pub fn Plan.new() -> Plan { Plan {} }
 
@@ -68,12 +89,21 @@ pub fn Plan.report_all(edit self, found: [Problem]) {
 
 // Adds an entry, or else reports a clash or a link that leads out, and returns false.
 pub fn Plan.add(edit self, folder: Place, name: Subpath, take entry: Entry) -> Bool {
+  proved require entry.role is not :on_the_way
+
   // A file or a folder always gets a path that's free, and no entry is ever replaced.
   claim if (old entry).content is not :link(_) {
     result == not (old @entries).has(folder.child(name).path)
   }
 
   claim if result { @entries.get(folder.child(name).path) == old entry }
+  claim if result {
+    identical(
+      @named_entries(),
+      (old self).named_entries() + [MapEntry { key: folder.child(name).path, value: old entry }],
+    )
+  }
+
   claim every path, earlier in old @entries { @entries.get(path) == earlier }
 
   // A refusal is always reported, and no earlier problem is forgotten.
@@ -99,31 +129,74 @@ pub fn Plan.add(edit self, folder: Place, name: Subpath, take entry: Entry) -> B
 // Adds each folder that an entry is below, unless it's an entry itself, and reports a clash with
 // whatever else is in its place. This comes after all the entries, so their order doesn't matter.
 pub fn Plan.add_folders_on_the_way(edit self) {
-  var needed = Map<Text, Entry>()
-  for path, entry in @entries {
-    var below: Str = path
-    while folder_of(below) is some(folder) {
-      if @entries.get(folder) is some(other) {
-        if not other.is_folder() {
-          @problems.add(Problem { source: entry.source, fault: :clash(folder, other.source) })
-        }
-
-        break
-      }
-
-      if not needed.has(folder) {
-        needed[folder] = Entry { source: entry.source, content: :folder(0o755), role: :on_the_way }
-      }
-
-      below = folder
-    }
+  claim identical(@named_entries(), (old self).named_entries())
+  claim if @problems.is_empty() { is_tree(@entries) }
+  claim if @problems.is_empty() { (old @problems).is_empty() }
+  claim @problems.has_all(old @problems)
+  claim every problem in @problems {
+    (old @problems).has(problem) or problem.fault is :clash(_, _)
   }
 
-  for path, entry in take needed { @entries[path] = entry }
+  paths = @entries.keys()
+  for at, path in paths {
+    invariant identical(@named_entries(), (old self).named_entries())
+    invariant every other in paths { @entries.has(other) }
+    invariant if @problems.is_empty() {
+      every other, _ in @entries { paths[at..].has(other) or is_in_folder(@entries, other) }
+    }
+
+    @make_way_for(path)
+  }
+}
+
+// Goes up from an entry as far as the next one that the template names, which makes its own way.
+fn Plan.make_way_for(edit self, path: Str) {
+  proved require @entries.has(path)
+
+  claim @has_made_way(old self, path, none)
+
+  var below = path
+  while folder_of(below) is some(folder) {
+    invariant @entries.has(below) and @has_made_way(old self, path, below)
+
+    source = @entries[path].source
+    if not @entries.has(folder) {
+      @entries[folder] = Entry { source, content: :folder(0o755), role: :on_the_way }
+    }
+
+    other = @entries[folder]
+    if not other.is_folder() {
+      @problems.add(Problem { source, fault: :clash(folder, other.source) })
+    }
+
+    if other.role is not :on_the_way { return }
+
+    below = folder
+  }
+}
+
+// Nothing has been added since `before` but folders on the way, and clashes. Unless there's a
+// problem, `path` and each of those folders is in a folder, apart from the one that's `pending`.
+spec fn Plan.has_made_way(self, before: Plan, path: Str, pending: Str?) -> Bool {
+  identical(@named_entries(), before.named_entries())
+    and (every other, entry in before.entries { @entries.get(other) == entry })
+    and @problems.has_all(before.problems)
+    and (every problem in @problems {
+      before.problems.has(problem) or problem.fault is :clash(_, _)
+    })
+    and if @problems.is_empty() {
+      before.problems.is_empty() and every other, _ in @entries {
+        if other == path or not before.entries.has(other) {
+          other == pending or is_in_folder(@entries, other)
+        }
+      }
+    }
 }
 
 // Whether something else has the place of a folder that a path goes through.
 pub fn Plan.is_blocked(self, path: Str) -> Bool {
+  claim if is_tree(@entries) and @entries.has(path) { not result }
+
   var below = path
   while folder_of(below) is some(folder) {
     if not @entries[folder].is_folder() { return true }

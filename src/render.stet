@@ -105,6 +105,16 @@ spec fn block_misses(block: Block, scope: Scope, line: Int, label: Str) -> Bool 
   block.line == line and scope.misses(key_of(block.header), label)
 }
 
+// Whether each slash in a name comes from a tag whose last form is `folders`, and each raw byte
+// from the template's own text.
+pub spec fn has_no_stray(name: [Node], scope: Scope) -> Bool {
+  every at, node in name {
+    text = text_of(name[at..at + 1], scope)
+    (not text.has('/') or (node is :fill(tag, _) and tag.forms.last() is some(:folders)))
+      and (node is :text(_) or not names.stands_for_raw_bytes(text))
+  }
+}
+
 pub spec fn Rendered.reports(self, line: Int, label: Str) -> Bool {
   @faults.has((line, :missing_answer(label)))
 }
@@ -125,6 +135,8 @@ pub fn render(nodes: [Node], scope: Scope) -> Rendered {
 
 // Fails if a name gets a slash or a raw byte from a node that may not give it one.
 pub fn check_fillings(name: [Node], scope: Scope) {
+  claim succeeds == has_no_stray(name, scope)
+
   for at, node in name {
     text = render(name[at..at + 1], scope).text
     if text.has('/') and not makes_folders(node) { fail Flaw.slash }
