@@ -30,8 +30,5 @@ proof fn nests_each_part(text: [u8]) {
 
   claim text.replace(".", "/").parts('/') == text.parts('.')
 
-  if text.find('.') is some(dot) {
-    nests_each_part(text[dot + 1..])
-    parts_join(text[..dot], '/', text[dot + 1..].replace(".", "/"))
-  }
+  if text.find('.') is some(dot) { nests_each_part(text[dot + 1..]) }
 }

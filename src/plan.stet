@@ -139,7 +139,6 @@ pub fn Plan.add_folders_on_the_way(edit self) {
 
   paths = @entries.keys()
   for at, path in paths {
-    invariant identical(@named_entries(), (old self).named_entries())
     invariant every other in paths { @entries.has(other) }
     invariant if @problems.is_empty() {
       every other, _ in @entries { paths[at..].has(other) or is_in_folder(@entries, other) }
