@@ -109,6 +109,11 @@ pub fn join(folder: Str, name: Str) -> Text {
 
 // The path of the folder that has this one in it, or none if that's the top.
 pub fn folder_of(path: Str) -> Str? {
+  claim (result is none) == not path.has('/')
+  claim if result is some(folder) {
+    path.bytes.starts_with(folder.bytes + ['/']) and not path.bytes[folder.size + 1..].has('/')
+  }
+
   claim if is_inside(path.bytes) and result is some(folder) { is_inside(folder.bytes) }
 
   (folder, name) = path.cut_last('/')
