@@ -158,17 +158,22 @@ fn Plan.make_way_for(edit self, path: Str) {
   while folder_of(below) is some(folder) {
     invariant @entries.has(below) and @has_made_way(old self, path, below)
 
-    source = @entries[path].source
-    if not @entries.has(folder) {
-      @entries[folder] = Entry { source, content: :folder(0o755), role: :on_the_way }
-    }
+    match @entries.get(folder) {
+      none => {
+        source = @entries[path].source
+        @entries[folder] = Entry { source, content: :folder(0o755), role: :on_the_way }
+      }
+      some(other) if other.role is :on_the_way => {}
+      some(other) if other.is_folder() => return
+      some(other) => {
+        @problems.add(Problem {
+          source: @entries[path].source,
+          fault: :clash(folder, other.source),
+        })
 
-    other = @entries[folder]
-    if not other.is_folder() {
-      @problems.add(Problem { source, fault: :clash(folder, other.source) })
+        return
+      }
     }
-
-    if other.role is not :on_the_way { return }
 
     below = folder
   }
