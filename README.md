@@ -32,6 +32,7 @@ The project mustn't exist yet, and the folder above it must. The exit code is 1 
 | In a name | |
 |-|-|
 | `{{name}}.conf` | An answer |
+| `{{package \| folders}}` | Nested folders, such as `com/acme/orders` |
 | `{{if docker}}deploy` | A file or folder that's dropped unless the condition holds |
 | `{{for s in services}}{{s.name}}` | A file or folder for each item. All that's inside can use `s` |
 | `{{raw}}chart` | The text of this file, or of all those below this folder, is left alone |
@@ -71,6 +72,15 @@ a capital that follows a small letter or a digit, or that's between a capital an
 `myHTTPServer2Go` is my, http, server2, go. Those four refuse an answer with no words, and all six refuse any
 character beyond ASCII.
 
+`folders` turns each dot into a slash and changes nothing else, so `com.acme.orders` becomes `com/acme/orders`. It
+refuses a slash or an empty part, as in `com..acme`, `.acme` or an empty answer. `default` and spellings may come
+before it, and only quotings after it.
+
+In a name, each of those slashes makes a folder, and the entry gets the last part, with its own mode and contents.
+So the file `{{module | folders}}.py` becomes `acme/cli.py`. The *folders on the way* are made with mode 755 and
+shared, and one that another entry makes keeps its own mode. A name refuses any other slash, including one that has
+been through a quoting. Write a link's target for the template as it is, and it gets any more `../` that it needs.
+
 | Quoting | Use it as in | It writes | It refuses |
 |-|-|-|-|
 | `json` | `"about": {{about \| json}}` | Text in double quotes, with escapes. A number, true or false as written. A list or an object whole, without blanks | |
@@ -107,11 +117,15 @@ What's said of a file's bytes supposes that nothing changes the file while it's 
 - Each form, when it's handed a text, refuses just those that are listed above.
 - `snake`, `kebab`, `camel` and `pascal` keep each letter and digit in order, apart from its case, and write
   nothing else but `_` and `-`. `upper` and `lower` change only the case of letters.
+- What's between the slashes that `folders` gives is just what was between the dots, in order.
 - A default is used exactly if the answer is absent or null.
 
 **Proved of the plan** (src/expand.stet and src/plan.stet), given the tags as they were parsed. Names, texts and
 targets are taken after their forms, whatever those give:
 - Every path in it is inside the project: it isn't absolute, and no part is empty, `.` or `..`.
+- If it has no problems, each entry is at the top or directly in one of its folders, and never below a file or a link.
+- If it has no problems, a tag only put a slash in a name or a target if its last form is `folders`, and none put
+  U+10FE80 to U+10FEFF there.
 - Every link in it is relative, goes up no further than the project's top, and after that only goes down.
   Each link is checked for that as it's added, and the proof is that none gets around the check.
 - Each missing answer in a name, a marker, a text or a target is one of its problems, whatever else is
@@ -121,7 +135,8 @@ targets are taken after their forms, whatever those give:
   src/missing.stet has the definition.
 - If it has no problems, it has just the entries that the template and the answers call for, each with its
   path, its mode and its text or target. So none is lost, half filled or a stand-in, and a binary file is a
-  copy of its own source. src/expected.stet has the definition.
+  copy of its own source. src/expected.stet has the definition. All that it has besides are folders on the way,
+  each with mode 755 and something in it.
 - If reading the template left a problem, it has one too.
 - If two entries expand to the same path, it has a problem, and no entry is ever replaced.
 
@@ -129,7 +144,7 @@ targets are taken after their forms, whatever those give:
 - Only the save changes the disk. It's given the plan that was worked out, and never one with a problem.
   A run only succeeds if its save did.
 - It asks Stet's `file_trees` for one synced tree at the project's path, with no leave to replace anything.
-- It hands that library the plan's entries in order, with their paths, modes and targets, and nothing else,
+- It hands that library the plan's entries, sorted by path, with their paths, modes and targets, and nothing else,
   and only succeeds once it has handed over all of them.
 - It asks for a top folder that lets the group and others do nothing that the template's doesn't.
 - A file's bytes are its planned text, or else those of its own source, from the first to the last.
@@ -142,13 +157,16 @@ the checks themselves are right is only tested, the first against the kernel (te
 
 **Only tested:**
 - Parsing tags, forms, markers and answers.
-- Where words start, what joins them and which get capitals, and that a tag's spellings are applied in order.
+- Where words start, what joins them and which get capitals, and that a tag's spellings and `folders` are
+  applied in order.
 - What forms make of numbers, true, false, lists and objects.
 - That the real sh and real readers of JSON and XML agree with src/readers.stet (test/quoting.py), and that half
   a surrogate pair is refused.
 - That each refusal is reported, with its answer and its form. It's only proved that the run stops.
 - That nothing else looks inside a `.git`, and that a link into one leads to nothing.
-- Reading a link's target, and making an absolute one relative.
+- Reading a link's target, making an absolute one relative, and that the `../` which a package adds keep it leading
+  to the same entry.
+- That folders on the way are shared without a clash, and that each is saved before what's in it.
 - That a valid template is accepted, that every clash is reported at once, and that each problem is printed.
 - That the disk ends up with the plan's files, bytes, modes and links. test/model.py checks this and the
   line above against a plain model, on random templates.
