@@ -56,4 +56,4 @@ echo "{\"packages\": [$(seq -f '"com.acme.n%g.api"' -s, 5000), \"$(seq -f 'part%
 
 [ "$(find nested -type l | wc -l)" = 5001 ]
 [ "$(cat nested/com/acme/n5000/api/link)" = top ]
-[ "$(find nested/part1 -name link -execdir cat link \;)" = top ]
+[ "$(find nested/part1 -name link -printf %l)" = "$(printf '../%.0s' $(seq 800))README" ]
