@@ -99,26 +99,31 @@ NOTES.md has the finer rules.
 ## What's proved, and what's tested
 
 A run reads the template, works out a *plan*, which is the list of what will be written, and saves that.
-What's said of a file's bytes supposes that nothing changes the file while it's read.
+The proofs suppose that the right folders and the right file of answers are opened, which is only tested, and
+that nothing changes a file while it's read.
 
 **Proved of reading** (src/template.stet):
-- Each name that a folder lists, apart from `.git`, is kept, with its kind and its permissions.
-- No entry named `.git`, at any depth, is kept or handed to the function that reads an entry.
+- Each name that a folder lists, apart from `.git`, is kept, with its kind and its permissions, less any set-ID bits.
+- No entry named `.git`, at any depth, is kept, or read as part of the template.
 - A file is read as raw exactly if the parser finds `{{raw}}` in its name, or in a folder's above it.
 - A file is left as it is exactly if it's binary, has no `{{`, or is read as raw.
-- The contents of a file of the two kinds above leave exactly one problem, under its path, unless it's read
-  as raw. Those of any other binary file leave none.
-- The parser is given the whole of each name, and of each other file, and what it makes of them is kept.
-- A mistake that the parser finds in a name, a target or a text always leaves a problem.
+- Text in another encoding with tags is exactly one problem, under its path, unless it's read as raw. What's in
+  any other binary file is never a problem.
+- The parser is given the whole of each name, and of each text with tags to fill, and what it makes of them is kept.
+- A mistake that the parser finds in a name or a text always leaves a problem. So does one in a link's target,
+  but that's only tested.
 
 **Proved of forms** (src/forms.stet and src/render.stet), given the tags and answers as they were parsed:
 - If an answer or a default is text, and its forms only quote, what they give reads back as exactly that text,
   through any number of them. src/readers.stet says how JSON, sh and XML are taken to read.
+- A default is used exactly if the answer is absent or null.
+
+The next rules are proved of each form alone. If a tag has a spelling or `folders`, it's only tested that the answer
+goes through its forms, in order. That includes any quoting after them, as in `{{name | lower | shell}}`.
 - Each form, when it's handed a text, refuses just those that are listed above.
 - `snake`, `kebab`, `camel` and `pascal` keep each letter and digit in order, apart from its case, and write
   nothing else but `_` and `-`. `upper` and `lower` change only the case of letters.
 - What's between the slashes that `folders` gives is just what was between the dots, in order.
-- A default is used exactly if the answer is absent or null.
 
 **Proved of the plan** (src/expand.stet and src/plan.stet), given the tags as they were parsed. Names, texts and
 targets are taken after their forms, whatever those give:
@@ -129,12 +134,12 @@ targets are taken after their forms, whatever those give:
 - Every link in it is relative, goes up no further than the project's top, and after that only goes down.
   Each link is checked for that as it's added, and the proof is that none gets around the check.
 - Each missing answer in a name, a marker, a text or a target is one of its problems, whatever else is
-  wrong, and no other answer is called missing. That leaves out tags with a default, dropped branches, what's
-  under an `if` or a `for` whose own answer is missing or of the wrong kind, and markers in a link's target.
-  It also leaves out a text or a target with a mistake in its tags, and all of an entry with one in its name.
-  src/missing.stet has the definition.
+  wrong, and no other answer is called missing. src/missing.stet has the definition.
+  - No answer is needed for a tag with a default, a dropped branch or a marker in a link's target.
+  - None is asked for yet under an `if` or a `for` whose own answer is missing or of the wrong kind, in a text or
+    a target with a mistake in its tags, or in an entry with one in its name.
 - If it has no problems, it has just the entries that the template and the answers call for, each with its
-  path, its mode and its text or target. So none is lost, half filled or a stand-in, and a binary file is a
+  path, its mode and its text or target. So none is lost or half filled, and a binary file is a
   copy of its own source. src/expected.stet has the definition. All that it has besides are folders on the way,
   each with mode 755 and something in it.
 - If reading the template left a problem, it has one too.
@@ -143,7 +148,7 @@ targets are taken after their forms, whatever those give:
 **Proved of the save** (src/main.stet and src/save.stet):
 - Only the save changes the disk. It's given the plan that was worked out, and never one with a problem.
   A run only succeeds if its save did.
-- It asks Stet's `file_trees` for one synced tree at the project's path, with no leave to replace anything.
+- It asks Stet's `file_trees` library to write one tree at the project's path, sync it and replace nothing.
 - It hands that library the plan's entries, sorted by path, with their paths, modes and targets, and nothing else,
   and only succeeds once it has handed over all of them.
 - It asks for a top folder that lets the group and others do nothing that the template's doesn't.
@@ -157,8 +162,7 @@ the checks themselves are right is only tested, the first against the kernel (te
 
 **Only tested:**
 - Parsing tags, forms, markers and answers.
-- Where words start, what joins them and which get capitals, and that a tag's spellings and `folders` are
-  applied in order.
+- Where words start, what joins them and which get capitals.
 - What forms make of numbers, true, false, lists and objects.
 - That the real sh and real readers of JSON and XML agree with src/readers.stet (test/quoting.py), and that half
   a surrogate pair is refused.
