@@ -3,6 +3,7 @@ import json { Tree }
 import scan
 import ./forms { Form, Refusal }
 import ./problems { Fault }
+import ./syntax { Header }
 
 // Half a surrogate pair, such as "\ud83d", is U+FFFD in `tree`. `garbled` has the label of each
 // answer that has one, and of each list and object around it.
@@ -51,9 +52,12 @@ fn add_garbled_members(edit labels: Set<Text>, prefix: Str, object: Str) {
   }
 }
 
-// The answers as they're seen from one place in a template. `items` has the current item of each
-// `for` around that place, which hides any answer with the same name.
-pub type Scope { top: read Tree, garbled: read Set<Text>, items: List<(Text, Found)> = [] }
+// The answers as they're seen from one place in a template. `loops` has each `for` around that
+// place, from the outermost in.
+pub type Scope { top: read Tree, garbled: read Set<Text>, loops: List<Loop> = [] }
+
+// `word` stands for the current item, and hides any answer with that name.
+type Loop { word: Text, list_key: Text, item: Found }
 
 pub fn Answers.scope(self) -> Scope { Scope { top: @tree, garbled: @garbled } }
 
@@ -62,7 +66,7 @@ type Found { label: Text, value: read Tree }
 
 // The item of the nearest `for` that uses this name.
 spec fn Scope.item_named(self, name: [u8]) -> Found? {
-  @items[try @items.find_last_where(item => item.0 == name)].1
+  @loops[try @loops.find_last_where(around => around.word == name)].item
 }
 
 spec fn member_at(tree: Tree, key: Str) -> Tree? {
@@ -114,7 +118,8 @@ fn Scope.find(self, key: Str) -> Found {
   }
 
   (first, rest) = key.cut('.')
-  (label, answer) = if @items.last_where(((name, _)) => name == first) is some((_, item)) {
+  (label, answer) = if @loops.last_where(around => around.word == first)
+      is some(Loop { item, .. }) {
     ("{item.label}{key[first.size..]}", descend(item.value, rest))
   } else {
     ("{key}", descend(@top, key))
@@ -173,12 +178,13 @@ pub fn Scope.flag(self, key: Str) -> Bool {
   found.value.as_bool() else fail Fault.wrong_type(found.label, "true or false")
 }
 
-// Whether this is `outer` with one more item, whose name and value are these.
-pub spec fn Scope.is_within(self, outer: Scope, name: Str, value: Tree) -> Bool {
-  (last_name, item) = @items.last() else return false
-  last_name == name
-    and identical(item.value, value)
-    and identical(@items[..@items.size - 1], outer.items)
+// Whether this is `outer` with one more loop, whose word, list and item are these.
+pub spec fn Scope.is_within(self, outer: Scope, name: Str, list_key: Str, value: Tree) -> Bool {
+  nearest = @loops.last() else return false
+  nearest.word == name
+    and nearest.list_key == list_key
+    and identical(nearest.item.value, value)
+    and identical(@loops[..@loops.size - 1], outer.loops)
     and identical(@top, outer.top)
     and identical(@garbled, outer.garbled)
 }
@@ -189,7 +195,7 @@ pub fn Scope.for_items(self, name: Str, list_key: Str) -> List<Scope> {
   claim if @answer(list_key) is some(:list(values)) {
     succeeds
       and result.size == values.size
-      and every at, inner in result { inner.is_within(self, name, values[at]) }
+      and every at, inner in result { inner.is_within(self, name, list_key, values[at]) }
   } else {
     fails
   }
@@ -199,9 +205,24 @@ pub fn Scope.for_items(self, name: Str, list_key: Str) -> List<Scope> {
   var scopes = List<Scope>()
   for index, value in values {
     var inner = copy self
-    inner.items.push((name, Found { label: "{found.label}[{index}]", value }))
+    item = Found { label: "{found.label}[{index}]", value }
+    inner.loops.push(Loop { word: name, list_key, item })
     scopes.push(inner)
   }
 
   scopes
+}
+
+// Whether a loop's word could mean something else too, in a link's target that has these markers.
+pub spec fn Scope.has_two_meanings(self, word: Str, markers: [Header]) -> Bool {
+  any at, own in @loops {
+    own.word == word
+      and ((any other_at, other in @loops { other_at != at and other.word == word })
+        or (@top.get(word) is some(answer) and answer is not :null)
+        or any marker in markers {
+          marker is :repeat(other_word, list_key)
+            and other_word == word
+            and list_key != own.list_key
+        })
+  }
 }

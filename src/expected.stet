@@ -116,7 +116,7 @@ pub spec fn shape_for(item: Item, spot: Spot, scope: Scope) -> Shape? {
     :folder(mode, _) => :folder(mode)
     :verbatim(mode, seen) => :copied(mode, seen)
     :text(mode, nodes) if can_fill(nodes, scope) => :text(mode, text_of(nodes, scope))
-    :link(some(steps)) if can_fill_target(steps, scope) =>
+    :link(some(steps)) if can_fill_target(steps, scope) and is_unambiguous(steps, scope) =>
       :link(relocated(parts_of(steps, scope).join("/"), spot.extra_levels))
     :text(_, _) | :link(_) | :special => none
   }
@@ -125,6 +125,18 @@ pub spec fn shape_for(item: Item, spot: Spot, scope: Scope) -> Shape? {
 pub spec fn can_fill_target(steps: [Step], scope: Scope) -> Bool {
   every step in steps {
     if step is :named(pattern) { can_name(pattern.nodes, scope) }
+  }
+}
+
+// Whether no placeholder in a target uses a word that has two meanings.
+pub spec fn is_unambiguous(steps: [Step], scope: Scope) -> Bool {
+  markers = steps.flat_map(step => if step is :named(pattern) { pattern.markers } else { [] })
+  every step in steps {
+    if step is :named(pattern) {
+      every node in pattern.nodes {
+        if node is :fill(tag, _) { not scope.has_two_meanings(tag.key.cut('.').0, markers) }
+      }
+    }
   }
 }
 

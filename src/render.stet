@@ -220,7 +220,7 @@ pub fn repetitions(header: Header, scope: Scope) -> List<Scope> {
     :repeat(name, list_key) => if scope.answer(list_key) is some(:list(values)) {
       succeeds
         and result.size == values.size
-        and every at, inner in result { inner.is_within(scope, name, values[at]) }
+        and every at, inner in result { inner.is_within(scope, name, list_key, values[at]) }
     } else {
       fails
     }

@@ -14,12 +14,14 @@ import stat
 import subprocess
 
 ANSWERS = {"name": "b", "top": "anchor", "yes": True, "no": False, "two": ["p", "q"], "none": [], "null": None}
+ANCHORS = ["anchor", "anchor-p", "anchor-q"]  # Links lead to these files, which are at the top of every template.
 MARKERS = [("if", "yes"), ("if", "no"), ("if not", "no"), ("for x in", "two"), ("for x in", "none")]
 FILE_MODES = [0o644, 0o755, 0o400, 0o666, 0o710, 0o6755, 0o1644]
 FOLDER_MODES = [0o755, 0o700, 0o1777, 0o2770]
 BINARIES = [b"\0{{name}}\r\n", b"{{lost}}\xff", b"{{" + b" " * 9000 + b"\0"]
 UTF16_MARKS = {b"\xff\xfe": "utf-16-le", b"\xfe\xff": "utf-16-be"}
 NOT_UTF8 = "has tags but isn't UTF-8, so save it as UTF-8 or mark it {{raw}} in its name"
+TWO_MEANINGS = "the word x has two meanings in the link's target, so give its loop another word"
 WORD_FORMS = ["snake", "kebab", "camel", "pascal"]
 SPELLINGS = WORD_FORMS + ["upper", "lower"]
 QUOTINGS = ["json", "shell", "xml"]
@@ -29,6 +31,7 @@ ENTITIES = dict(zip("&<>\"'\t\n\r", "&amp; &lt; &gt; &quot; &apos; &#9; &#10; &#
 Item = collections.namedtuple("Item", "markers is_raw name kind mode body")
 Fill = collections.namedtuple("Fill", "key default forms", defaults=[None, ()])
 Block = collections.namedtuple("Block", "header body otherwise")
+Marker = collections.namedtuple("Marker", "header")  # This node is only in a link's target.
 
 rng = random.Random(1)
 
@@ -88,6 +91,12 @@ def random_binary():
     return mark + text.encode(encoding, "replace") + rng.choice([b"", b"{"])
 
 
+def random_anchor(keys):
+    markers = [Marker(rng.choice(MARKERS)) for _ in range(rng.choice([0, 0, 1, 2]))]
+    names = [["anchor"], [random_fill(["top"])], [Fill("gone", "/Anchor", ["snake"])]]
+    return markers + rng.choice(names + [["anchor-", Fill("x", "p")]] * (6 if "x" in keys else 1))
+
+
 def random_item(keys, depth):
     markers = [random_header() for _ in range(rng.choice([0, 0, 1, 1, 2]))]
     keys = keys_under(markers, keys)
@@ -104,7 +113,7 @@ def random_item(keys, depth):
         body = random_items(keys, depth + 1)
     elif kind == "link":
         ups = depth + (rng.random() < 0.1)
-        body = [[".."]] * ups + [rng.choice([["anchor"], [random_fill(["top"])], [Fill("gone", "/Anchor", ["snake"])]])]
+        body = [[".."]] * ups + [random_anchor(keys)]
     else:
         body = random_nodes(keys, 0) if kind == "text" else random_binary()
     mode = rng.choice(FOLDER_MODES if kind == "folder" else FILE_MODES)
@@ -124,6 +133,8 @@ def spell(nodes):
     def spell_node(node):
         if isinstance(node, Block):
             return tag(*node.header) + spell(node.body) + tag("else") + spell(node.otherwise) + tag("end")
+        if isinstance(node, Marker):
+            return tag(*node.header)
         if isinstance(node, Fill):
             default = [] if node.default is None else [f'default "{node.default}"']
             return tag(" | ".join([node.key, *default, *node.forms]))
@@ -157,10 +168,22 @@ def without_git(items):
     return [item._replace(body=without_git(item.body)) if item.kind == "folder" else item for item in kept]
 
 
+def meanings_of_x(answers):
+    return answers.get("x was", [] if answers.get("x") is None else ["an answer"])
+
+
+def has_two_meanings(target, answers):
+    if "x was" not in answers or not any(isinstance(node, Fill) and node.key == "x" for node in target):
+        return False
+    lists = {node.header[1] for node in target if isinstance(node, Marker) and node.header[0] == "for x in"}
+    return len(answers["x was"]) > 1 or bool(lists - set(answers["x was"]))
+
+
 def repetitions(header, answers):
+    """Keeps what each loop's x has stood for under "x was", which is no tag's key."""
     word, key = header
     if word == "for x in":
-        return [{**answers, "x": value} for value in answers[key]]
+        return [{**answers, "x": value, "x was": meanings_of_x(answers) + [key]} for value in answers[key]]
     return [answers] if answers[key] == (word == "if") else []
 
 
@@ -261,7 +284,10 @@ class Model:
             text = spell(item.body) if is_raw else self.fill(item.body, answers, source)
             return None if text is None else ("file", item.mode & 0o777, text.encode())
         # A link climbs to the top, or one further, and has to do the same from its place in the project.
-        name = self.fill(item.body[-1], answers, source)
+        name = self.fill([node for node in item.body[-1] if not isinstance(node, Marker)], answers, source)
+        if has_two_meanings(item.body[-1], answers):
+            self.problems.add((source, TWO_MEANINGS))
+            return None
         ups_past_top = len(item.body) - 1 - source.count("/")
         return None if name is None else ("link", "../" * (path.count("/") + ups_past_top) + name)
 
@@ -337,17 +363,18 @@ def read_problem(line):
 
 
 def check(case):
-    """Returns the first word of each problem, or "valid" for a project of some size.
+    """Returns the first word of each problem, or else "ambiguous", or "valid" for a project of some size.
 
     It adds "nested" if a folder on the way was made, and "blocked" if one couldn't be.
     """
-    items = random_items(["name"], 0) + [Item([], False, ["anchor"], "text", 0o644, [])]
+    items = random_items(["name"], 0) + [Item([], False, [name], "text", 0o644, []) for name in ANCHORS]
     write_template(items, f"{case}/template")
     template = read_tree(f"{case}/template")
     model, entries = Model(), {}
     wanted = without_git(items)
     model.check_encodings(wanted)
     answers = {**ANSWERS, "odd": random_answer(), "package": random_package(), "module": random_package()}
+    answers.update(rng.choice([{}, {}, {"x": None}, {"x": "q"}]))
     model.expand(wanted, answers, entries)
     tree = model.with_folders_on_the_way(entries)
     with open("answers", "w") as answers_file:
@@ -361,18 +388,21 @@ def check(case):
     assert read_tree(f"{case}/template") == template
     if model.problems:
         assert os.listdir(case) == ["template"], case
-        return {message.split()[0] for _, message in model.problems} | ({"blocked"} if model.is_blocked else set())
+        words = {"ambiguous" if message == TWO_MEANINGS else message.split()[0] for _, message in model.problems}
+        return words | ({"blocked"} if model.is_blocked else set())
 
     assert sorted(os.listdir(case)) == ["project", "template"], case
     project = read_tree(f"{case}/project")
     assert project == tree, (case, project.items() ^ tree.items())
-    return {word for word, is_so in [("valid", len(tree) > 4), ("nested", len(tree) > len(entries))] if is_so}
+    return {word for word, is_so in [("valid", len(tree) > len(ANCHORS) + 3), ("nested", len(tree) > len(entries))] if is_so}
 
 
 # The cases have to include larger valid trees, missing answers, clashes, links that lead out, tags
-# that can't be filled, folders on the way that are made or blocked, and refusals by each form that has any.
+# that can't be filled, folders on the way that are made or blocked, words with two meanings, and refusals by each
+# form that has any.
 outcomes = collections.Counter(word for case in range(4000) for word in check(str(case)))
-assert all(outcomes[word] >= 20 for word in ["valid", "there's", "expands", "the", "has", "nested", "blocked"]), outcomes
+common = ["valid", "there's", "expands", "the", "has", "nested", "blocked", "ambiguous"]
+assert all(outcomes[word] >= 20 for word in common), outcomes
 assert all(outcomes[form] > 0 for form in SPELLINGS + ["folders", "shell", "xml"]), outcomes
 
 
