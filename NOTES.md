@@ -19,6 +19,7 @@
 10. No form lets an answer out of my project, or hides a clash.
 11. Each part of my package is one level, in order, and all that the entry holds arrives in the last.
 12. Without `folders`, an answer still fills part of one name only.
+13. If a run succeeds, no word in a link's target had two meanings. README.md says when one has.
 
 ## Other rules
 - Keys are letters, digits, `_`, `-` and anything beyond ASCII, joined by dots. A null is a missing answer,
@@ -62,8 +63,11 @@
 - A link that leads to nothing, or outside the project, stops the run. That includes one to a dropped branch
   whose name no other entry has, to a file that a later build would make, to /usr/bin/python3, or to the
   template by an absolute path that goes through a link.
-- Markers in a link's target are ignored. So a link to `{{if tls}}site` leads to `{{if not tls}}site` when tls
-  is false. Where two loops around a link use the same word, the nearer one wins.
+- Markers in a link's target don't change where it leads. So a link to `{{if tls}}site` leads to
+  `{{if not tls}}site` when tls is false.
+- A word with two meanings is one problem for each link that uses it, even if both give the same name. It isn't one
+  in a link that's dropped, or in the part of an absolute target that goes when that's made relative. The target's
+  missing answers are reported with it, as the nearer loop reads them.
 - A link's target is read as it is in the template, so each `..` leaves one of the template's folders, however many
   levels that became. A link gets one more `../` in front for each folder on the way that it has to leave,
   including those in its own name.

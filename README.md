@@ -39,9 +39,14 @@ The project mustn't exist yet, and the folder above it must. The exit code is 1 
 
 Those last three are *markers*. They start the name, have no `{{end}}`, and can be combined, as in
 `{{for s in services}}{{if s.public}}{{s.name}}`. A link's target is filled in as the link's own name
-is, and any markers in it are ignored, so it can point at a template entry by its full name. Where two
-loops around a link use the same word, the nearer one wins, even in the part of the target that spells the
-outer loop's folder. So give nested loops different words, as in `for site in sites` and `for app in apps`.
+is, and any markers in it are passed over, so it can point at a template entry by its full name.
+
+In names and text, a loop's word hides an answer or an outer loop with the same word. A link's target isn't guessed
+at. If a placeholder there uses the word of a loop around the link, or on it, that word has *two meanings* and stops
+the run if it's also:
+- the word of another such loop,
+- a key at the top of the answers, whose answer isn't null, or
+- the word of a `for` marker in that target, whose list is written differently.
 
 Tags are only filled in *text*, which is a file that's all UTF-8 with no NUL. Any other file is *binary*, and
 nothing is converted. Two kinds of binary file are taken for text in another encoding with tags:
@@ -133,6 +138,7 @@ targets are taken after their forms, whatever those give:
   U+10FE80 to U+10FEFF there.
 - Every link in it is relative, goes up no further than the project's top, and after that only goes down.
   Each link is checked for that as it's added, and the proof is that none gets around the check.
+- If it has no problems, no word in a link's target had two meanings.
 - Each missing answer in a name, a marker, a text or a target is one of its problems, whatever else is
   wrong, and no other answer is called missing. src/missing.stet has the definition.
   - No answer is needed for a tag with a default, a dropped branch or a marker in a link's target.

@@ -226,3 +226,14 @@ pub spec fn Scope.has_two_meanings(self, word: Str, markers: [Header]) -> Bool {
         })
   }
 }
+
+pub fn Scope.is_ambiguous(self, word: Str, markers: [Header]) -> Bool {
+  claim result == @has_two_meanings(word, markers)
+
+  at = @loops.find_where(around => around.word == word) else return false
+  @loops[at + 1..].any(inner => inner.word == word)
+    or (@top.get(word) is some(answer) and answer is not :null)
+    or markers.any(marker => {
+      marker is :repeat(other, list_key) and other == word and list_key != @loops[at].list_key
+    })
+}

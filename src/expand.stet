@@ -277,13 +277,49 @@ fn Expander.expand_content(edit self, item: Item, place: Place, scope: Scope) ->
 
       :text(mode, output.text)
     }
-    :link(steps) =>
-      :link(links.relocate(try @expand_target(item, try steps, scope), place.extra_levels))
+    :link(parsed) => {
+      steps = try parsed
+      is_clear = @check_words(item, steps, scope)
+      target = try @expand_target(item, steps, scope)
+      if is_clear { :link(links.relocate(target, place.extra_levels)) } else { none }
+    }
     :special => {
       @report(item, :special_file)
       none
     }
   }
+}
+
+// Reports each word in a target that has two meanings, and returns whether there's none. The nearer
+// loop can't just win here, since a target spells names that are outside that loop.
+fn Expander.check_words(edit self, item: Item, steps: [Step], scope: Scope) -> Bool {
+  claim every gap: Gap { @reports(gap) == (old self).reports(gap) }
+  claim @only_checks(old self, result)
+  claim result == expected.is_unambiguous(steps, scope)
+
+  markers = steps.flat_map(step => if step is :named(pattern) { pattern.markers } else { [] })
+  var is_clear = true
+  for at, step in steps {
+    invariant is_clear == every done in steps[..at] {
+      if done is :named(name) { expected.has_clear_words(name.nodes, markers, scope) }
+    }
+
+    :named(pattern) = step else continue
+    spec was_clear = is_clear
+    for index, node in pattern.nodes {
+      invariant is_clear
+        == (was_clear and expected.has_clear_words(pattern.nodes[..index], markers, scope))
+
+      :fill(tag, _) = node else continue
+      (word, _) = tag.key.cut('.')
+      if scope.is_ambiguous(word, markers) {
+        @report(item, :two_meanings(word))
+        is_clear = false
+      }
+    }
+  }
+
+  is_clear
 }
 
 // A target can be spelled as the template's entries are, so the markers in it are passed over.

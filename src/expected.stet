@@ -132,11 +132,13 @@ pub spec fn can_fill_target(steps: [Step], scope: Scope) -> Bool {
 pub spec fn is_unambiguous(steps: [Step], scope: Scope) -> Bool {
   markers = steps.flat_map(step => if step is :named(pattern) { pattern.markers } else { [] })
   every step in steps {
-    if step is :named(pattern) {
-      every node in pattern.nodes {
-        if node is :fill(tag, _) { not scope.has_two_meanings(tag.key.cut('.').0, markers) }
-      }
-    }
+    if step is :named(pattern) { has_clear_words(pattern.nodes, markers, scope) }
+  }
+}
+
+pub spec fn has_clear_words(name: [Node], markers: [Header], scope: Scope) -> Bool {
+  every node in name {
+    if node is :fill(tag, _) { not scope.has_two_meanings(tag.key.cut('.').0, markers) }
   }
 }
 

@@ -14,6 +14,7 @@ pub type Fault =
   | bad_name(Text, names.Flaw)
   | bad_syntax(Text)
   | unfillable_tags
+  | two_meanings(word: Text)
   | link_leaves(target: Text)
   | link_dangles(target: Text)
   | link_loops(target: Text)
@@ -33,6 +34,8 @@ pub fn Problem.text(self) -> Text {
     :bad_syntax(reason) => reason
     :unfillable_tags =>
       `has tags but isn't UTF-8, so save it as UTF-8 or mark it {{raw}} in its name`
+    :two_meanings(word) =>
+      "the word {word} has two meanings in the link's target, so give its loop another word"
     :link_leaves(target) => "the link to \"{target}\" could lead out of the project"
     :link_dangles(target) => "the link to \"{target}\" leads to nothing in the project"
     :link_loops(target) => "the link to \"{target}\" loops, or passes through too many links"
