@@ -1069,3 +1069,55 @@ test "in names and text, a loop's word still hides an answer" with scenarios {
     expect files_below("app") == Map.of_pairs([("api/f", "api"), ("shop", "shop")])
   })
 }
+
+test "a default doesn't hide an answer of the wrong shape" with scenarios {
+  dotted = `the answer for db.port has to be in nested objects, and not under the name "db.port"`
+  (given, problem) = each(
+    (`{"db.port": 6000}`, dotted),
+    (`{"db.port": 6000, "db": {"port": null}}`, dotted),
+    (`{"db": "pg"}`, "the answer for db has to be an object"),
+  )
+  with_files([("t/app.conf", `port = {{db.port | default "5432"}}`)], () => {
+    write_file("answers", given)
+    expect_problems(["app.conf:1: {problem}"])
+  })
+}
+
+test "nor does it in an item, a name or a target" with scenarios {
+  lines = [`{{for s in services}}`, `{{s.port | default "80"}}`, `{{end}}`, `{{lost}}`]
+  name = `{{ports.0 | default "80"}}`
+  with_files([("t/ports.txt", lines.join("\n")), ("t/{name}", "")], () => {
+    write_file("answers", `{"services": [{"name": "api"}, "worker"], "ports": [9000]}`)
+    add_link("link", name)
+    expect_problems([
+      "link: the answer for ports has to be an object",
+      "ports.txt:2: the answer for services[1] has to be an object",
+      "ports.txt:4: there's no answer for lost",
+      "{name}: the answer for ports has to be an object",
+    ])
+  })
+}
+
+test "a default still covers what's null or absent on the way" with scenarios {
+  text = `{"all": "{{db.port | default "5432"}} {{cache.port | default "6379"}} `
+    + `{{queue.port | default "5672"}} {{mail.port | default "587"}}"}`
+  with_files([("t/next.json", "{text}\n")], () => {
+    write_file(
+      "answers",
+      `{"db": null, "queue": {"host.name": "q"}, "mail": {"port": 25}, "mail.port": 1}`,
+    )
+    expect run_command(command) == CommandResult {}
+    expect read_file("app/next.json") == `{"all": "5432 6379 5672 25"}` + "\n"
+
+    on_disk(() => io.make_folders("check"))
+    write_file("check/f", `{{if not all == "5432 6379 5672 25"}}{{wrong_ports}}{{end}}` + "\n")
+    expect run_command("check app/next.json again") == CommandResult {}
+  })
+}
+
+test "without a default, an answer of the wrong shape is just missing" with scenarios {
+  with_files([("t/app.conf", `{{db.port}}`)], () => {
+    write_file("answers", each(`{"db.port": 6000}`, `{"db": "pg"}`))
+    expect_problems(["app.conf:1: there's no answer for db.port"])
+  })
+}
