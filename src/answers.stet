@@ -99,6 +99,30 @@ pub spec fn Scope.misses(self, key: Str, label: Str) -> Bool {
   @lacks(key) and label == @label(key)
 }
 
+// Whether the answers don't have the nested objects that a key's dots call for. A loop's word leads
+// straight to its item, so the top isn't on the way then.
+pub spec fn Scope.is_misshapen(self, key: Str) -> Bool {
+  (@item_named(key.cut('.').0) is none and has_dotted_member(@top, key))
+    or any dot in 0..key.size { @is_misshapen_at(key, dot) }
+}
+
+spec fn Scope.is_misshapen_at(self, key: Str, dot: Int) -> Bool {
+  0 <= dot < key.size
+    and key[dot] == '.'
+    and @answer(key[..dot]) is some(outer)
+    and outer is not :null
+    and (outer is not :object(_) or has_dotted_member(outer, key[dot + 1..]))
+}
+
+// Whether a member's name is two or more of a key's first words.
+spec fn has_dotted_member(object: Tree, key: Str) -> Bool {
+  any end in 0..=key.size {
+    (end == key.size or key[end] == '.')
+      and key[..end].has('.')
+      and object.get(key[..end]) is not none
+  }
+}
+
 // What a placeholder stands for, if its answer is of a kind that can fill one.
 pub spec fn Scope.spelling(self, key: Str) -> [u8]? {
   match try @answer(key) {

@@ -30,6 +30,7 @@ pub spec fn key_of(header: Header) -> Text {
 // What a placeholder stands for, or none if its answer is missing, of the wrong kind or refused.
 spec fn filling(placeholder: Placeholder, scope: Scope) -> [u8]? {
   if placeholder.default is some(default) and scope.lacks(placeholder.key) {
+    if scope.is_misshapen(placeholder.key) { return none }
     return if forms.apply_to_text(placeholder.forms, default) returns text {
       text.bytes
     } else {
