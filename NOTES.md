@@ -1,8 +1,7 @@
 # Notes
 
 ## Open questions
-- **Should a raw byte inside a default count as the template's own?** In `{{name | default "caf?"}}`, where `?` is a
-  byte that isn't UTF-8, it's read as one of U+10FE80 to U+10FEFF. So for now that's a problem when the default is used.
+None.
 
 ## Rules that always hold
 1. No answer can put anything outside my new project, or make a link that leads out of it.
@@ -20,6 +19,7 @@
 11. Each part of my package is one level, in order, and all that the entry holds arrives in the last.
 12. Without `folders`, an answer still fills part of one name only.
 13. If a run succeeds, no word in a link's target had two meanings. README.md says when one has.
+14. A default never stands in for an answer of the wrong shape. README.md says which those are.
 
 ## Other rules
 - Keys are letters, digits, `_`, `-` and anything beyond ASCII, joined by dots. A null is a missing answer,
@@ -30,13 +30,16 @@
 - An unknown, missing or misplaced form is a mistake, even in a dropped branch, and so is a form in an `if` or a `for`.
 - A refusal names the answer and the first form that refused it. A missing answer is only reported as missing.
 - A default is text, with no escapes. It goes through the other forms, which can only refuse it when it's used.
+- A tag with a default reports only the outermost place where its answer has the wrong shape. A member with a dotted
+  name counts even if it's null. A loop's word leads straight to its item, so for `s.port` the top isn't on the way.
 - A slash in a default doesn't split a link's target. It's part of one name, as a slash in an answer is.
 - Half a surrogate pair in an answer, such as `"\ud83d"`, is read as U+FFFD. It couldn't be read back, so every
   form but `default` refuses that answer, and `json` refuses a list or an object that has one inside.
 - Names and targets are judged after their forms. So is what `folders` is handed: `a/b` is fine after `snake`.
 - `folders` takes numbers, true and false as written, so 1.20 becomes `1/20`, and takes characters beyond ASCII.
 - An answer or a default that puts U+10FE80 to U+10FEFF in a name or a target is a problem, since those stand for
-  raw bytes there. Raw bytes in the template's own names stay as they are, and a file's text may have those characters.
+  raw bytes there. So is a raw byte inside a default that's used there. Other raw bytes in the template's own names
+  stay as they are, and a file's text may have those characters.
 - A condition's answer can't be left out, and has to be true or false unless it's compared with `==`.
 - A dropped branch needs no answers. So what's under an `if` or a `for` whose own answer is missing isn't
   asked for until that one is given.

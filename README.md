@@ -98,6 +98,12 @@ quotes, and only a quoting can follow a quoting, as in `json | shell`. An answer
 
 `{{port | default "8080"}}` uses that text if the answer is absent or null, and passes on any other, even an empty
 one. `default` has to be the first form, and covers its own tag only. Its text may have anything but `"` and `}}`.
+**A misspelled key still gets its default,** with no warning. But where a default would be used, an answer of the
+*wrong shape* stops the run. For `{{db.port | default "5432"}}`, that's either of these:
+- Something before one of the key's dots is there, and is neither an object nor null, as in `{"db": "pg"}`. That
+  covers `ports.0` on a list.
+- An object on the way, the top included, has a member whose name is two or more of the key's next words, joined by
+  dots, as in `{"db.port": 6000}`.
 
 NOTES.md has the finer rules.
 
@@ -121,7 +127,8 @@ that nothing changes a file while it's read.
 **Proved of forms** (src/forms.stet and src/render.stet), given the tags and answers as they were parsed:
 - If an answer or a default is text, and its forms only quote, what they give reads back as exactly that text,
   through any number of them. src/readers.stet says how JSON, sh and XML are taken to read.
-- A default is used exactly if the answer is absent or null.
+- A default is used exactly if the answer is absent or null, and doesn't have the wrong shape. If it's absent or null
+  and has the wrong shape, the run stops.
 
 The next rules are proved of each form alone. If a tag has a spelling or `folders`, it's only tested that the answer
 goes through its forms, in order. That includes any quoting after them, as in `{{name | lower | shell}}`.

@@ -162,6 +162,38 @@ fn descend(tree: Tree, key: Str?) -> read Tree? {
   descend(try tree.get(first), rest)
 }
 
+// Fails if the answer for a key may only look absent, because it was given in another shape.
+pub fn Scope.check_shape(self, key: Str) {
+  claim fails == @is_misshapen(key)
+  claim if fails { fails :wrong_type(_, _) }
+
+  (first, _) = key.cut('.')
+  if not @loops.any(around => around.word == first) { check_members(@top, "", key) }
+
+  for dot in 0..key.size {
+    if key[dot] != '.' { continue }
+
+    outer = @find(key[..dot]) catch _ { continue }
+    if outer.value is not :object(_) { fail Fault.wrong_type(outer.label, "an object") }
+    check_members(outer.value, "{outer.label}.", key[dot + 1..])
+  }
+}
+
+// `prefix` and `key` make up the answer's label.
+fn check_members(object: Tree, prefix: Str, key: Str) {
+  claim fails == has_dotted_member(object, key)
+
+  for end in 0..=key.size {
+    if end < key.size and key[end] != '.' { continue }
+
+    name = key[..end]
+    if name.has('.') and object.get(name) is not none {
+      wanted = "in nested objects, and not under the name \"{name}\""
+      fail Fault.wrong_type("{prefix}{key}", wanted)
+    }
+  }
+}
+
 // What a placeholder is filled with. A number is spelled as it was in the file.
 pub fn Scope.text(self, key: Str) -> Text {
   claim every label: Text { (fails :missing_answer(label)) == @misses(key, label) }

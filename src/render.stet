@@ -202,6 +202,7 @@ fn fill(placeholder: Placeholder, scope: Scope) -> Text {
   Placeholder { key, default, forms: wanted } = placeholder
   (if wanted.is_empty() { scope.text(key) } else { scope.formed(key, wanted) }) catch fault {
     (:missing_answer(label), some(text)) = (fault, default) else fail fault
+    scope.check_shape(key)
     forms.apply_to_text(wanted, text) catch refusal { fail Fault.refused_default(label, refusal) }
   }
 }
