@@ -1121,3 +1121,28 @@ test "without a default, an answer of the wrong shape is just missing" with scen
     expect_problems(["app.conf:1: there's no answer for db.port"])
   })
 }
+
+test "a line of several block tags leaves no blank line in a script" with scenarios {
+  lines = [
+    `{{if a}}{{if b}}`,
+    "#!/bin/sh",
+    `{{end}} {{end}}`,
+    `echo \`,
+    `  {{for p in ports}}{{if p.public}}`,
+    `  {{p.n}} \`,
+    `  {{end}}{{end}}`,
+    `  {{raw}}{{last}}{{end raw}}`,
+    "",
+  ]
+  with_files([("t/run.sh", lines.join("\n"))], () => {
+    write_file(
+      "answers",
+      `{"a": true, "b": true, "ports": [{"n": 80, "public": true}, {"n": 81, "public": false},`
+        + `{"n": 443, "public": true}]}`,
+    )
+    expect run_command(command) == CommandResult {}
+    expect read_file("app/run.sh")
+      == ["#!/bin/sh", `echo \`, `  80 \`, `  443 \`, `  {{last}}`, ""].join("\n")
+    expect run_command("app answers again").stderr.starts_with("stamp: run.sh:5: ")
+  })
+}
