@@ -160,3 +160,70 @@ expect filled(`{{for app in apps}}{{app.team | default "no one" | pascal}}{{end}
 test "a default doesn't cover an answer of the wrong kind" {
   expect rendered(`{{db | default "x"}}`).faults is [(1, :wrong_type("db", _))]
 }
+
+// What's written for a `step` depends on the blocks that are open, so any steps make a valid text.
+type Step = open(Opening) | otherwise | close | blanks(Blanks) | word | fill | newline | crlf
+
+table Opening | spelling: Str {
+  kept        | `{{if yes}}`
+  dropped     | `{{if no}}`
+  repeated    | `{{for app` + "\n" + `in apps}}`
+  raw         | `{{raw}}`
+}
+
+type Token = tag(Text) | text(Text) | blanks(Text) | newline
+
+fn tokens_of(steps: [Step]) -> List<Token> {
+  var tokens = List<Token>(), can_continue = List<Bool>(), is_raw = false
+  for step in steps + List<Step>.filled(steps.size, :close) {
+    match step {
+      :blanks(blanks) => tokens.push(:blanks(blanks.text))
+      :word => tokens.push(:text("x"))
+      :fill => tokens.push(:text(`{{lost | default ""}}`))
+      :newline => tokens.push(:newline)
+      :crlf => tokens.append([:blanks("\r"), :newline])
+      :open(opening) if is_raw => tokens.push(:text(opening.spelling.replace("\n", " ")))
+      :open(opening) => {
+        tokens.push(:tag(opening.spelling))
+        if opening is :raw { is_raw = true } else { can_continue.push(true) }
+      }
+      :otherwise if is_raw => tokens.push(:text(`{{end}}`))
+      :otherwise => if can_continue.last() == true {
+        tokens.push(:tag(`{{else}}`))
+        can_continue[can_continue.size - 1] = false
+      }
+      :close if is_raw => {
+        tokens.push(:tag(`{{end raw}}`))
+        is_raw = false
+      }
+      :close => if can_continue.pop() is not none { tokens.push(:tag(`{{end}}`)) }
+    }
+  }
+
+  tokens
+}
+
+// The model takes those lines out itself, and puts a ~ by each tag so that no other line can go.
+test "just the lines that have only block tags and blanks go, and they go whole" (
+  steps: List<Step>,
+  has_mark: Bool,
+) {
+  var written: Text = if has_mark { "\u{feff}" } else { "" }, model = copy written
+  tokens = tokens_of(steps)
+  lines = tokens.split_where(token => token is :newline)
+  for at, line in lines {
+    goes = line.any(token => token is :tag(_)) and not line.any(token => token is :text(_))
+    for token in line {
+      :tag(text) | :text(text) | :blanks(text) = token else continue
+      written.add(text)
+      if token is :tag(_) { model.add("~{text}") } else if not goes { model.add(text) }
+    }
+
+    if at < lines.size - 1 {
+      written.add("\n")
+      if not goes { model.add("\n") }
+    }
+  }
+
+  expect filled(written) == filled(model).replace("~", "")
+}
