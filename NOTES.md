@@ -52,7 +52,8 @@ None.
 - Text in another encoding with tags is one problem, however often it's repeated. Its name is still checked
   for missing answers and clashes. A `{{raw}}…{{end raw}}` inside it doesn't count as a marker.
 - Any tag may have blanks inside its braces, as in `{{ name }}` or `{{ end raw }}`.
-- A block's tag that's alone on its line takes the line with it, though a file's byte-order mark stays.
+- A line that has only block tags and blanks goes whole, however many tags it has, though a file's byte-order mark
+  stays. What a raw block holds is text, so a line with any of that, other than blanks, stays.
 - In `${{{name}}}`, the inner braces are the tag.
 - Only the slashes that `folders` gives as a tag's last form make folders. So the answer `com/example/app` can't
   name several. What's before the tag joins the first part, and what's after it joins the last.

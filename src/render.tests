@@ -164,6 +164,9 @@ test "a default doesn't cover an answer of the wrong kind" {
 // What's written for a `step` depends on the blocks that are open, so any steps make a valid text.
 type Step = open(Opening) | otherwise | close | blanks(Blanks) | word | fill | newline | crlf
 
+// Each loop doubles the text inside it, so there can't be very many.
+type Steps = List<Step> where it.count(step => step is :open(:repeated)) <= 8
+
 table Opening | spelling: Str {
   kept        | `{{if yes}}`
   dropped     | `{{if no}}`
@@ -205,7 +208,7 @@ fn tokens_of(steps: [Step]) -> List<Token> {
 
 // The model takes those lines out itself, and puts a ~ by each tag so that no other line can go.
 test "just the lines that have only block tags and blanks go, and they go whole" (
-  steps: List<Step>,
+  steps: Steps,
   has_mark: Bool,
 ) {
   var written: Text = if has_mark { "\u{feff}" } else { "" }, model = copy written

@@ -95,8 +95,8 @@ fn end_of_tag_with_forms(text: Str, start: Int) -> Int? {
 }
 
 // Everything before `at` has been read, and `line` is the line that it's on. The latest tag began
-// on `tag_line`.
-type Parser { source: Str, at: Int = 0, line: Int = 1, tag_line: Int = 1 }
+// on `tag_line`, and the latest line that has only block tags and blanks ends at `bare_line_end`.
+type Parser { source: Str, at: Int = 0, line: Int = 1, tag_line: Int = 1, bare_line_end: Int = 0 }
 
 fn Parser.nodes(edit self, depth: Int) -> (List<Node>, Ending) {
   if depth > max_nesting {
@@ -138,7 +138,7 @@ fn Parser.block(edit self, header: Header, depth: Int) -> Block {
 
 fn Parser.raw_text(edit self) -> Text {
   (start, end) = find_end_of_raw(@source, @at) else fail @mistake(`this block has no {{end raw}}`)
-  @pass_tag(start, end, takes_line: true)
+  @pass_tag(start, end, takes_line: true, is_in_raw: true)
 }
 
 fn Parser.next_opener(self) -> Int? { find_opener(@source, @at) }
@@ -152,16 +152,22 @@ fn Parser.read_through_tag(edit self, start: Int, has_lines: Bool) -> (Text, Tag
   parsed = parse_tag(inside) catch bad { fail @mistake("{shown(inside)} {bad.reason}") }
   tag = parsed else fail @mistake("{shown(inside)} isn't a tag")
 
-  (@pass_tag(start, end, takes_line: has_lines and tag is not :fill(_)), tag)
+  (@pass_tag(start, end, takes_line: has_lines and tag is not :fill(_), is_in_raw: false), tag)
 }
 
-// Moves past the tag at start..end, and returns the text before it. With `takes_line`, a tag that's
-// alone on its line leaves no blank line behind.
-fn Parser.pass_tag(edit self, start: Int, end: Int, takes_line: Bool) -> Text {
-  (from, to) = if takes_line and whole_line(@source, start, end) is some(span) {
-    span
-  } else {
-    (start, end)
+// Moves past the tag at start..end, and returns the text before it. With `takes_line`, a line of
+// only block tags and blanks goes whole: each tag takes the blanks after it, and the last takes the
+// line's ending.
+fn Parser.pass_tag(edit self, start: Int, end: Int, takes_line: Bool, is_in_raw: Bool) -> Text {
+  var from = start, to = end
+  if takes_line and bare_line(@source, start, is_in_raw) is some((line_start, line_end)) {
+    from = line_start
+    @bare_line_end = line_end
+  }
+
+  if start < @bare_line_end {
+    to = @source.skip(end, blanks)
+    if @source.get(to) == '\n' { to += 1 }
   }
 
   before = @advance_to(from)
@@ -194,21 +200,39 @@ fn find_end_of_raw(text: Str, from: Int) -> (Int, Int)? {
     start = try find_opener(text, at)
     inside = start + opener.size
     at = inside + try text[inside..].find_in(braces)
-    if text[at..].starts_with(closer) and text[inside..at].words().list() is ["end", "raw"] {
+    if text[at..].starts_with(closer) and is_end_of_raw(text[inside..at]) {
       return (start, at + closer.size)
     }
   }
 }
 
-// If start..end has a line to itself, returns the span of that line and its ending.
-fn whole_line(text: Str, start: Int, end: Int) -> (Int, Int)? {
+fn is_end_of_raw(inside: Str) -> Bool { inside.words().list() is ["end", "raw"] }
+
+// If the tag at `start` is the first on a line of only block tags and blanks, returns the span of
+// that line and its ending. What a raw block holds is text, even if it looks like a tag.
+fn bare_line(text: Str, start: Int, starts_in_raw: Bool) -> (Int, Int)? {
   first_line = if text.starts_with(byte_order_mark) { byte_order_mark.size } else { 0 }
   var from = start
   while from > first_line and blanks.has(text[from - 1]) { from -= 1 }
   if from > first_line and text[from - 1] != '\n' { return none }
 
-  to = text.skip(end, blanks)
-  if to == text.size { (from, to) } else if text[to] == '\n' { (from, to + 1) } else { none }
+  var rest = text[start..], is_in_raw = starts_in_raw
+  while not rest.is_empty() and not rest.starts_with("\n") {
+    (inside, after) = (try rest.strip_prefix(opener)).cut_text(closer)
+    if is_in_raw {
+      if not is_end_of_raw(inside) { return none }
+      is_in_raw = false
+    } else {
+      tag = try (parse_tag(inside) catch _ { none })  // The parser reports it when it gets there.
+      if tag is :fill(_) { return none }
+      is_in_raw = tag is :raw
+    }
+
+    following = try after
+    rest = following[following.skip(0, blanks)..]
+  }
+
+  (from, text.size - rest.trim_prefix("\n").size)
 }
 
 fn parse_tag(inside: Str) -> Tag? {
