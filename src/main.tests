@@ -1146,3 +1146,43 @@ test "a line of several block tags leaves no blank line in a script" with scenar
     expect run_command("app answers again").stderr.starts_with("stamp: run.sh:5: ")
   })
 }
+
+test "a link doesn't look broken because a file clashes with a folder in its target"
+    with scenarios {
+  (folder, package) = each((`{{package | folders}}`, "acme.tools"), (`{{package}}`, "acme"))
+  with_files([("t/acme", ""), ("t/{folder}/cli.py", "")], () => {
+    write_file("answers", "\{\"package\": \"{package}\"}")
+    add_link("run", "{folder}/cli.py")
+    expect_problems(["{folder}: expands to \"acme\", and so does acme"])
+  })
+}
+
+test "nor because what it leads to is in the second of two folders that clash" with scenarios {
+  with_files([("t/shop/bin/a", ""), (`t/{{name}}/bin/b`, "")], () => {
+    add_link("run", `{{name}}/bin/b`)
+    expect_problems([`{{name}}: expands to "shop", and so does shop`])
+  })
+}
+
+test "a link that clashes with a folder in its own target isn't said to loop" with scenarios {
+  folder = `{{package | folders}}`
+  with_files([("t/{folder}/cli.py", "")], () => {
+    write_file("answers", `{"package": "acme.tools"}`)
+    add_link("acme", folder)
+    expect_problems(["{folder}: expands to \"acme\", and so does acme"])
+  })
+}
+
+test "a link that's broken apart from any clash is still reported" with scenarios {
+  folder = `{{package | folders}}`
+  target = each("nowhere", "acme/tools/nowhere", "acme/tools/cli.py/nowhere")
+  with_files([("t/acme", ""), ("t/{folder}/cli.py", "")], () => {
+    write_file("answers", `{"package": "acme.tools"}`)
+    add_link("run", "{folder}/cli.py")
+    add_link("wrong", target)
+    expect_problems([
+      "{folder}: expands to \"acme\", and so does acme",
+      "wrong: the link to \"{target}\" leads to nothing in the project",
+    ])
+  })
+}
