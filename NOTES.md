@@ -1,7 +1,9 @@
 # Notes
 
 ## Open questions
-None.
+- **Should a link that leads to nothing be reported beside two entries that get the same name?** With the list
+  `["api", "api"]`, mending the clash may well make the `web` that a link leads to. So for now that link waits, as it
+  does beside a missing answer. A clash with a folder on the way holds back no link.
 
 ## Rules that always hold
 1. No answer can put anything outside my new project, or make a link that leads out of it.
@@ -20,6 +22,7 @@ None.
 12. Without `folders`, an answer still fills part of one name only.
 13. If a run succeeds, no word in a link's target had two meanings. README.md says when one has.
 14. A default never stands in for an answer of the wrong shape. README.md says which those are.
+15. A clash never gets a good link called broken.
 
 ## Other rules
 - Keys are letters, digits, `_`, `-` and anything beyond ASCII, joined by dots. A null is a missing answer,
@@ -78,9 +81,11 @@ None.
 - An absolute link to the template's real path, or below it, becomes the shortest relative one in the template, so it
   stays in its own copy of a repeated folder. A target with `..` after a name, such as `a/../b`, is refused, since
   `a` might be a link.
-- Where a link leads is only checked once it has a name that doesn't clash. One that leads to nothing
-  isn't reported while the folder that it points into has an entry whose name or target has a problem.
-  Nor is it while such an entry further up might have filled that folder, by `folders` or by sharing it.
+- Where entries clash, a link is only called broken if it would be whichever of them were kept. A link isn't checked
+  while anything but a link with the same target has its path, and nor is one that leads through it.
+- A link that leads to nothing isn't reported while the folder that it points into has an entry whose name or target
+  has a problem, other than a clash with a folder on the way. Nor is it while such an entry further up might have
+  filled that folder, by `folders` or by sharing it.
 - A link whose target expands to over 4,095 bytes is only found during the save, and no project appears.
 - Modes are kept whatever the umask is, but the set-ID bits and a file's sticky bit are dropped, and a
   folder's owner always has full access.

@@ -1,6 +1,7 @@
 // Works out the whole project from a template and its answers, without touching the disk. It
 // carries on past each problem, so that they can all be reported together.
 import ./answers { Answers, Scope }
+import ./clashes
 import ./expected { Listed, listing, shape_of, spot_of }
 import ./links
 import ./missing { Gap }
@@ -167,12 +168,7 @@ fn Expander.expand_item(edit self, item: Item, pattern: [Node], folder: Place, s
   }
 
   is_placed = expanded is some(name) and @plan.add(folder, name, entry)
-  if not is_placed or content is none {
-    @incomplete.add(hole_for(pattern, folder))
-
-    // A link may go through what should have been there.
-    @incomplete.add(:directly_in(inside.path))
-  }
+  if not is_placed or content is none { @incomplete.add(hole_for(pattern, folder)) }
 
   prove @adds(old self, is_parsed(item.kind), [expected.own_entry(item, spot_of(inside), scope)])
 
@@ -180,13 +176,13 @@ fn Expander.expand_item(edit self, item: Item, pattern: [Node], folder: Place, s
   if is_placed {
     @expand_items(children, inside, scope)
   } else {
-    @check_only(children, inside, scope)
+    @check_only(children, inside, scope, is_named: expanded is not none)
   }
 }
 
 // Finds the problems inside a folder that has no name, or whose name is taken. Its entries are kept
 // apart, or each might clash with the other folder's and bury the one clash that matters.
-fn Expander.check_only(edit self, items: [Item], folder: Place, scope: Scope) {
+fn Expander.check_only(edit self, items: [Item], folder: Place, scope: Scope, is_named: Bool) {
   claim every gap: Gap {
     @reports(gap) == ((old self).reports(gap) or gap.is_in_items(items, scope))
   }
@@ -197,6 +193,10 @@ fn Expander.check_only(edit self, items: [Item], folder: Place, scope: Scope) {
   apart.expand_items(items, folder, scope)
   apart.plan.add_folders_on_the_way()
   @plan.report_all(apart.plan.problems.keys())
+  if is_named {
+    @plan.leave_out(apart.plan)
+    @incomplete.add_all(apart.incomplete)
+  }
 }
 
 fn Expander.expand_name(edit self, item: Item, pattern: [Node], scope: Scope) -> Subpath? {
@@ -356,24 +356,32 @@ fn Expander.expand_target(edit self, item: Item, steps: [Step], scope: Scope) ->
 fn Expander.check_links(edit self) {
   claim every gap: Gap { @reports(gap) == (old self).reports(gap) }
   claim @adds(old self, true, [])
-  claim if @is_clean() and @incomplete.is_empty() and is_tree(@plan.entries) {
-    links.all_work(@plan.entries)
+  claim if @is_clean() and @incomplete.is_empty() { links.all_work(@plan.entries) }
+
+  broken = if @plan.problems.is_empty() {
+    @broken_links(@plan.entries)
+  } else {
+    @broken_links(clashes.best_for_links(@plan))
   }
 
+  @plan.report_all(broken)
+}
+
+fn Expander.broken_links(self, entries: Map<Text, Entry>) -> List<Problem> {
+  claim every problem in result { problem.fault is not :missing_answer(_) }
+  claim if result.is_empty() and @incomplete.is_empty() { links.all_work(entries) }
+
   var broken = List<Problem>()
-  for path, entry in @plan.entries {
+  for path, entry in entries {
     invariant every problem in broken { problem.fault is not :missing_answer(_) }
-    invariant if broken.is_empty() and @incomplete.is_empty() and is_tree(@plan.entries) {
-      every done, other in @plan.entries {
-        _rest.has(done) or links.works(@plan.entries, done, other)
-      }
+    invariant if broken.is_empty() and @incomplete.is_empty() {
+      every done, other in entries { _rest.has(done) or links.works(entries, done, other) }
     }
 
     :link(target) = entry.content else continue
-    fault: Fault = match links.follow(@plan.entries, path) {
+    fault: Fault = match links.follow(entries, path) {
       :found => continue
-      _ if @plan.is_blocked(path) => continue
-      :missing_from(folder) if @may_lack_entries(folder) => continue
+      :missing_from(folder) if @may_lack_entries(entries, folder) => continue
       :missing_from(_) | :through_file => :link_dangles(target)
       :endless => :link_loops(target)
     }
@@ -381,12 +389,12 @@ fn Expander.check_links(edit self) {
     broken.push(Problem { source: entry.source, fault })
   }
 
-  @plan.report_all(broken)
+  broken
 }
 
 // Whether mending some problem might put more in a folder. One that's only on the way may turn out
 // to be an entry that's missing from the folder above.
-fn Expander.may_lack_entries(self, folder: Str) -> Bool {
+fn Expander.may_lack_entries(self, entries: Map<Text, Entry>, folder: Str) -> Bool {
   claim if @incomplete.is_empty() { not result }
 
   var above = folder, is_shared = true
@@ -395,7 +403,7 @@ fn Expander.may_lack_entries(self, folder: Str) -> Bool {
     if is_shared and @incomplete.has(:directly_in(above)) { return true }
     if above.is_empty() { return false }
 
-    is_shared = is_shared and @plan.entries[above].role is :on_the_way
+    is_shared = is_shared and entries[above].role is :on_the_way
     above = folder_of(above) else ""
   }
 }

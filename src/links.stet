@@ -14,9 +14,11 @@ pub spec fn works(entries: Map<Text, Entry>, path: Str, entry: Entry) -> Bool {
   if entry.content is :link(_) { follow(entries, path) is :found }
 }
 
+// Starts in the link's own folder. A stand-in could turn out to be anything, so whatever reaches
+// one counts as found.
 pub fn follow(entries: Map<Text, Entry>, path: Str) -> Outcome {
-  var folders = List<Str>(), links_followed = 0
-  var steps_left = path.split('/').list().reversed()
+  var folders = path.split('/').list(), links_followed = 0
+  var steps_left = folders.split_off(folders.size - 1)
   while steps_left.pop() is some(step) {
     if step is "" | "." { continue }
     if step == ".." {
@@ -26,6 +28,8 @@ pub fn follow(entries: Map<Text, Entry>, path: Str) -> Outcome {
 
     folder = folders.join("/")
     entry = entries.get(names.join(folder, step)) else return :missing_from(folder)
+    if entry.role is :stand_in { return :found }
+
     match entry.content {
       :folder(_) => folders.push(step)
       :text(_, _) | :copied(_, _) => if not steps_left.is_empty() { return :through_file }

@@ -24,13 +24,21 @@ pub fn Entry.stand_in(source: Str) -> Entry {
   Entry { source, content: :folder(0), role: :stand_in }
 }
 
+pub fn Entry.on_the_way(source: Str) -> Entry {
+  Entry { source, content: :folder(0o755), role: :on_the_way }
+}
+
 fn Entry.is_folder(self) -> Bool { @content is :folder(_) and @role is not :stand_in }
 
+pub data LeftOut { path: Text, entry: Entry }
+
 // `entries` is keyed by the path in the project, in the order that they were added. `requested` has
-// the path of every call of `add`, whether or not it was accepted.
+// the path of every call of `add`, whether or not it was accepted. `left_out` has each entry whose
+// path was taken, and all that's in such a folder.
 pub type Plan {
   pub readonly entries: Map<Text, Entry> = Map(),
   pub readonly problems: Set<Problem> = Set(),
+  pub readonly left_out: List<LeftOut> = [],
   requested: ProofOnly<List<Text>> = proof_only([]),
 }
   // Nothing lands outside the project.
@@ -113,6 +121,7 @@ pub fn Plan.add(edit self, folder: Place, name: Subpath, take entry: Entry) -> B
   @requested = proof_only(@requested + [path])
   if @entries.get(path) is some(first) {
     @problems.add(Problem { source: entry.source, fault: :clash(path, first.source) })
+    @left_out.push(LeftOut { path, entry })
     return false
   }
 
@@ -124,6 +133,15 @@ pub fn Plan.add(edit self, folder: Place, name: Subpath, take entry: Entry) -> B
 
   @entries[path] = entry
   true
+}
+
+// Keeps what was planned apart for a folder whose name is taken.
+pub fn Plan.leave_out(edit self, apart: Plan) {
+  for path, entry in apart.entries {
+    if entry.role is not :on_the_way { @left_out.push(LeftOut { path, entry }) }
+  }
+
+  @left_out.extend(apart.left_out)
 }
 
 // Adds each folder that an entry is below, unless it's an entry itself, and reports a clash with
@@ -159,10 +177,7 @@ fn Plan.make_way_for(edit self, path: Str) {
     invariant @entries.has(below) and @has_made_way(old self, path, below)
 
     match @entries.get(folder) {
-      none => {
-        source = @entries[path].source
-        @entries[folder] = Entry { source, content: :folder(0o755), role: :on_the_way }
-      }
+      none => @entries[folder] = Entry.on_the_way(@entries[path].source)
       some(other) if other.role is :on_the_way => {}
       some(other) if other.is_folder() => return
       some(other) => {
@@ -195,17 +210,4 @@ spec fn Plan.has_made_way(self, before: Plan, path: Str, pending: Str?) -> Bool 
         }
       }
     }
-}
-
-// Whether something else has the place of a folder that a path goes through.
-pub fn Plan.is_blocked(self, path: Str) -> Bool {
-  claim if is_tree(@entries) and @entries.has(path) { not result }
-
-  var below = path
-  while folder_of(below) is some(folder) {
-    if not @entries[folder].is_folder() { return true }
-    below = folder
-  }
-
-  false
 }
