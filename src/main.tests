@@ -1186,3 +1186,34 @@ test "a link that's broken apart from any clash is still reported" with scenario
     ])
   })
 }
+
+test "a folder's clash with a file hides no clash of what's in it" with scenarios {
+  (folder, module) = (`{{name}}`, `{{module | folders}}.py`)
+  inner = "{folder}/cli.py: expands to \"acme/cli.py\", and so does {module}"
+  other = each("acme", `{{script}}`)  // These come before and after the folder.
+  with_files([("t/{other}", "x"), ("t/{folder}/cli.py", "a"), ("t/{module}", "b")], () => {
+    write_file("answers", `{"name": "acme", "module": "acme.cli", "script": "acme"}`)
+    if other == "acme" {
+      expect_problems([
+        "{folder}: expands to \"acme\", and so does acme",
+        "{module}: expands to \"acme\", and so does acme",
+        inner,
+      ])
+    } else {
+      expect_problems([inner, "{other}: expands to \"acme\", and so does {folder}"])
+    }
+  })
+}
+
+test "two folders that clash are compared with a package, but not with each other" with scenarios {
+  (folder, module) = (`{{name}}`, `{{module | folders}}`)
+  files = ["acme/same", "{folder}/same", "{folder}/cli", module].map(path => "t/{path}")
+  with_files(files.map(path => (path[..], "".bytes)), () => {
+    (package, clash) = each(
+      ("acme.cli", "{folder}/cli: expands to \"acme/cli\", and so does {module}"),
+      ("acme.cli.run", "{module}: expands to \"acme/cli\", and so does {folder}/cli"),
+    )
+    write_file("answers", "\{\"name\": \"acme\", \"module\": \"{package}\"}")
+    expect_problems(["{folder}: expands to \"acme\", and so does acme", clash])
+  })
+}
