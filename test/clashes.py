@@ -4,6 +4,7 @@
 Every name is made of the same two letters. Nothing here depends on which of two entries comes first.
 """
 import collections
+import itertools
 import json
 import os
 import random
@@ -110,6 +111,33 @@ def check_links(entries, rivals, stderr):
     return kinds
 
 
+def is_clash(one, other):
+    """Takes two entries that have the same path. The contents of two folders that clash aren't compared."""
+    kinds = {one.kind, other.kind}
+    if "way" in kinds and kinds <= {"way", "folder"}:
+        return False
+    return not any(a.path == b.path and a is not b for a in one.folders for b in other.folders)
+
+
+def check_clashes(rivals, stderr):
+    """Each path with a clash has to be reported, and each entry that's in one. Returns what kinds the case had."""
+    pairs = [pair for entries in rivals.values() for pair in itertools.permutations(entries, 2) if is_clash(*pair)]
+    real = {(one.source, "/".join(one.path), other.source) for one, other in pairs}
+    lines = re.findall('stamp: (.*): expands to "(.*)"(?:, and so does (.*)| more than once)', stderr)
+    reported = {(source, path, other or source) for source, path, other in lines}
+    assert reported <= real, (reported - real, stderr)
+    assert {path for _, path, _ in reported} == {path for _, path, _ in real}, (real, stderr)
+
+    named = {(source, path) for one, path, other in reported for source in [one, other]}
+    kinds = set()
+    for one, other in pairs:
+        if "way" not in [one.kind, other.kind]:
+            assert (one.source, "/".join(one.path)) in named, (one, other, stderr)
+        if one.folders != other.folders and any(len(rivals[folder.path]) > 1 for folder in one.folders):
+            kinds.add("in a folder that's shared or clashes")
+    return kinds
+
+
 def check(case):
     write_template(f"{case}/template", 0)
     entries = list(expand(f"{case}/template"))
@@ -120,11 +148,12 @@ def check(case):
     command = [os.environ["PROGRAM"], f"{case}/template", "answers", f"{case}/project"]
     run = subprocess.run(command, capture_output=True, text=True)
     assert run.returncode == (1 if run.stderr else 0), (case, run.stderr)
-    return check_links(entries, rivals, run.stderr)
+    return check_clashes(rivals, run.stderr) | check_links(entries, rivals, run.stderr)
 
 
 with open("answers", "w") as answers:
     json.dump(ANSWERS, answers)
 
 outcomes = collections.Counter(kind for case in range(2000) for kind in check(case))
-assert all(outcomes[kind] >= 50 for kind in ["good, by one of its choices", "broken"]), outcomes
+wanted = ["good, by one of its choices", "broken", "in a folder that's shared or clashes"]
+assert all(outcomes[kind] >= 50 for kind in wanted), outcomes

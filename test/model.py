@@ -35,6 +35,10 @@ Fill = collections.namedtuple("Fill", "key default forms", defaults=[None, ()])
 Block = collections.namedtuple("Block", "header body otherwise")
 Marker = collections.namedtuple("Marker", "header")  # This node is only in a link's target.
 
+# An entry that has a name. `folders` has a number for each of the template's folders that it's in, by its path.
+# `apart` has the numbers of those whose name was taken.
+Wanted = collections.namedtuple("Wanted", "path source is_folder folders apart")
+
 rng = random.Random(1)
 
 
@@ -241,6 +245,8 @@ class Model:
     def __init__(self):
         self.problems = set()
         self.is_blocked = False
+        self.wanted = []
+        self.numbers = itertools.count()
 
     def has(self, key, answers, source):
         if answers.get(key) is None:
@@ -306,7 +312,7 @@ class Model:
             if item.kind == "binary" and not item.is_raw and has_unfillable_tags(item.body):
                 self.problems.add((source, NOT_UTF8))
 
-    def expand(self, items, answers, tree, source_folder="", folder="", is_under_raw=False):
+    def expand(self, items, answers, tree, source_folder="", folder="", is_under_raw=False, folders={}, apart=()):
         for item in items:
             source, is_raw = source_folder + spell_name(item), is_under_raw or item.is_raw
             copies = [answers]
@@ -323,11 +329,23 @@ class Model:
                     self.check_link(path, content, source)
                 elif name is not None:
                     self.problems.add((source, f'expands to "{path}"'))
+                if name is not None:
+                    self.wanted.append(Wanted(path, source, item.kind == "folder", folders, apart))
                 if item.kind == "folder":
-                    below = tree if is_placed else {}
-                    self.expand(item.body, inner, below, source + "/", path + "/", is_raw)
+                    below, number = tree if is_placed else {}, next(self.numbers)
+                    within = {**folders, path: number}, apart if is_placed else apart + (number,)
+                    self.expand(item.body, inner, below, source + "/", path + "/", is_raw, *within)
                     if not is_placed:
                         self.with_folders_on_the_way(below)
+
+    def compare_across_taken_folders(self):
+        """What's in a folder whose name was taken meets all else, but for the contents of another with that name."""
+        for one, other in itertools.permutations(self.wanted, 2):
+            if one.apart == other.apart or any(other.folders.get(path, n) != n for path, n in one.folders.items()):
+                continue
+            is_on_the_way = one.path.startswith(other.path + "/") and all(len(p) < len(other.path) for p in one.folders)
+            if (one.path == other.path and one.apart > other.apart) or (is_on_the_way and not other.is_folder):
+                self.problems.add((one.source, f'expands to "{other.path}"'))
 
     def with_folders_on_the_way(self, tree):
         """Takes each entry's source and content, and returns the content of all that's in the project."""
@@ -378,6 +396,7 @@ def check(case):
     answers = {**ANSWERS, "odd": random_answer(), "package": random_package(), "module": random_package()}
     answers.update(rng.choice([{}, {}, {"x": None}, {"x": "q"}]))
     model.expand(wanted, answers, entries)
+    model.compare_across_taken_folders()
     tree = model.with_folders_on_the_way(entries)
     with open("answers", "w") as answers_file:
         json.dump(answers, answers_file)
