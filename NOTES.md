@@ -9,7 +9,7 @@
 1. No answer can put anything outside my new project, or make a link that leads out of it.
 2. Two template entries that get the same name stop the run, and neither overwrites the other.
 3. If an answer is missing or a name clashes, nothing is written, and I hear of them all at once, apart from
-   those that a mistake in a tag holds back.
+   those that a mistake in a tag holds back, and clashes between the contents of two folders that clash.
 4. Every binary file that arrives does so byte for byte.
 5. My project appears whole or not at all, and never replaces something that was there.
 6. My scripts can still be run, and my links lead where they should.
@@ -65,6 +65,8 @@
   is judged so, and the first bad one is reported.
 - Two of the template's folders with the same name clash, and aren't merged, even if `folders` names one. Only the
   folders on the way are shared. A file or a link where one of those has to go is a clash, even a link to a folder.
+- What's in a folder that clashes is still compared with all else, apart from the contents of another of the
+  template's folders with that name. Where three or more entries want one path, not every pair of them is listed.
 - Names clash if their bytes are equal. On a disk that ignores case, `a` and `A` are only found to clash
   during the save, and no project appears.
 - A link that leads to nothing, or outside the project, stops the run. That includes one to a dropped branch

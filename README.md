@@ -185,7 +185,8 @@ the checks themselves are right is only tested, the first against the kernel (te
   to the same entry.
 - That folders on the way are shared without a clash, and that each is saved before what's in it.
 - That a clash gets no good link called broken, and that other broken links are still reported (test/clashes.py).
-- That a valid template is accepted, that every clash is reported at once, and that each problem is printed.
+- That a valid template is accepted, that every clash is reported at once (test/clashes.py), and that each problem
+  is printed.
 - That the disk ends up with the plan's files, bytes, modes and links. test/model.py checks this and the
   line above against a plain model, on random templates.
 - That the project is whole or absent, and replaces nothing, after a signal, a kill, a power loss, a failing

@@ -44,7 +44,7 @@ pub fn plan_project(source: Template, given: Answers) -> Plan uses nothing {
   var expander = Expander { plan: Plan() }
   expander.plan.report_all(source.problems)
   expander.expand_items(source.items, Place.top(), given.scope())
-  expander.plan.add_folders_on_the_way()
+  expander.finish_names()
   expander.check_links()
   expander.plan
 }
@@ -162,9 +162,9 @@ fn Expander.expand_item(edit self, item: Item, pattern: [Node], folder: Place, s
 
   content = @expand_content(item, inside, scope)
   entry = if content is some(known) {
-    Entry { source: item.path, content: known }
+    Entry { source: item.path, content: known, folders: folder.ends }
   } else {
-    Entry.stand_in(item.path)
+    Entry.stand_in(item.path, folder.ends)
   }
 
   is_placed = expanded is some(name) and @plan.add(folder, name, entry)
@@ -180,6 +180,16 @@ fn Expander.expand_item(edit self, item: Item, pattern: [Node], folder: Place, s
   }
 }
 
+// Adds the folders and reports the clashes that only show once every entry is known.
+fn Expander.finish_names(edit self) {
+  claim every gap: Gap { @reports(gap) == (old self).reports(gap) }
+  claim @adds(old self, true, [])
+  claim if @is_clean() { is_tree(@plan.entries) }
+
+  @plan.add_folders_on_the_way()
+  @plan.report_all(clashes.in_taken_folders(@plan))
+}
+
 // Finds the problems inside a folder that has no name, or whose name is taken. Its entries are kept
 // apart, or each might clash with the other folder's and bury the one clash that matters.
 fn Expander.check_only(edit self, items: [Item], folder: Place, scope: Scope, is_named: Bool) {
@@ -191,10 +201,10 @@ fn Expander.check_only(edit self, items: [Item], folder: Place, scope: Scope, is
 
   var apart = Expander { plan: Plan() }
   apart.expand_items(items, folder, scope)
-  apart.plan.add_folders_on_the_way()
+  apart.finish_names()
   @plan.report_all(apart.plan.problems.keys())
   if is_named {
-    @plan.leave_out(apart.plan)
+    @plan.leave_out(folder, apart.plan)
     @incomplete.add_all(apart.incomplete)
   }
 }

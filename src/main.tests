@@ -1217,3 +1217,14 @@ test "two folders that clash are compared with a package, but not with each othe
     expect_problems(["{folder}: expands to \"acme\", and so does acme", clash])
   })
 }
+
+test "a package's clash with each copy of a folder is reported once" with scenarios {
+  (folder, module) = (`{{for s in list}}{{s}}`, `{{module | folders}}`)
+  with_files([("t/{folder}/cli", ""), ("t/{module}", "")], () => {
+    write_file("answers", `{"list": ["api", "api"], "module": "api.cli"}`)
+    expect_problems([
+      "{folder}: expands to \"api\" more than once",
+      "{module}: expands to \"api/cli\", and so does {folder}/cli",
+    ])
+  })
+}

@@ -88,8 +88,13 @@ pub fn Subpath.new(text: Str) -> Subpath {
 pub fn Subpath.stand_in() -> Subpath { Subpath { text: "?" } }
 
 // The top of the project, whose path is empty, or a place below it. For each of the template's
-// names from the top down to here, `extra_levels` says how many folders on the way it made.
-pub type Place { pub readonly path: Text, pub readonly extra_levels: List<Size> = [] }
+// names from the top down to here, `extra_levels` says how many folders on the way it made, and
+// `ends` says how much of `path` leads to it.
+pub type Place {
+  pub readonly path: Text,
+  pub readonly extra_levels: List<Size> = [],
+  pub readonly ends: List<Size> = [],
+}
   claim @path.is_empty() or is_inside(@path.bytes)
 
 pub fn Place.top() -> Place { Place { path: "" } }
@@ -97,7 +102,9 @@ pub fn Place.top() -> Place { Place { path: "" } }
 pub fn Place.child(self, name: Subpath) -> Place {
   claim is_inside(result.path.bytes)
 
-  Place { path: join(@path, name.text), extra_levels: @extra_levels + [name.text.count("/")] }
+  path = join(@path, name.text)
+  ends = @ends + [path.size]
+  Place { path, extra_levels: @extra_levels + [name.text.count("/")], ends }
 }
 
 // Adds a name to a relative path, which is empty for the top.

@@ -16,21 +16,23 @@ pub type Content =
 // A folder that's `on_the_way` is only there because a name, such as com/acme, leads through it.
 pub type Role = own | stand_in | on_the_way
 
-// `source` is the path in the template that this came from.
-pub data Entry { source: Text, content: Content, role: Role = :own }
+// `source` is the path in the template that this came from. `folders` has the size of the path in
+// the project of each of the template's folders that it's in.
+pub data Entry { source: Text, content: Content, role: Role = :own, folders: List<Size> = [] }
 
 // An empty folder that holds the name of an entry with a problem, so that a clash is still found.
-pub fn Entry.stand_in(source: Str) -> Entry {
-  Entry { source, content: :folder(0), role: :stand_in }
+pub fn Entry.stand_in(source: Str, folders: [Size] = []) -> Entry {
+  Entry { source, content: :folder(0), role: :stand_in, folders }
 }
 
 pub fn Entry.on_the_way(source: Str) -> Entry {
   Entry { source, content: :folder(0o755), role: :on_the_way }
 }
 
-fn Entry.is_folder(self) -> Bool { @content is :folder(_) and @role is not :stand_in }
+pub fn Entry.is_folder(self) -> Bool { @content is :folder(_) and @role is not :stand_in }
 
-pub data LeftOut { path: Text, entry: Entry }
+// If the entry is in a folder whose name is taken, `taken` is the size of that folder's path.
+pub data LeftOut { path: Text, entry: Entry, taken: Size? = none }
 
 // `entries` is keyed by the path in the project, in the order that they were added. `requested` has
 // the path of every call of `add`, whether or not it was accepted. `left_out` has each entry whose
@@ -127,7 +129,7 @@ pub fn Plan.add(edit self, folder: Place, name: Subpath, take entry: Entry) -> B
 
   if entry.content is :link(target) and not system.climbs_within(path, target) {
     @problems.add(Problem { source: entry.source, fault: :link_leaves(target) })
-    @entries[path] = Entry.stand_in(entry.source)
+    @entries[path] = Entry.stand_in(entry.source, entry.folders)
     return false
   }
 
@@ -136,12 +138,13 @@ pub fn Plan.add(edit self, folder: Place, name: Subpath, take entry: Entry) -> B
 }
 
 // Keeps what was planned apart for a folder whose name is taken.
-pub fn Plan.leave_out(edit self, apart: Plan) {
+pub fn Plan.leave_out(edit self, folder: Place, apart: Plan) {
+  taken = folder.path.size
   for path, entry in apart.entries {
-    if entry.role is not :on_the_way { @left_out.push(LeftOut { path, entry }) }
+    if entry.role is not :on_the_way { @left_out.push(LeftOut { path, entry, taken }) }
   }
 
-  @left_out.extend(apart.left_out)
+  for inner in apart.left_out { @left_out.push(LeftOut { ..inner, taken }) }
 }
 
 // Adds each folder that an entry is below, unless it's an entry itself, and reports a clash with

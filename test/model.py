@@ -246,6 +246,7 @@ class Model:
         self.problems = set()
         self.is_blocked = False
         self.wanted = []
+        self.displaced = set()
         self.numbers = itertools.count()
 
     def has(self, key, answers, source):
@@ -329,6 +330,7 @@ class Model:
                     self.check_link(path, content, source)
                 elif name is not None:
                     self.problems.add((source, f'expands to "{path}"'))
+                    self.displaced.add((source, path, tree[path][0]))
                 if name is not None:
                     self.wanted.append(Wanted(path, source, item.kind == "folder", folders, apart))
                 if item.kind == "folder":
@@ -344,7 +346,8 @@ class Model:
             if one.apart == other.apart or any(other.folders.get(path, n) != n for path, n in one.folders.items()):
                 continue
             is_on_the_way = one.path.startswith(other.path + "/") and all(len(p) < len(other.path) for p in one.folders)
-            if (one.path == other.path and one.apart > other.apart) or (is_on_the_way and not other.is_folder):
+            is_new = one.apart > other.apart and (other.source, one.path, one.source) not in self.displaced
+            if (one.path == other.path and is_new) or (is_on_the_way and not other.is_folder):
                 self.problems.add((one.source, f'expands to "{other.path}"'))
 
     def with_folders_on_the_way(self, tree):
