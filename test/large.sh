@@ -57,3 +57,25 @@ echo "{\"packages\": [$(seq -f '"com.acme.n%g.api"' -s, 5000), \"$(seq -f 'part%
 [ "$(find nested -type l | wc -l)" = 5001 ]
 [ "$(cat nested/com/acme/n5000/api/link)" = top ]
 [ "$(find nested/part1 -name link -printf %l)" = "$(printf '../%.0s' $(seq 800))README" ]
+
+# Many copies of one folder clash. A package still meets what's in them, and the good link isn't reported.
+copy='copies/{{for s in services}}{{s}}'
+mkdir -p "$copy"
+touch copies/api "$copy/cli" 'copies/{{module | folders}}'
+ln -s api/cli copies/run
+echo "{\"module\": \"api.cli\", \"services\": [$(yes '"api"' | head -n 100000 | paste -sd,)]}" > answers
+
+code=0
+"$PROGRAM" copies answers clashed 2> err || code=$?
+[ "$code" = 1 ]
+grep -qF '/cli: expands to "api/cli"' err
+grep -qF 'stamp: 3 problems' err
+
+# A very long line of block tags goes whole, unless it ends in text.
+mkdir lines
+tags=$(repeat '{{raw}} {{end raw}}')
+printf '%s\n%s.\n' "$tags" "$tags" > lines/file
+
+"$PROGRAM" lines answers bare
+
+echo "$(repeat ' ')." | cmp - bare/file
