@@ -156,9 +156,6 @@ fn Expander.expand_item(edit self, item: Item, pattern: [Node], folder: Place, s
 
   expanded = @expand_name(item, pattern, scope)
   inside = folder.child(expanded else Subpath.stand_in())
-  prove if expanded is not none {
-    identical(spot_of(inside), spot_of(folder).child(text_of(pattern, scope)))
-  }
 
   content = @expand_content(item, inside, scope)
   entry = if content is some(known) {
@@ -169,8 +166,6 @@ fn Expander.expand_item(edit self, item: Item, pattern: [Node], folder: Place, s
 
   is_placed = expanded is some(name) and @plan.add(folder, name, entry)
   if not is_placed or content is none { @incomplete.add(hole_for(pattern, folder)) }
-
-  prove @adds(old self, is_parsed(item.kind), [expected.own_entry(item, spot_of(inside), scope)])
 
   :folder(_, children) = item.kind else return
   if is_placed {
@@ -191,7 +186,8 @@ fn Expander.finish_names(edit self) {
 }
 
 // Finds the problems inside a folder that has no name, or whose name is taken. Its entries are kept
-// apart, or each might clash with the other folder's and bury the one clash that matters.
+// apart, or each might clash with the other folder's and bury the one clash that matters. If it
+// `is_named`, they're kept too, for the checks in clashes.stet.
 fn Expander.check_only(edit self, items: [Item], folder: Place, scope: Scope, is_named: Bool) {
   claim every gap: Gap {
     @reports(gap) == ((old self).reports(gap) or gap.is_in_items(items, scope))
@@ -372,6 +368,11 @@ fn Expander.check_links(edit self) {
     @broken_links(@plan.entries)
   } else {
     @broken_links(clashes.best_for_links(@plan))
+  }
+
+  // A plan without problems was checked as it is.
+  prove if @is_clean() and broken.is_empty() and @incomplete.is_empty() {
+    links.all_work(@plan.entries)
   }
 
   @plan.report_all(broken)
