@@ -3,7 +3,7 @@
 ## Open questions
 - **Should a link that leads to nothing be reported beside two entries that get the same name?** With the list
   `["api", "api"]`, mending the clash may well make the `web` that a link leads to. So for now that link waits, as it
-  does beside a missing answer. A clash with a folder on the way holds back no link.
+  does beside a missing answer. Beside a clash with a folder on the way, it's reported.
 
 ## Rules that always hold
 1. No answer can put anything outside my new project, or make a link that leads out of it.
@@ -55,8 +55,8 @@
 - Text in another encoding with tags is one problem, however often it's repeated. Its name is still checked
   for missing answers and clashes. A `{{raw}}…{{end raw}}` inside it doesn't count as a marker.
 - Any tag may have blanks inside its braces, as in `{{ name }}` or `{{ end raw }}`.
-- A line that has only block tags and blanks goes whole, however many tags it has, though a file's byte-order mark
-  stays. What a raw block holds is text, so a line with any of that, other than blanks, stays.
+- When a line of only block tags and blanks goes, however many tags it has, a file's byte-order mark stays.
+  What a raw block holds is text, so a line with any of that, other than blanks, stays.
 - In `${{{name}}}`, the inner braces are the tag.
 - Only the slashes that `folders` gives as a tag's last form make folders. So the answer `com/example/app` can't
   name several. What's before the tag joins the first part, and what's after it joins the last.

@@ -29,6 +29,8 @@ The project mustn't exist yet, and the folder above it must. The exit code is 1 
 | `{{for s in services}}…{{s.name}}…{{end}}` | Text for each item. An `{{else}}` is used if there are none |
 | `{{raw}}…{{end raw}}` | Text whose own `{{` is left alone |
 
+A line that has only block tags and blanks goes whole, so it leaves no blank line behind.
+
 | In a name | |
 |-|-|
 | `{{name}}.conf` | An answer |
@@ -145,7 +147,8 @@ targets are taken after their forms, whatever those give:
   U+10FE80 to U+10FEFF there.
 - Every link in it is relative, goes up no further than the project's top, and after that only goes down.
   Each link is checked for that as it's added, and the proof is that none gets around the check.
-- If it has no problems, no word in a link's target had two meanings.
+- If it has no problems, no word in a link's target had two meanings. An absolute target is taken as it is once it's
+  been made relative.
 - Each missing answer in a name, a marker, a text or a target is one of its problems, whatever else is
   wrong, and no other answer is called missing. src/missing.stet has the definition.
   - No answer is needed for a tag with a default, a dropped branch or a marker in a link's target.
@@ -174,12 +177,13 @@ time and identity haven't changed since it was read. It's proved that no link ge
 the checks themselves are right is only tested, the first against the kernel (test/links.py).
 
 **Only tested:**
-- Parsing tags, forms, markers and answers.
+- Parsing tags, forms, markers and answers, and which lines go with their tags.
 - Where words start, what joins them and which get capitals.
 - What forms make of numbers, true, false, lists and objects.
 - That the real sh and real readers of JSON and XML agree with src/readers.stet (test/quoting.py), and that half
   a surrogate pair is refused.
-- That each refusal is reported, with its answer and its form. It's only proved that the run stops.
+- That each refusal is reported, with its answer and its form, and likewise each word with two meanings and each
+  answer of the wrong shape. It's only proved that the run stops.
 - That nothing else looks inside a `.git`, and that a link into one leads to nothing.
 - Reading a link's target, making an absolute one relative, and that the `../` which a package adds keep it leading
   to the same entry.
