@@ -1,10 +1,5 @@
 # Notes
 
-## Open questions
-- **Should a link that leads to nothing be reported beside two entries that get the same name?** With the list
-  `["api", "api"]`, mending the clash may well make the `web` that a link leads to. So for now that link waits, as it
-  does beside a missing answer. Beside a clash with a folder on the way, it's reported.
-
 ## Rules that always hold
 1. No answer can put anything outside my new project, or make a link that leads out of it.
 2. Two template entries that get the same name stop the run, and neither overwrites the other.
@@ -87,7 +82,8 @@
   while anything but a link with the same target has its path, and nor is one that leads through it.
 - A link that leads to nothing isn't reported while the folder that it points into has an entry whose name or target
   has a problem, other than a clash with a folder on the way. Nor is it while such an entry further up might have
-  filled that folder, by `folders` or by sharing it.
+  filled that folder, by `folders` or by sharing it. So it waits beside two entries with the same name: with the list
+  `["api", "api"]`, mending the clash may well make the `web` that it leads to.
 - A link whose target expands to over 4,095 bytes is only found during the save, and no project appears.
 - Modes are kept whatever the umask is, but the set-ID bits and a file's sticky bit are dropped, and a
   folder's owner always has full access.
