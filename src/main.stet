@@ -108,7 +108,7 @@ fn run(options: Options) {
   }
 }
 
-fn main() -> u8 {
+pub fn main() -> u8 {
   // A run that was refused, or whose save failed, doesn't look like a success.
   claim if result == 0 { run never failed }
 

@@ -2,29 +2,14 @@
 // app.
 import file_details
 import json { Json }
-import unix
 import server/scenarios {
   CommandResult, check_all_or_nothing, check_concurrent, main_host, read_file, read_file_bytes,
   run_command, write_file,
 }
-
-const command = "t answers app"
-
-fn with_files(files: [(Str, [u8])], scene: fn()) {
-  scenarios.run(main, autostart: false, files: files, () => {
-    write_file("answers", `{"name": "shop", "same": "shop", "port": 8080}`)
-    scene()
-  })
+import ./scenes/machine {
+  add_link, command, expect_problems, files_below, mode_at, names_in, on_disk, target_of,
+  with_empty_files, with_files,
 }
-
-// Runs `f` on the simulated machine's disk.
-fn on_disk<R>(f: fn() -> R fails io.Error) -> R {
-  main_host().run_function(() => f() catch e { panic("{e}") })
-}
-
-fn names_in(folder: Path) -> List<Text> { on_disk(() => io.list_names(folder)) }
-
-fn mode_at(path: Path) -> Int? { on_disk(() => file_details.metadata(path, false)?.mode) }
 
 test "a tree is copied with its empty folders, but not the template's history" with scenarios {
   with_files(
@@ -109,16 +94,6 @@ test "two runs at once don't mix their projects" with scenarios {
   with_files([("t/a", "1"), ("t/b", "1"), ("u/b", "2"), ("u/c", "2")], () => {
     check_concurrent(command, "u answers app", busy: ["busy"])
   })
-}
-
-// Runs the command, and expects exactly these problems and nothing new on the disk.
-fn expect_problems(problems: [Str]) {
-  before = names_in(".")
-  count = problems.size.with_noun("problem", "problems")
-  lines = problems.map(problem => "stamp: {problem}\n").join("")
-  expect run_command(command)
-    == CommandResult { exit_code: 1, stderr: "{lines}stamp: {count}, so nothing was written\n" }
-  expect names_in(".") == before
 }
 
 test "placeholders are filled in names and text" with scenarios {
@@ -226,13 +201,6 @@ table Id | text: Str | is_usable: Bool {
 
 data Service is Json { id: Text, is_on: Bool, ports: List<u16> }
 
-fn files_below(folder: Path) -> Map<Text, Text> {
-  on_disk(() => {
-    files = io.walk(folder, _ => true).filter(entry => entry.stat.kind is :file)
-    Map.of_pairs(files.map(entry => (entry.name, io.read_text(entry.path))))
-  })
-}
-
 test "repeated and optional folders match a simple model" (picks: List<(Id, Bool, Set<u16>)>)
     with scenarios {
   var expected = Map<Text, Text>(), is_valid = true
@@ -261,17 +229,6 @@ test "repeated and optional folders match a simple model" (picks: List<(Id, Bool
       if is_valid { expect files_below("app") == expected } else { expect names_in(".") == before }
     },
   )
-}
-
-// Makes a link in the template, with exactly this target.
-fn add_link(path: Str, target: Str) {
-  on_disk(() => io.Folder.open_to_edit("t").with_parent(path, (folder, name) => {
-    expect unix.FileControl.any_link_in(target, folder.handle, name) is :done
-  }))
-}
-
-fn target_of(path: Path) -> Text {
-  on_disk(() => system.decode_file_name(file_details.link_target(path)))
 }
 
 test "a link follows its target through placeholders and markers" with scenarios {
@@ -326,7 +283,7 @@ test "a link to a file in one of its own folders leads to the one in that same c
 ) with scenarios {
   depths = [0, 1, 2, 3]
   folders = depths.map(depth => levels[..depth].map(level => "{level.spelling}/").join(""))
-  with_files(folders.map(folder => "t/{folder}file").map(path => (path[..], "".bytes)), () => {
+  with_empty_files(folders.map(folder => "t/{folder}file"), () => {
     write_file("answers", `{"x": "p", "both": ["p", "q"], "one": ["q"]}`)
     top = on_disk(() => io.real_path("t"))
     for depth, folder in folders {
@@ -443,12 +400,8 @@ test "an answer of the wrong kind stops the run, wherever it's used" with scenar
 test "a link that has the project's name isn't written through" with scenarios {
   target = each("empty", "nowhere")
   with_files([("t/a", "")], () => {
-    on_disk(() => {
-      io.make_folders("empty")
-      here = io.Folder.open_to_edit(".")
-      expect unix.FileControl.any_link_in(target, here.handle, "app") is :done
-    })
-
+    on_disk(() => io.make_folders("empty"))
+    add_link("app", target, below: ".")
     expect_problems(["app: it already exists"])
     expect names_in("empty").is_empty()
   })
@@ -718,7 +671,7 @@ test "a slash in a target's default is part of one name" with scenarios {
   })
 }
 
-test "an answer can't put a raw byte's stand-in in a name or a target" with scenarios {
+test "an answer can't put a raw byte in a name or a target" with scenarios {
   (c, shown) = each(("\u{10fe80}", `\x{80}`), ("\u{10feff}", `\x{ff}`))
   tag = each(`{{name}}`, `{{name | xml}}`)
   with_files([("t/{tag}.txt", "hello\n")], () => {
@@ -732,7 +685,7 @@ test "an answer can't put a raw byte's stand-in in a name or a target" with scen
   })
 }
 
-test "nor can a default that's used, or a list" with scenarios {
+test "a default or a list can't put a raw byte in a target" with scenarios {
   c = system.decode_file_name(each(latin1("é"), copy "\u{10fee9}".bytes))
   tag = each(`{{lost | default "?"}}`, `{{list | json}}`)
   with_files([("t/a", "")], () => {
@@ -928,7 +881,7 @@ test "a link leads to the same file as in the template, however deep its package
     with scenarios {
   (outer, inner, name) = (each("a", "a.b.c"), each("d", "d.e"), each("link", "f.link"))
   folders = ["", `{{outer | folders}}/`, `{{outer | folders}}/{{inner | folders}}/`]
-  with_files(folders.map(folder => "t/{folder}file").map(path => (path[..], "".bytes)), () => {
+  with_empty_files(folders.map(folder => "t/{folder}file"), () => {
     write_file("answers", "\{\"outer\": \"{outer}\", \"inner\": \"{inner}\", \"name\": \"{name}\"}")
     top = on_disk(() => io.real_path("t"))
     for depth, folder in folders {
@@ -1083,7 +1036,7 @@ test "a default doesn't hide an answer of the wrong shape" with scenarios {
   })
 }
 
-test "nor does it in an item, a name or a target" with scenarios {
+test "a default doesn't hide a wrong shape in an item, a name or a target" with scenarios {
   lines = [`{{for s in services}}`, `{{s.port | default "80"}}`, `{{end}}`, `{{lost}}`]
   name = `{{ports.0 | default "80"}}`
   with_files([("t/ports.txt", lines.join("\n")), ("t/{name}", "")], () => {
@@ -1157,7 +1110,8 @@ test "a link doesn't look broken because a file clashes with a folder in its tar
   })
 }
 
-test "nor because what it leads to is in the second of two folders that clash" with scenarios {
+test "a link doesn't look broken because it leads into the second of two folders that clash"
+    with scenarios {
   with_files([("t/shop/bin/a", ""), (`t/{{name}}/bin/b`, "")], () => {
     add_link("run", `{{name}}/bin/b`)
     expect_problems([`{{name}}: expands to "shop", and so does shop`])
@@ -1207,8 +1161,7 @@ test "a folder's clash with a file hides no clash of what's in it" with scenario
 
 test "two folders that clash are compared with a package, but not with each other" with scenarios {
   (folder, module) = (`{{name}}`, `{{module | folders}}`)
-  files = ["acme/same", "{folder}/same", "{folder}/cli", module].map(path => "t/{path}")
-  with_files(files.map(path => (path[..], "".bytes)), () => {
+  with_empty_files(["t/acme/same", "t/{folder}/same", "t/{folder}/cli", "t/{module}"], () => {
     (package, clash) = each(
       ("acme.cli", "{folder}/cli: expands to \"acme/cli\", and so does {module}"),
       ("acme.cli.run", "{module}: expands to \"acme/cli\", and so does {folder}/cli"),
