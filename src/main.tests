@@ -1,5 +1,5 @@
-// These tests run the real main on a simulated machine, where the template is t and the project is
-// app.
+// The command as a whole: its exit codes, where the project may go, and the save. The tests in
+// scenes/ run it too, a subject to a file.
 import file_details
 import json { Json }
 import server/scenarios {
@@ -231,80 +231,6 @@ test "repeated and optional folders match a simple model" (picks: List<(Id, Bool
   )
 }
 
-test "a link follows its target through placeholders and markers" with scenarios {
-  with_files(
-    [(`t/{{for x in list}}{{x}}/{{x}}.conf`, `{{x}}`), (`t/{{if docs}}docs/index`, "help")],
-    () => {
-      write_file("answers", `{"list": ["api", "web"], "first": "web", "docs": true}`)
-      add_link(`{{for x in list}}{{x}}/conf`, `./{{x}}.conf`)
-      add_link(`{{for x in list}}{{x}}/docs`, `../{{if docs}}docs/`)
-      add_link("help", `{{first}}/docs/index`)
-      expect run_command(command) == CommandResult {}
-      expect target_of("app/api/conf") == "./api.conf"
-      expect target_of("app/web/docs") == "../docs/"
-      expect on_disk(() => io.read_text("app/help")) == "help"
-    },
-  )
-}
-
-test "an absolute link into the template leads into the project" with scenarios {
-  with_files([(`t/sub/{{name}}`, "")], () => {
-    top = on_disk(() => io.real_path("t"))
-    add_link("sub/file", top + `/sub/{{name}}`)
-    add_link("top", top)
-    expect run_command(command) == CommandResult {}
-    expect target_of("app/sub/file") == "shop"
-    expect target_of("app/top") == "."
-  })
-}
-
-test "an absolute link to the file beside it doesn't lead to another copy of that" with scenarios {
-  folder = `{{for x in sites}}{{x}}/{{for x in apps}}{{x}}`
-  with_files([("t/{folder}/run", "")], () => {
-    write_file("answers", `{"sites": ["admin", "shop"], "apps": ["admin"]}`)
-    top = on_disk(() => io.real_path("t"))
-    add_link("{folder}/start", "{top}/{folder}/run")
-    expect run_command(command) == CommandResult {}
-    expect on_disk(() => io.real_path("app/shop/admin/start")).ends_with("/app/shop/admin/run")
-  })
-}
-
-// These all use x, so an inner one may hide what an outer one is named by.
-table Level | spelling: Str {
-  plain     | "p"
-  answered  | `{{x}}`
-  repeated  | `{{for x in both}}{{x}}`
-  once      | `{{for x in one}}{{x}}`
-}
-
-test "a link to a file in one of its own folders leads to the one in that same copy" (
-  levels: [Level; 3],
-  is_absolute: Bool,
-) with scenarios {
-  depths = [0, 1, 2, 3]
-  folders = depths.map(depth => levels[..depth].map(level => "{level.spelling}/").join(""))
-  with_empty_files(folders.map(folder => "t/{folder}file"), () => {
-    write_file("answers", `{"x": "p", "both": ["p", "q"], "one": ["q"]}`)
-    top = on_disk(() => io.real_path("t"))
-    for depth, folder in folders {
-      way = if is_absolute { "{top}/{folder}" } else { "../".repeat(3 - depth) }
-      add_link("{folders[3]}link{depth}", "{way}file")
-    }
-
-    expect run_command(command) == CommandResult {}
-    on_disk(() => {
-      project = io.real_path("app")
-      found = io.walk("app", _ => true).filter(entry => entry.stat.kind is :link)
-      expect found.size == 4 << levels.count(level => level is :repeated)
-      for link in found {
-        depth = link.name.last_bytes(1).to_int() else panic("each link's name ends in its depth")
-        own_folder = link.name.split('/').list()[..depth].map(name => "{name}/").join("")
-        expect io.real_path(link.path) == "{project}/{own_folder}file"
-      }
-    })
-  })
-}
-
 test "a link can't lead out, even by way of another" with scenarios {
   target = each("/etc/passwd", "..", "../t/sub", "sub/../..", "sub/up/..")
   with_files([("t/sub/a", "")], () => {
@@ -526,15 +452,6 @@ test "a .git doesn't clash with a name that expands to it" with scenarios {
   })
 }
 
-test "a link to a dropped branch leads to another entry with that name" with scenarios {
-  with_files([(`t/{{if tls}}site`, "secure"), (`t/{{if not tls}}site`, "plain")], () => {
-    write_file("answers", `{"tls": false}`)
-    add_link("link", `{{if tls}}site`)
-    expect run_command(command) == CommandResult {}
-    expect on_disk(() => io.read_text("app/link")) == "plain"
-  })
-}
-
 test "a PDF that's all UTF-8 is text" with scenarios {
   with_files([("t/a.pdf", `%PDF-1.4 ({{name}})`)], () => {
     expect run_command(command) == CommandResult {}
@@ -686,7 +603,7 @@ test "an answer can't put a raw byte in a name or a target" with scenarios {
 }
 
 test "a default or a list can't put a raw byte in a target" with scenarios {
-  c = system.decode_file_name(each(latin1("é"), copy "\u{10fee9}".bytes))
+  c = system.decode_file_name(each(concat([[0xe9]]), copy "\u{10fee9}".bytes))
   tag = each(`{{lost | default "?"}}`, `{{list | json}}`)
   with_files([("t/a", "")], () => {
     write_file("answers", `{"list": ["\udbff\udee9"]}`)
@@ -861,47 +778,6 @@ test "a clash on the way is found in a folder that has no name yet" with scenari
   )
 }
 
-test "a link leads into a package, out of one, and from a name in one" with scenarios {
-  (folder, module) = (`src/{{p | folders}}`, `{{m | folders}}`)
-  with_files([("t/{folder}/App", "app"), ("t/README", "help"), ("t/{module}.py", "code")], () => {
-    write_file("answers", `{"p": "com.acme.orders", "m": "acme.cli"}`)
-    add_link("app", "{folder}/App")
-    add_link("{folder}/beside", "App")
-    add_link("{folder}/help", "../../README")
-    add_link("{module}.link", "{module}.py")
-    expect run_command(command) == CommandResult {}
-    expect target_of("app/app") == "src/com/acme/orders/App"
-    expect target_of("app/src/com/acme/orders/beside") == "App"
-    expect target_of("app/src/com/acme/orders/help") == "../../../../README"
-    expect target_of("app/acme/cli.link") == "../acme/cli.py"
-  })
-}
-
-test "a link leads to the same file as in the template, however deep its packages are"
-    with scenarios {
-  (outer, inner, name) = (each("a", "a.b.c"), each("d", "d.e"), each("link", "f.link"))
-  folders = ["", `{{outer | folders}}/`, `{{outer | folders}}/{{inner | folders}}/`]
-  with_empty_files(folders.map(folder => "t/{folder}file"), () => {
-    write_file("answers", "\{\"outer\": \"{outer}\", \"inner\": \"{inner}\", \"name\": \"{name}\"}")
-    top = on_disk(() => io.real_path("t"))
-    for depth, folder in folders {
-      link = folders[2] + `{{name | folders}}` + "{depth}"
-      add_link("{link}-relative", "./" + "../".repeat(2 - depth) + "file")
-      add_link("{link}-absolute", "{top}/{folder}file")
-    }
-
-    expect run_command(command) == CommandResult {}
-    project: Path = "app"
-    for depth, folder in ["", "{outer}/", "{outer}/{inner}/"] {
-      for kind in ["relative", "absolute"] {
-        link = "{outer}/{inner}/{name}{depth}-{kind}".replace(".", "/")
-        expect on_disk(() => io.real_path(project.inside(link) else panic("it only goes down")))
-          .ends_with("/app/{folder.replace(".", "/")}file")
-      }
-    }
-  })
-}
-
 test "a link that leads out of the template can't hide in a package's depth" with scenarios {
   link = `{{p | folders}}/{{p | folders}}`
   (target, shown) = each(("../../etc", "../../../../etc"), ("/etc", "/etc"))
@@ -946,80 +822,6 @@ test "a link doesn't look broken because a file is in its own way" with scenario
     write_file("answers", `{"m": "acme.cli.link"}`)
     add_link(`{{m | folders}}`, "acme")
     expect_problems([`{{m | folders}}: expands to "acme", and so does acme`])
-  })
-}
-
-fn two_meanings(link: Str, word: Str) -> Text {
-  "{link}: the word {word} has two meanings in the link's target, so give its loop another word"
-}
-
-test "a link can't use a loop's word that's also an answer's key" with scenarios {
-  folder = `{{for name in services}}{{name}}`
-  with_files([(`t/{{name}}/f`, ""), ("t/{folder}/f", `{{lost}}`)], () => {
-    write_file("answers", `{"name": "shop", "services": ["api", "web"]}`)
-    add_link("{folder}/core", `../{{name}}`)
-    expect_problems([
-      two_meanings("{folder}/core", "name"),
-      "{folder}/f:1: there's no answer for lost",
-    ])
-  })
-}
-
-test "with a word of its own, that loop's link leads to the answer's folder" with scenarios {
-  folder = `{{for s in services}}{{s}}`
-  with_files([(`t/{{name}}/f`, ""), ("t/{folder}/f", "")], () => {
-    write_file("answers", `{"name": "shop", "services": ["api"]}`)
-    add_link("{folder}/core", `../{{name}}`)
-    expect run_command(command) == CommandResult {}
-    expect target_of("app/api/core") == "../shop"
-  })
-}
-
-test "a link can't use the word of two loops around it" with scenarios {
-  outer = `{{for s in a}}{{s}}`
-  inner = outer + `/{{for s in b}}{{s}}`
-  with_files([("t/{outer}/f", ""), ("t/{inner}/g", "")], () => {
-    write_file("answers", `{"a": ["x", "y"], "b": ["y"]}`)
-    add_link("{inner}/l", "../../{outer}/f")
-    expect_problems([two_meanings("{inner}/l", "s")])
-  })
-}
-
-test "a link can't use its loop's word for another list's folder" with scenarios {
-  (library, service) = (`{{for s in libs}}{{s}}`, `{{for s in services}}{{s}}`)
-  with_files([("t/{library}/f", ""), ("t/{service}/f", "")], () => {
-    write_file("answers", `{"libs": ["core"], "services": ["api"]}`)
-    add_link("{service}/core", "../{library}")
-    expect_problems([two_meanings("{service}/core", "s")])
-  })
-}
-
-test "a loop's own link is judged too, by the first word of each key" with scenarios {
-  link = `{{for s in services}}{{s.id}}`
-  target = each(`{{s.dir | lower}}`, `{{s.lost | default "f"}}`, `{{s.dir}}/{{s.dir}}`)
-  with_files([("t/f", "")], () => {
-    write_file("answers", `{"s": false, "services": [{"id": "api", "dir": "f"}]}`)
-    add_link(link, target)
-    expect_problems([two_meanings(link, "s")])
-  })
-}
-
-test "a link still leads to its item's own folder in another loop over that list" with scenarios {
-  folder = `{{for s in services}}{{s}}`
-  with_files([("t/{folder}/f", ""), ("t/logs/{folder}/f", "")], () => {
-    write_file("answers", `{"services": ["api", "web"], "s": null}`)
-    add_link("{folder}/log", "../logs/" + each(folder, `{{ for s  in services }}{{s}}`))
-    expect run_command(command) == CommandResult {}
-    expect [target_of("app/api/log"), target_of("app/web/log")] == ["../logs/api", "../logs/web"]
-  })
-}
-
-test "in names and text, a loop's word still hides an answer" with scenarios {
-  folder = `{{for name in services}}{{name}}`
-  with_files([(`t/{{name}}`, `{{name}}`), ("t/{folder}/f", `{{name}}`)], () => {
-    write_file("answers", `{"name": "shop", "services": ["api"]}`)
-    expect run_command(command) == CommandResult {}
-    expect files_below("app") == Map.of_pairs([("api/f", "api"), ("shop", "shop")])
   })
 }
 
