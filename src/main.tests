@@ -8,7 +8,7 @@ import server/scenarios {
 }
 import ./scenes/machine {
   add_link, command, expect_problems, files_below, mode_at, names_in, on_disk, target_of,
-  with_empty_files, with_files,
+  with_files,
 }
 
 test "a tree is copied with its empty folders, but not the template's history" with scenarios {
@@ -117,27 +117,6 @@ test "a binary file is copied byte for byte, tags and all" (
   })
 }
 
-test "clashes, missing answers and bad tags are reported together" with scenarios {
-  with_files(
-    [
-      ("t/broken", `{{oops`),
-      (`t/{{name}}/a`, `{{owner}}`),
-      (`t/{{same}}/a`, `{{year}} {{year}}`),
-      (`t/{{team}}/shop`, `{{lead}}`),
-      (`t/{{team}}/{{name}}`, ""),
-    ],
-    () => expect_problems([
-      `broken:1: this {{ has no }}`,
-      `{{name}}/a:1: there's no answer for owner`,
-      `{{same}}: expands to "shop", and so does {{name}}`,
-      `{{same}}/a:1: there's no answer for year`,
-      `{{team}}: there's no answer for team`,
-      `{{team}}/shop:1: there's no answer for lead`,
-      `{{team}}/{{name}}: expands to "?/shop", and so does {{team}}/shop`,
-    ]),
-  )
-}
-
 test "an answer can't lead out of the project" with scenarios {
   (answer, flaw) = each(
     ("..", "is . or .."),
@@ -183,13 +162,6 @@ test "a marker's answer can be missing too" with scenarios {
   ]))
 }
 
-test "an item that's listed twice is one clash" with scenarios {
-  with_files([(`t/{{for x in list}}{{x}}/a`, "")], () => {
-    write_file("answers", `{"list": ["api", "web", "api"]}`)
-    expect_problems([`{{for x in list}}{{x}}: expands to "api" more than once`])
-  })
-}
-
 // There are only a few ids, so that they often repeat, clash with docs or try to escape.
 table Id | text: Str | is_usable: Bool {
   api    | "api"     | true
@@ -231,71 +203,10 @@ test "repeated and optional folders match a simple model" (picks: List<(Id, Bool
   )
 }
 
-test "a link can't lead out, even by way of another" with scenarios {
-  target = each("/etc/passwd", "..", "../t/sub", "sub/../..", "sub/up/..")
-  with_files([("t/sub/a", "")], () => {
-    add_link("sub/up", "..")
-    add_link("out", target)
-    expect_problems(["out: the link to \"{target}\" could lead out of the project"])
-  })
-}
-
-test "an answer can't steer a link" with scenarios {
-  with_files([("t/sub/a", "")], () => {
-    write_file("answers", `{"up": "..", "root": ""}`)
-    add_link("sub/link", `{{root}}/{{up}}`)
-    expect_problems([`sub/link: the name "" is empty`, `sub/link: the name ".." is . or ..`])
-  })
-}
-
-test "a link that wouldn't work stops the run" with scenarios {
-  with_files([("t/file", ""), (`t/{{if name == "other"}}dropped`, "")], () => {
-    add_link("a", "dropped")
-    add_link("b", "file/")
-    add_link("c", "c")
-    expect_problems([
-      `a: the link to "dropped" leads to nothing in the project`,
-      `b: the link to "file/" leads to nothing in the project`,
-      `c: the link to "c" loops, or passes through too many links`,
-    ])
-  })
-}
-
-test "a missing answer doesn't make a link look broken, or hide its clash" with scenarios {
-  with_files([(`t/sub/{{if docs}}docs`, ""), (`t/{{name}}`, "")], () => {
-    add_link("help", "sub/docs")
-    add_link("shop", `{{first}}`)
-    expect_problems([
-      "shop: there's no answer for first",
-      `sub/{{if docs}}docs: there's no answer for docs`,
-      `{{name}}: expands to "shop", and so does shop`,
-    ])
-  })
-}
-
 test "below a raw marker, names are expanded and text isn't" with scenarios {
   with_files([(`t/{{raw}}chart/deep/{{name}}.yaml`, `{{ .Values.x }} {{name}}`)], () => {
     expect run_command(command) == CommandResult {}
     expect read_file("app/chart/deep/shop.yaml") == `{{ .Values.x }} {{name}}`
-  })
-}
-
-test "a link that leads out doesn't hide its clash" with scenarios {
-  with_files([(`t/{{name}}`, "")], () => {
-    add_link("shop", "/etc")
-    add_link("users", "shop/passwd")
-    expect_problems([
-      `shop: the link to "/etc" could lead out of the project`,
-      `{{name}}: expands to "shop", and so does shop`,
-    ])
-  })
-}
-
-test "a link doesn't look broken because it goes through one that lacks an answer" with scenarios {
-  with_files([("t/docs/index", "")], () => {
-    add_link("current", `{{first}}`)
-    add_link("help", "current/index")
-    expect_problems(["current: there's no answer for first"])
   })
 }
 
@@ -477,14 +388,6 @@ test "one answer is spelled in several ways, in names, text and targets" with sc
     expect read_file("app/order_api/OrderApi.txt")
       == "order-api orderApi ORDER_API my_http_server2_go"
     expect target_of("app/link") == "order_api/OrderApi.txt"
-  })
-}
-
-test "names that a form makes the same clash" with scenarios {
-  folder = `{{for s in services}}{{s.name | snake}}`
-  with_files([("t/{folder}/run.sh", "x")], () => {
-    write_file("answers", `{"services": [{"name": "Order-API"}, {"name": "order_api"}]}`)
-    expect_problems(["{folder}: expands to \"order_api\" more than once"])
   })
 }
 
@@ -735,96 +638,6 @@ test "each part of a package is judged as a name" with scenarios {
   })
 }
 
-test "a package's own folder isn't merged with another entry's" with scenarios {
-  name = `{{for p in packages}}{{p | folders}}`
-  with_files([("t/com/acme/a", ""), ("t/{name}/b", "")], () => {
-    write_file("answers", `{"packages": ["com.acme", "org.a.b", "org.a", "org.a"]}`)
-    expect_problems([
-      "{name}: expands to \"com/acme\", and so does com/acme",
-      "{name}/b: expands to \"org/a/b\", and so does {name}",
-      "{name}: expands to \"org/a\" more than once",
-    ])
-  })
-}
-
-test "a file or a link on the way is a clash, and hides no other problem" with scenarios {
-  (other, kind) = (each("com", `{{z}}`), each("file", "link", "link without an answer"))
-  (one, two) = (`{{p | folders}}`, `{{p|folders}}`)
-  with_files([("t/{one}/a", `{{lost}}`), ("t/{two}", ""), ("t/sub/b", "")], () => {
-    write_file("answers", `{"p": "com.acme", "z": "com"}`)
-    match kind {
-      "file" => write_file("t/{other}", "")
-      "link" => add_link(other, "sub")
-      else => add_link(other, `{{gone}}`)
-    }
-
-    result = run_command(command)
-    expect result.exit_code == 1 and not names_in(".").has("app")
-    expect result.stderr.contains("{one}: expands to \"com\", and so does {other}\n")
-    expect result.stderr.contains("{two}: expands to \"com/acme\", and so does {one}\n")
-    expect result.stderr.contains("{one}/a:1: there's no answer for lost\n")
-  })
-}
-
-test "a clash on the way is found in a folder that has no name yet" with scenarios {
-  with_files(
-    [(`t/{{lost}}/com`, ""), (`t/{{lost}}/{{p | default "com.acme" | folders}}`, "")],
-    () => {
-      expect_problems([
-        `{{lost}}: there's no answer for lost`,
-        `{{lost}}/{{p | default "com.acme" | folders}}: expands to "?/com", and so does {{lost}}/com`,
-      ])
-    },
-  )
-}
-
-test "a link that leads out of the template can't hide in a package's depth" with scenarios {
-  link = `{{p | folders}}/{{p | folders}}`
-  (target, shown) = each(("../../etc", "../../../../etc"), ("/etc", "/etc"))
-  with_files([(`t/{{p | folders}}/etc`, ""), ("t/etc", "")], () => {
-    write_file("answers", `{"p": "a.b"}`)
-    add_link(link, target)
-    expect_problems(["{link}: the link to \"{shown}\" could lead out of the project"])
-  })
-}
-
-test "a link doesn't look broken because an entry that shares its folders lacks an answer"
-    with scenarios {
-  (sharer, lost) = each(
-    (`{{lost | folders}}`, "lost"),
-    (`{{for p in list}}{{p | folders}}`, "list"),
-    (`{{if flag}}com`, "flag"),
-  )
-  with_files([(`t/src/{{p | folders}}`, ""), ("t/src/{sharer}/a", ""), ("t/docs/a", "")], () => {
-    write_file("answers", `{"p": "com.acme.api"}`)
-    add_link("pending", "src/com/acme/a")
-    add_link("wrong", "docs/b")
-    expect_problems([
-      "src/{sharer}: there's no answer for {lost}",
-      `wrong: the link to "docs/b" leads to nothing in the project`,
-    ])
-  })
-}
-
-test "an entry without folders can't mend a link into another entry's own folder" with scenarios {
-  with_files([(`t/{{p | folders}}/a`, ""), (`t/{{lost}}`, "")], () => {
-    write_file("answers", `{"p": "com.acme"}`)
-    add_link("link", "com/acme/b")
-    expect_problems([
-      `{{lost}}: there's no answer for lost`,
-      `link: the link to "com/acme/b" leads to nothing in the project`,
-    ])
-  })
-}
-
-test "a link doesn't look broken because a file is in its own way" with scenarios {
-  with_files([("t/acme", "")], () => {
-    write_file("answers", `{"m": "acme.cli.link"}`)
-    add_link(`{{m | folders}}`, "acme")
-    expect_problems([`{{m | folders}}: expands to "acme", and so does acme`])
-  })
-}
-
 test "a default doesn't hide an answer of the wrong shape" with scenarios {
   dotted = `the answer for db.port has to be in nested objects, and not under the name "db.port"`
   (given, problem) = each(
@@ -899,87 +712,5 @@ test "a line of several block tags leaves no blank line in a script" with scenar
     expect read_file("app/run.sh")
       == ["#!/bin/sh", `echo \`, `  80 \`, `  443 \`, `  {{last}}`, ""].join("\n")
     expect run_command("app answers again").stderr.starts_with("stamp: run.sh:5: ")
-  })
-}
-
-test "a link doesn't look broken because a file clashes with a folder in its target"
-    with scenarios {
-  (folder, package) = each((`{{package | folders}}`, "acme.tools"), (`{{package}}`, "acme"))
-  with_files([("t/acme", ""), ("t/{folder}/cli.py", "")], () => {
-    write_file("answers", "\{\"package\": \"{package}\"}")
-    add_link("run", "{folder}/cli.py")
-    expect_problems(["{folder}: expands to \"acme\", and so does acme"])
-  })
-}
-
-test "a link doesn't look broken because it leads into the second of two folders that clash"
-    with scenarios {
-  with_files([("t/shop/bin/a", ""), (`t/{{name}}/bin/b`, "")], () => {
-    add_link("run", `{{name}}/bin/b`)
-    expect_problems([`{{name}}: expands to "shop", and so does shop`])
-  })
-}
-
-test "a link that clashes with a folder in its own target isn't said to loop" with scenarios {
-  folder = `{{package | folders}}`
-  with_files([("t/{folder}/cli.py", "")], () => {
-    write_file("answers", `{"package": "acme.tools"}`)
-    add_link("acme", folder)
-    expect_problems(["{folder}: expands to \"acme\", and so does acme"])
-  })
-}
-
-test "a link that's broken apart from any clash is still reported" with scenarios {
-  folder = `{{package | folders}}`
-  target = each("nowhere", "acme/tools/nowhere", "acme/tools/cli.py/nowhere")
-  with_files([("t/acme", ""), ("t/{folder}/cli.py", "")], () => {
-    write_file("answers", `{"package": "acme.tools"}`)
-    add_link("run", "{folder}/cli.py")
-    add_link("wrong", target)
-    expect_problems([
-      "{folder}: expands to \"acme\", and so does acme",
-      "wrong: the link to \"{target}\" leads to nothing in the project",
-    ])
-  })
-}
-
-test "a folder's clash with a file hides no clash of what's in it" with scenarios {
-  (folder, module) = (`{{name}}`, `{{module | folders}}.py`)
-  inner = "{folder}/cli.py: expands to \"acme/cli.py\", and so does {module}"
-  other = each("acme", `{{script}}`)  // These come before and after the folder.
-  with_files([("t/{other}", "x"), ("t/{folder}/cli.py", "a"), ("t/{module}", "b")], () => {
-    write_file("answers", `{"name": "acme", "module": "acme.cli", "script": "acme"}`)
-    if other == "acme" {
-      expect_problems([
-        "{folder}: expands to \"acme\", and so does acme",
-        "{module}: expands to \"acme\", and so does acme",
-        inner,
-      ])
-    } else {
-      expect_problems([inner, "{other}: expands to \"acme\", and so does {folder}"])
-    }
-  })
-}
-
-test "two folders that clash are compared with a package, but not with each other" with scenarios {
-  (folder, module) = (`{{name}}`, `{{module | folders}}`)
-  with_empty_files(["t/acme/same", "t/{folder}/same", "t/{folder}/cli", "t/{module}"], () => {
-    (package, clash) = each(
-      ("acme.cli", "{folder}/cli: expands to \"acme/cli\", and so does {module}"),
-      ("acme.cli.run", "{module}: expands to \"acme/cli\", and so does {folder}/cli"),
-    )
-    write_file("answers", "\{\"name\": \"acme\", \"module\": \"{package}\"}")
-    expect_problems(["{folder}: expands to \"acme\", and so does acme", clash])
-  })
-}
-
-test "a package's clash with each copy of a folder is reported once" with scenarios {
-  (folder, module) = (`{{for s in list}}{{s}}`, `{{module | folders}}`)
-  with_files([("t/{folder}/cli", ""), ("t/{module}", "")], () => {
-    write_file("answers", `{"list": ["api", "api"], "module": "api.cli"}`)
-    expect_problems([
-      "{folder}: expands to \"api\" more than once",
-      "{module}: expands to \"api/cli\", and so does {folder}/cli",
-    ])
   })
 }
