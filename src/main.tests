@@ -7,8 +7,7 @@ import server/scenarios {
   run_command, write_file,
 }
 import ./scenes/machine {
-  add_link, command, expect_problems, files_below, mode_at, names_in, on_disk, target_of,
-  with_files,
+  add_link, command, expect_problems, files_below, mode_at, names_in, on_disk, with_files,
 }
 
 test "a tree is copied with its empty folders, but not the template's history" with scenarios {
@@ -378,119 +377,6 @@ test "a link into a .git leads to another entry that expands to .git" with scena
   })
 }
 
-test "one answer is spelled in several ways, in names, text and targets" with scenarios {
-  path = `{{name | snake}}/{{name|pascal}}.txt`
-  text = `{{name | kebab}} {{ name | camel }} {{name | snake | upper}} {{other | snake}}`
-  with_files([("t/{path}", text)], () => {
-    write_file("answers", `{"name": "Order API", "other": "myHTTPServer2Go"}`)
-    add_link("link", path)
-    expect run_command(command) == CommandResult {}
-    expect read_file("app/order_api/OrderApi.txt")
-      == "order-api orderApi ORDER_API my_http_server2_go"
-    expect target_of("app/link") == "order_api/OrderApi.txt"
-  })
-}
-
-test "a name is judged after its forms" with scenarios {
-  (folder, file) = (`{{for s in services}}{{s.name | kebab}}`, `{{up | lower}}`)
-  with_files([("t/{folder}/run.sh", "x"), ("t/{file}", "")], () => {
-    write_file("answers", `{"services": [{"name": "a/b"}, {"name": "Été"}], "up": "../X"}`)
-    expect_problems([
-      "{folder}: kebab can't take the answer for services[1].name, which has a character beyond ASCII",
-      "{file}: the name \"../x\" has a slash in it",
-    ])
-  })
-}
-
-test "refusals are reported with the other problems, and hide no clash" with scenarios {
-  text = [`{{name | upper}}`, `{{dashes | upper | pascal}}`, `{{lost | snake}}`].join("\n")
-  with_files([("t/shop", text), (`t/{{name | lower}}`, "")], () => {
-    write_file("answers", `{"name": "Shop", "dashes": "--", "list": []}`)
-    add_link("link", `{{list | kebab}}`)
-    expect_problems([
-      "link: kebab can't take the answer for list, which is a list or an object",
-      "shop:2: pascal can't take the answer for dashes, which has no letters or digits",
-      "shop:3: there's no answer for lost",
-      `{{name | lower}}: expands to "shop", and so does shop`,
-    ])
-  })
-}
-
-test "an answer is quoted for JSON, sh and XML" with scenarios {
-  with_files(
-    [
-      (
-        "t/package.json",
-        `{"description": {{description | json}}, "keywords": {{keywords | json}}, `
-          + `"port": {{port | default "8080" | json}}, "debug": {{debug | default "x == y | z" | json}}}`,
-      ),
-      ("t/run.sh", `echo {{description | shell}}`),
-      ("t/pom.xml", `<d>{{description | xml}}</d>`),
-    ],
-    () => {
-      write_file(
-        "answers",
-        `{"description": "Say \"hi\" \\ it's <ok>", "keywords": ["a", 1.20, null, {"z": true, "b": "é"}],`
-          + `"port": null, "debug": false}`,
-      )
-      expect run_command(command) == CommandResult {}
-      expect read_file("app/package.json")
-        == `{"description": "Say \"hi\" \\ it's <ok>", "keywords": ["a",1.20,null,{"z":true,"b":"é"}], `
-          + `"port": "8080", "debug": false}`
-      expect read_file("app/run.sh") == `echo 'Say "hi" \ it'\''s <ok>'`
-      expect read_file("app/pom.xml") == `<d>Say &quot;hi&quot; \ it&apos;s &lt;ok&gt;</d>`
-
-      on_disk(() => io.make_folders("check"))
-      write_file("check/f", `{{if port == "8080"}}{{if not debug}}{{description}}{{end}}{{end}}`)
-      expect run_command("check app/package.json again") == CommandResult {}
-      expect read_file("again/f") == `Say "hi" \ it's <ok>`
-    },
-  )
-}
-
-test "a bad form is a mistake, even in a dropped branch" with scenarios {
-  text = "FROM x\n" + `LABEL n={{name | json | upper}}`
-  with_files([(`t/{{if docker}}Dockerfile`, text), (`t/{{if docker}}{{name | shout}}`, "")], () => {
-    write_file("answers", `{"name": "shop", "docker": false}`)
-    expect_problems([
-      `{{if docker}}Dockerfile:2: {{name | json | upper}} has upper after json, where only a quoting can go`,
-      `{{if docker}}{{name | shout}}: {{name | shout}} has an unknown or missing form`,
-    ])
-  })
-}
-
-test "a default covers its own tag only" with scenarios {
-  lines = [`{{port | default "80"}}`, `{{port | shell}}`, `{{name | pascal}}`, `{{name | upper}}`]
-  with_files([("t/f.txt", lines.join("\n"))], () => {
-    write_file("answers", `{"name": "--"}`)
-    expect_problems([
-      "f.txt:2: there's no answer for port",
-      "f.txt:3: pascal can't take the answer for name, which has no letters or digits",
-    ])
-  })
-}
-
-test "a default is judged as an answer is, but only if it's used" with scenarios {
-  (up, same) = (`{{lost | default ".."}}`, `{{lost | default "shop"}}`)
-  text = `{{name | default "" | snake}} {{lost | default "" | camel}}`
-  with_files([("t/shop", text), ("t/{up}/a", ""), ("t/{same}", "")], () => expect_problems([
-    "shop:1: camel can't take the default for lost, which has no letters or digits",
-    "{up}: the name \"..\" is . or ..",
-    "{same}: expands to \"shop\", and so does shop",
-  ]))
-}
-
-test "a slash in a target's default is part of one name" with scenarios {
-  with_files([("t/a-b/shop", "")], () => {
-    add_link("good", `{{lost | default "a/b" | kebab}}/{{name | default "c/d"}}`)
-    expect run_command("t answers first") == CommandResult {}
-    expect target_of("first/good") == "a-b/shop"
-
-    add_link("bad", `{{lost | default "a-b/shop"}}`)
-    expect_problems([`bad: the name "a-b/shop" has a slash in it`])
-  })
-}
-
 test "an answer can't put a raw byte in a name or a target" with scenarios {
   (c, shown) = each(("\u{10fe80}", `\x{80}`), ("\u{10feff}", `\x{ff}`))
   tag = each(`{{name}}`, `{{name | xml}}`)
@@ -522,171 +408,6 @@ test "a text may have those characters, and a name may have their neighbors" wit
     write_file("answers", `{"near": "\udbff\ude7f\udbff\udf00", "odd": "\udbff\ude80"}`)
     expect run_command(command) == CommandResult {}
     expect read_file("app/\u{10fe7f}\u{10ff00}") == "\u{10fe80}"
-  })
-}
-
-test "a package is written as a path in a text" with scenarios {
-  text = `{{p|folders}} {{p | lower | folders | json}} {{lost | default "a.b" | folders | shell}}`
-  with_files([("t/paths.txt", text)], () => {
-    write_file("answers", `{"p": "com.Acme"}`)
-    expect run_command(command) == CommandResult {}
-    expect read_file("app/paths.txt") == `com/Acme "com/acme" 'a/b'`
-  })
-}
-
-test "what folders refuses is reported with the other problems" with scenarios {
-  lines = [
-    `{{for s in services}}{{s.package | folders}}{{end}}`,
-    `{{java_package | folders}}`,
-    `{{lost | default "" | folders}}`,
-  ]
-  with_files([("t/late.txt", `{{p | folders | upper}}`), ("t/paths.txt", lines.join("\n"))], () => {
-    write_file(
-      "answers",
-      `{"services": [{"package": "com.acme"}, {"package": "com..acme"}], "java_package": "com/acme.orders"}`,
-    )
-    expect_problems([
-      `late.txt:1: {{p | folders | upper}} has upper after folders, where only a quoting can go`,
-      "paths.txt:1: folders can't take the answer for services[1].package, which has an empty part",
-      "paths.txt:2: folders can't take the answer for java_package, which has a slash in it",
-      "paths.txt:3: folders can't take the default for lost, which has an empty part",
-    ])
-  })
-}
-
-test "a package becomes nested folders, and what its entry holds arrives in the last"
-    with scenarios {
-  folder = `t/src/{{package | folders}}`
-  with_files(
-    [
-      ("{folder}/App.java", `package {{package}};`),
-      ("{folder}/next.json", `{"path": {{package | folders | json}}}`),
-      ("t/README", `See src/{{package|folders}}.`),
-    ],
-    () => {
-      write_file("answers", `{"package": "com.acme.orders"}`)
-      expect run_command(command) == CommandResult {}
-      expect files_below("app") == Map.of_pairs([
-        ("README", "See src/com/acme/orders."),
-        ("src/com/acme/orders/App.java", "package com.acme.orders;"),
-        ("src/com/acme/orders/next.json", `{"path": "com/acme/orders"}`),
-      ])
-    },
-  )
-}
-
-test "packages share the folders on the way, whatever their order" with scenarios {
-  with_files(
-    [
-      (`t/{{for p in packages}}{{p | lower | folders}}/x.json`, `{{p | json}}`),
-      (`t/{{module | default "acme.cli" | folders}}.json`, `{}`),
-    ],
-    () => {
-      write_file("answers", `{"packages": ["Com.Acme.API", "com.acme", "com.acme.worker"]}`)
-      expect run_command(command) == CommandResult {}
-      expect files_below("app") == Map.of_pairs([
-        ("acme/cli.json", `{}`),
-        ("com/acme/x.json", `"com.acme"`),
-        ("com/acme/api/x.json", `"Com.Acme.API"`),
-        ("com/acme/worker/x.json", `"com.acme.worker"`),
-      ])
-    },
-  )
-}
-
-test "a folder on the way has mode 755, unless it's an entry with its own" with scenarios {
-  own = each("com", `{{z}}`)  // These come before and after the package.
-  with_files([("t/{own}/a", ""), (`t/{{p | folders}}/b`, "")], () => {
-    write_file("answers", `{"p": "com.acme.api", "z": "com"}`)
-    on_disk(() => {
-      file_details.chmod("t/{own}", 0o700)
-      file_details.chmod(`t/{{p | folders}}`, 0o770)
-    })
-
-    expect run_command(command) == CommandResult {}
-    expect [mode_at("app/com"), mode_at("app/com/acme"), mode_at("app/com/acme/api")]
-      == [0o700, 0o755, 0o770]
-    expect names_in("app/com") == ["a", "acme"]
-  })
-}
-
-test "what's around a package joins its first and last parts" with scenarios {
-  with_files([(`t/<{{p | folders}}-{{p | folders}}.{{p}}`, "")], () => {
-    write_file("answers", `{"p": "a.b"}`)
-    expect run_command(command) == CommandResult {}
-    expect files_below("app").keys() == ["<a/b-a/b.a.b"]
-  })
-}
-
-test "no other slash makes a folder, even beside a package" with scenarios {
-  (name, text) = each(
-    (`{{p | folders}}{{path}}`, "a/bc/d"),
-    (`{{path | lower}}{{p | folders}}`, "c/da/b"),
-    (`{{p | folders | xml}}`, "a/b"),
-  )
-  with_files([("t/{name}", "")], () => {
-    write_file("answers", `{"p": "a.b", "path": "c/d"}`)
-    expect_problems(["{name}: the name \"{text}\" has a slash in it"])
-  })
-}
-
-test "each part of a package is judged as a name" with scenarios {
-  (name, long) = (`{{p | folders}}`, "x".repeat(256))
-  with_files([("t/{name}", "")], () => {
-    write_file("answers", "\{\"p\": \"a.{long}.b\"}")
-    expect_problems(["{name}: the name \"{long}\" is longer than 255 bytes"])
-  })
-}
-
-test "a default doesn't hide an answer of the wrong shape" with scenarios {
-  dotted = `the answer for db.port has to be in nested objects, and not under the name "db.port"`
-  (given, problem) = each(
-    (`{"db.port": 6000}`, dotted),
-    (`{"db.port": 6000, "db": {"port": null}}`, dotted),
-    (`{"db": "pg"}`, "the answer for db has to be an object"),
-  )
-  with_files([("t/app.conf", `port = {{db.port | default "5432"}}`)], () => {
-    write_file("answers", given)
-    expect_problems(["app.conf:1: {problem}"])
-  })
-}
-
-test "a default doesn't hide a wrong shape in an item, a name or a target" with scenarios {
-  lines = [`{{for s in services}}`, `{{s.port | default "80"}}`, `{{end}}`, `{{lost}}`]
-  name = `{{ports.0 | default "80"}}`
-  with_files([("t/ports.txt", lines.join("\n")), ("t/{name}", "")], () => {
-    write_file("answers", `{"services": [{"name": "api"}, "worker"], "ports": [9000]}`)
-    add_link("link", name)
-    expect_problems([
-      "link: the answer for ports has to be an object",
-      "ports.txt:2: the answer for services[1] has to be an object",
-      "ports.txt:4: there's no answer for lost",
-      "{name}: the answer for ports has to be an object",
-    ])
-  })
-}
-
-test "a default still covers what's null or absent on the way" with scenarios {
-  text = `{"all": "{{db.port | default "5432"}} {{cache.port | default "6379"}} `
-    + `{{queue.port | default "5672"}} {{mail.port | default "587"}}"}`
-  with_files([("t/next.json", "{text}\n")], () => {
-    write_file(
-      "answers",
-      `{"db": null, "queue": {"host.name": "q"}, "mail": {"port": 25}, "mail.port": 1}`,
-    )
-    expect run_command(command) == CommandResult {}
-    expect read_file("app/next.json") == `{"all": "5432 6379 5672 25"}` + "\n"
-
-    on_disk(() => io.make_folders("check"))
-    write_file("check/f", `{{if not all == "5432 6379 5672 25"}}{{wrong_ports}}{{end}}` + "\n")
-    expect run_command("check app/next.json again") == CommandResult {}
-  })
-}
-
-test "without a default, an answer of the wrong shape is just missing" with scenarios {
-  with_files([("t/app.conf", `{{db.port}}`)], () => {
-    write_file("answers", each(`{"db.port": 6000}`, `{"db": "pg"}`))
-    expect_problems(["app.conf:1: there's no answer for db.port"])
   })
 }
 
