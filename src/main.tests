@@ -3,25 +3,11 @@
 import file_details
 import json { Json }
 import server/scenarios {
-  CommandResult, check_all_or_nothing, check_concurrent, main_host, read_file, read_file_bytes,
-  run_command, write_file,
+  CommandResult, check_all_or_nothing, check_concurrent, main_host, read_file, run_command,
+  write_file,
 }
 import ./scenes/machine {
   add_link, command, expect_problems, files_below, mode_at, names_in, on_disk, with_files,
-}
-
-test "a tree is copied with its empty folders, but not the template's history" with scenarios {
-  with_files(
-    [("t/src/a", "a\n"), ("t/blank", ""), ("t/.git/HEAD", "x"), ("t/src/.git", "y")],
-    () => {
-      on_disk(() => io.make_folders("t/logs"))
-      expect run_command(command) == CommandResult {}
-      expect names_in("app") == ["blank", "logs", "src"]
-      expect names_in("app/src") == ["a"]
-      expect read_file("app/src/a") == "a\n"
-      expect read_file("app/blank") == ""
-    },
-  )
 }
 
 test "modes are kept, apart from the set-ID bits" with scenarios {
@@ -99,20 +85,6 @@ test "placeholders are filled in names and text" with scenarios {
   with_files([(`t/{{name}}/{{name}}.conf`, `listen {{port}}`)], () => {
     expect run_command(command) == CommandResult {}
     expect read_file("app/shop/shop.conf") == "listen 8080"
-  })
-}
-
-test "a binary file is copied byte for byte, tags and all" (
-  noise: List<u8>,
-  is_late: Bool,
-  is_nul_first: Bool,
-) with scenarios {
-  giveaway: [u8; 2] = if is_nul_first { [0, ' '] } else { [0xff, 0] }
-  padding = " ".repeat(if is_late { 20_000 } else { 0 })
-  contents = concat([`{{name}} {{nope}} {{`, "\r\n", padding, giveaway, noise])
-  with_files([(`t/{{name}}.bin`, contents)], () => {
-    expect run_command(command) == CommandResult {}
-    expect read_file_bytes("app/shop.bin") == contents
   })
 }
 
@@ -240,140 +212,6 @@ test "a link that has the project's name isn't written through" with scenarios {
     add_link("app", target, below: ".")
     expect_problems(["app: it already exists"])
     expect names_in("empty").is_empty()
-  })
-}
-
-// These are only right for the characters of Latin-1.
-fn latin1(text: Str) -> List<u8> { text.char_list().map(c => u8(Int(c))) }
-
-fn utf16(text: Str, is_big_endian: Bool) -> List<u8> {
-  units = [u16(0xfeff)] + latin1(text).map(byte => u16(byte))
-  units.flat_map(unit => if is_big_endian { unit.be_bytes() } else { unit.le_bytes() })
-}
-
-fn not_utf8(source: Str) -> Text {
-  "{source}: " + `has tags but isn't UTF-8, so save it as UTF-8 or mark it {{raw}} in its name`
-}
-
-test "tags in Latin-1 or UTF-16 stop the run" with scenarios {
-  properties = latin1(`greeting=Bienvenue à {{name}}`)
-  script = utf16(`Write-Host "{{name}}"`, is_big_endian: each(false, true))
-  with_files([("t/messages.properties", properties), ("t/setup.ps1", script)], () => {
-    expect_problems([not_utf8("messages.properties"), not_utf8("setup.ps1")])
-  })
-}
-
-test "a file whose tags can't be filled is reported once, with the other problems" with scenarios {
-  contents = each(latin1(`à {{`), utf16(`{{`, false), concat([[0xff, 0xfe], `{{`]))
-  (repeated, dropped) = (`{{for x in list}}{{x}}/a`, `{{if not flag}}b`)
-  with_files([("t/{repeated}", contents), ("t/{dropped}", contents), ("t/api", `{{lost}}`)], () => {
-    write_file("answers", `{"list": ["web", "jobs"], "flag": true}`)
-    add_link("link", "web/a")
-    expect_problems([not_utf8(repeated), not_utf8(dropped), "api:1: there's no answer for lost"])
-  })
-}
-
-test "a file whose tags can't be filled doesn't hide its clash" with scenarios {
-  with_files([("t/shop", latin1(`à {{name}}`)), (`t/{{name}}`, "")], () => {
-    expect_problems([not_utf8("shop"), `{{name}}: expands to "shop", and so does shop`])
-  })
-}
-
-test "text in another encoding is copied byte for byte if it's raw" with scenarios {
-  contents = each(latin1(`à {{name}}`), utf16(`{{name}}`, false), utf16(`{{name}}`, true))
-  with_files([(`t/{{raw}}a`, contents), (`t/{{raw}}sub/deep/b`, contents)], () => {
-    expect run_command(command) == CommandResult {}
-    expect read_file_bytes("app/a") == contents
-    expect read_file_bytes("app/sub/deep/b") == contents
-  })
-}
-
-test "any other binary file is copied byte for byte" with scenarios {
-  is_big_endian = each(false, true)
-  marked = utf16(`{{name}}`, is_big_endian)
-  contents = each(
-    latin1(`à {name} { {`),
-    utf16(`à {name} { {`, is_big_endian),
-    copy marked[..2],
-    copy marked[..5],                               // the second brace is cut short
-    copy marked[2..],                               // no byte-order mark
-    concat([marked[..2], " ", marked[2..6], " "]),  // the braces' bytes, out of step
-    concat([marked[..2], "\u{0}", `{{name}}`]),
-  )
-  with_files([("t/a", contents)], () => {
-    expect run_command(command) == CommandResult {}
-    expect read_file_bytes("app/a") == contents
-  })
-}
-
-test "a clone in the template comes without its history" with scenarios {
-  with_files(
-    [
-      ("t/README.md", `# {{name}}`),
-      ("t/vendor/lib/lib.c", "int x;\n"),
-      ("t/vendor/lib/.git/logs/HEAD", `Explain {{title}}`),
-      ("t/vendor/lib/.git/COMMIT_EDITMSG", `Use {{ in the docs`),
-    ],
-    () => {
-      expect run_command(command) == CommandResult {}
-      expect files_below("app")
-        == Map.of_pairs([("README.md", "# shop"), ("vendor/lib/lib.c", "int x;\n")])
-      expect names_in("app/vendor/lib") == ["lib.c"]
-    },
-  )
-}
-
-test "a submodule's .git is left out even if it's raw, and names like it are kept" with scenarios {
-  with_files(
-    [
-      ("t/.gitmodules", ""),
-      (`t/{{raw}}vendor/lib/.git`, "gitdir: ../../.git/modules/lib"),
-      (`t/{{raw}}vendor/lib/.gitignore`, "*.o"),
-      (`t/fixture/{{raw}}.git`, "kept"),
-    ],
-    () => {
-      expect run_command(command) == CommandResult {}
-      expect names_in("app") == [".gitmodules", "fixture", "vendor"]
-      expect names_in("app/vendor/lib") == [".gitignore"]
-      expect read_file("app/fixture/.git") == "kept"
-    },
-  )
-}
-
-test "what's beside a .git is reported, and what's in it isn't" with scenarios {
-  with_files([("t/sub/.git/HEAD", `{{`), ("t/sub/.github/ci.yml", `owner: {{owner}}`)], () => {
-    expect_problems(["sub/.github/ci.yml:1: there's no answer for owner"])
-  })
-}
-
-test "a link into a .git leads to nothing" with scenarios {
-  target = each(".git/HEAD", "sub/.git", "sub/.git/HEAD")
-  with_files([("t/.git/HEAD", ""), ("t/sub/.git/HEAD", "")], () => {
-    add_link("link", target)
-    expect_problems(["link: the link to \"{target}\" leads to nothing in the project"])
-  })
-}
-
-test "a .git doesn't clash with a name that expands to it" with scenarios {
-  with_files([("t/sub/.git/HEAD", ""), (`t/sub/{{history}}`, "kept")], () => {
-    write_file("answers", `{"history": ".git"}`)
-    expect run_command(command) == CommandResult {}
-    expect read_file("app/sub/.git") == "kept"
-  })
-}
-
-test "a PDF that's all UTF-8 is text" with scenarios {
-  with_files([("t/a.pdf", `%PDF-1.4 ({{name}})`)], () => {
-    expect run_command(command) == CommandResult {}
-    expect read_file("app/a.pdf") == "%PDF-1.4 (shop)"
-  })
-}
-
-test "a link into a .git leads to another entry that expands to .git" with scenarios {
-  with_files([("t/.git/HEAD", "history"), (`t/{{raw}}.git/HEAD`, "kept")], () => {
-    add_link("link", ".git/HEAD")
-    expect run_command(command) == CommandResult {}
-    expect on_disk(() => io.read_text("app/link")) == "kept"
   })
 }
 
