@@ -24,6 +24,16 @@ test "malformed answers are exit code 2, with their line" with scenarios {
   })
 }
 
+test "answers that aren't an object are exit code 2" with scenarios {
+  with_files([("t/a", "")], () => {
+    write_file("answers", `["shop"]`)
+    expect run_command(command) == CommandResult {
+      exit_code: 2,
+      stderr: "stamp: answers: the answers have to be a JSON object\n",
+    }
+  })
+}
+
 test "nothing that has the project's name is replaced" with scenarios {
   mine = each("app", "app/mine")
   with_files([("t/a", "new"), (mine, "old")], () => {
@@ -48,8 +58,9 @@ test "a link that has the project's name isn't written through" with scenarios {
 
 test "the project can't go inside its template" with scenarios {
   with_files([("t/a", "")], () => {
-    expect run_command("t answers t/app").stderr
-      .starts_with("stamp: t/app: it's inside the template\n")
+    result = run_command("t answers t/app")
+    expect result.exit_code == 1
+    expect result.stderr.starts_with("stamp: t/app: it's inside the template\n")
     expect names_in("t") == ["a"]
   })
 }

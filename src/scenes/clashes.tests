@@ -2,6 +2,12 @@
 import server/scenarios { run_command, write_file }
 import ./machine { add_link, command, expect_problems, names_in, with_empty_files, with_files }
 
+test "two folders with one name are one clash, even if their files share a name" with scenarios {
+  with_files([("t/shop/f", "a\n"), (`t/{{name}}/f`, "b\n")], () => {
+    expect_problems([`{{name}}: expands to "shop", and so does shop`])
+  })
+}
+
 test "an item that's listed twice is one clash" with scenarios {
   with_files([(`t/{{for x in list}}{{x}}/a`, "")], () => {
     write_file("answers", `{"list": ["api", "web", "api"]}`)

@@ -80,3 +80,10 @@ test "a link into a .git leads to another entry that expands to .git" with scena
     expect on_disk(() => io.read_text("app/link")) == "kept"
   })
 }
+
+test "the history of Mercurial or Subversion is filled like any other folder" with scenarios {
+  folder = each(".hg", ".svn")
+  with_files([("t/{folder}/last-message.txt", `Explain {{title}}`)], () => {
+    expect_problems(["{folder}/last-message.txt:1: there's no answer for title"])
+  })
+}

@@ -10,6 +10,27 @@ test "placeholders are filled in names and text" with scenarios {
   })
 }
 
+test "another tool's tag is filled if an answer fits, and a misspelled key gets its default"
+    with scenarios {
+  text = `{"all": "{{for s in services}}{{s}}{{else}}none{{end}} {{go}} `
+    + `${{ env.name }} {{prot | default "80"}}"}`
+  check = `{{if not all == "none 1.20 $prod 80"}}{{wrong_text}}{{end}}`
+  with_files([("t/next.json", "{text}\n"), ("t2/check", "{check}\n")], () => {
+    write_file("answers", `{"services": [], "go": 1.20, "env": {"name": "prod"}, "port": 9000}`)
+    expect run_command(command) == CommandResult {}
+    expect read_file("app/next.json") == `{"all": "none 1.20 $prod 80"}` + "\n"
+    expect run_command("t2 app/next.json again") == CommandResult {}
+    expect read_file("again/check") == "\n"
+  })
+}
+
+test "a raw block runs on past a plain end, to the next end raw" with scenarios {
+  with_files([("t/f", `{{raw}}a{{end}} {{lost}} {{raw}}b{{end raw}} {{name}}` + "\n")], () => {
+    expect run_command(command) == CommandResult {}
+    expect read_file("app/f") == `a{{end}} {{lost}} {{raw}}b shop` + "\n"
+  })
+}
+
 test "an answer of the wrong kind stops the run, wherever it's used" with scenarios {
   with_files([("t/text", `{{list}}`), (`t/{{if word}}a`, ""), (`t/{{list}}`, "")], () => {
     write_file("answers", `{"list": [], "word": "true"}`)
@@ -67,6 +88,16 @@ test "a dropped branch needs no answers, and can't clash" with scenarios {
       expect names_in("app/conf") == ["a"]
     },
   )
+}
+
+test "what's under a marker isn't asked for while its answer is of the wrong kind" with scenarios {
+  with_files([(`t/{{if docker}}Dockerfile`, `FROM {{image}}`), (`t/{{name}}/f`, "x\n")], () => {
+    write_file("answers", `{"docker": "no", "name": ".."}`)
+    expect_problems([
+      `{{if docker}}Dockerfile: the answer for docker has to be true or false`,
+      `{{name}}: the name ".." is . or ..`,
+    ])
+  })
 }
 
 test "a marker's answer can be missing too" with scenarios {
