@@ -1,7 +1,8 @@
 // Looks at the entries that a clash has kept out of a plan, so that it hides no other clash and
 // makes no good link look broken.
+import ./entry { Entry }
 import ./names { folder_of }
-import ./plan { Entry, Plan }
+import ./plan { Plan }
 import ./problems { Problem }
 
 // What matters of an entry in a clash. The copies of a repeated entry are mostly equal in this.
@@ -91,14 +92,14 @@ pub fn best_for_links(plan: Plan) -> Map<Text, Entry> {
 
 fn offer(edit best: Map<Text, Entry>, path: Str, entry: Entry) {
   offered = match entry.content {
-    :folder(_) | :link(_) => entry
+    :folder(_) | :link(_) | :stand_in => entry
     :text(_, _) | :copied(_, _) => Entry { source: entry.source, content: :text(0, "") }
   }
 
   edit kept = best.get_or_insert(path, offered)
   if kept.content is :link(_) or offered.content is :link(_) {
     // Nothing is known of where a path leads, if it may or may not be this link.
-    if kept.content != offered.content { kept = Entry.stand_in(kept.source) }
+    if kept.content != offered.content { kept = Entry { source: kept.source, content: :stand_in } }
   } else if rank(offered) > rank(kept) {
     kept = offered
   }
@@ -106,7 +107,7 @@ fn offer(edit best: Map<Text, Entry>, path: Str, entry: Entry) {
 
 fn rank(entry: Entry) -> Int {
   match entry.role {
-    :stand_in => 3
+    _ if entry.content is :stand_in => 3
     :own if entry.content is :folder(_) => 2
     :on_the_way => 1
     :own => 0

@@ -2,11 +2,12 @@
 // carries on past each problem, so that they can all be reported together.
 import ./answers { Answers, Scope }
 import ./clashes
+import ./entry { Content, Entry }
 import ./expected { Listed, listing, shape_of, spot_of }
 import ./links
 import ./missing { Gap }
 import ./names { Place, Subpath, folder_of }
-import ./plan { Content, Entry, Plan, is_tree }
+import ./plan { Plan, is_tree }
 import ./problems { Fault, Problem }
 import ./render { check_fillings, makes_folders, render, repetitions, text_misses, text_of }
 import ./syntax { Header, Node }
@@ -158,12 +159,7 @@ fn Expander.expand_item(edit self, item: Item, pattern: [Node], folder: Place, s
   inside = folder.child(expanded else Subpath.stand_in())
 
   content = @expand_content(item, inside, scope)
-  entry = if content is some(known) {
-    Entry { source: item.path, content: known, folders: folder.ends }
-  } else {
-    Entry.stand_in(item.path, folder.ends)
-  }
-
+  entry = Entry { source: item.path, content: content else :stand_in, folders: folder.ends }
   is_placed = expanded is some(name) and @plan.add(folder, name, entry)
   if not is_placed or content is none { @incomplete.add(hole_for(pattern, folder)) }
 

@@ -2,8 +2,9 @@
 // the code in expand.stet that it checks.
 import io
 import ./answers { Scope }
+import ./entry { Content }
 import ./names { Place, path_to }
-import ./plan { Content, Plan }
+import ./plan { Plan }
 import ./render { can_fill, has_no_stray, repetitions, text_of }
 import ./syntax { Header, Node }
 import ./template { Item, Step }
@@ -13,6 +14,7 @@ pub spec type Shape =
   | text(mode: Int, List<u8>)
   | link(target: List<u8>)
   | copied(mode: Int, seen: io.Stat)
+  | stand_in  // No template calls for this.
 
 // `unknown` stands for what can't be worked out, and no plan lists that.
 pub spec type Listed = entry(path: List<u8>, source: Text, Shape) | unknown
@@ -34,6 +36,7 @@ pub spec fn shape_of(content: Content) -> Shape {
     :text(mode, text) => :text(mode, text.bytes)
     :link(target) => :link(target.bytes)
     :copied(mode, seen) => :copied(mode, seen)
+    :stand_in => :stand_in
   }
 }
 

@@ -1,6 +1,6 @@
 // Follows a path through a plan, as Linux will once the project exists.
+import ./entry { Entry }
 import ./names
-import ./plan { Entry }
 
 const max_links_followed = 40  // Linux gives up after this many.
 
@@ -28,9 +28,8 @@ pub fn follow(entries: Map<Text, Entry>, path: Str) -> Outcome {
 
     folder = folders.join("/")
     entry = entries.get(names.join(folder, step)) else return :missing_from(folder)
-    if entry.role is :stand_in { return :found }
-
     match entry.content {
+      :stand_in => return :found
       :folder(_) => folders.push(step)
       :text(_, _) | :copied(_, _) => if not steps_left.is_empty() { return :through_file }
       :link(target) => {

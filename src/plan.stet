@@ -1,35 +1,8 @@
 // The whole new project, worked out in memory, along with whatever stands in its way.
-import io
 import system
+import ./entry { Entry }
 import ./names { Place, Subpath, folder_of, is_inside }
 import ./problems { Problem }
-
-// The permission bits and the sticky bit.
-pub type Mode = Int where 0 <= it <= 0o1777
-
-pub type Content =
-  | folder(Mode)
-  | text(Mode, Text)
-  | link(target: Text)
-  | copied(Mode, seen: io.Stat)  // the bytes of the source, which has to be as it was seen
-
-// A folder that's `on_the_way` is only there because a name, such as com/acme, leads through it.
-pub type Role = own | stand_in | on_the_way
-
-// `source` is the path in the template that this came from. `folders` has the size of the path in
-// the project of each of the template's folders that it's in.
-pub data Entry { source: Text, content: Content, role: Role = :own, folders: List<Size> = [] }
-
-// An empty folder that holds the name of an entry with a problem, so that a clash is still found.
-pub fn Entry.stand_in(source: Str, folders: [Size] = []) -> Entry {
-  Entry { source, content: :folder(0), role: :stand_in, folders }
-}
-
-pub fn Entry.on_the_way(source: Str) -> Entry {
-  Entry { source, content: :folder(0o755), role: :on_the_way }
-}
-
-pub fn Entry.is_folder(self) -> Bool { @content is :folder(_) and @role is not :stand_in }
 
 // If the entry is in a folder whose name is taken, `taken` is the size of that folder's path.
 pub data LeftOut { path: Text, entry: Entry, taken: Size? = none }
@@ -74,7 +47,7 @@ pub spec fn is_tree(entries: Map<Text, Entry>) -> Bool {
 
 spec fn is_in_folder(entries: Map<Text, Entry>, path: Str) -> Bool {
   if folder_of(path) is some(folder) {
-    entries.get(folder) is some(Entry { content: :folder(_), role: :own | :on_the_way, .. })
+    entries.get(folder) is some(Entry { content: :folder(_), .. })
   }
 }
 
@@ -129,7 +102,7 @@ pub fn Plan.add(edit self, folder: Place, name: Subpath, take entry: Entry) -> B
 
   if entry.content is :link(target) and not system.climbs_within(path, target) {
     @problems.add(Problem { source: entry.source, fault: :link_leaves(target) })
-    @entries[path] = Entry.stand_in(entry.source, entry.folders)
+    @entries[path] = Entry { ..entry, content: :stand_in }
     return false
   }
 

@@ -37,7 +37,7 @@ test "nothing but a folder can be on the way" {
   other = each(
     Entry { source: "other", content: :text(0o644, "") },
     Entry { source: "other", content: :link(".") },
-    Entry.stand_in("other"),
+    Entry { source: "other", content: :stand_in },
   )
   var plan = Plan()
   expect plan.add_folder(Place.top(), "com/acme/api", "one")

@@ -4,7 +4,8 @@
 import file_trees
 import io
 import system { EntryMetadata, UnpackStep }
-import ./plan { Content, Entry, Mode, Plan }
+import ./entry { Content, Entry, Mode }
+import ./plan { Plan }
 
 // The step that tells the library to make an entry.
 spec fn step_for(path: Text, content: Content) -> UnpackStep {
@@ -12,6 +13,7 @@ spec fn step_for(path: Text, content: Content) -> UnpackStep {
     :folder(mode) => :folder(path, EntryMetadata { mode })
     :text(mode, _) | :copied(mode, _) => :file(path, EntryMetadata { mode })
     :link(target) => :link(path, target, EntryMetadata {})
+    :stand_in => :done  // No step makes one.
   }
 }
 
@@ -159,6 +161,7 @@ fn Feeder.next_step(edit self, template: io.Folder, edit bytes: List<u8>) -> Unp
       @copying = OpenSource { file: template.open(entry.source), seen }
       :file(path, EntryMetadata { mode })
     }
+    :stand_in => panic("a plan without problems has no stand-in")
   }
 
   @started += 1

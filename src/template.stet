@@ -3,9 +3,9 @@ import file_details
 import io
 import system
 import unix
+import ./entry { Mode }
 import ./links
 import ./names
-import ./plan { Mode }
 import ./problems { Problem }
 import ./syntax { Node, Pattern }
 
