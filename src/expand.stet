@@ -11,6 +11,7 @@ import ./plan { Plan, is_tree }
 import ./problems { Fault, Problem }
 import ./render { check_fillings, makes_folders, render, repetitions, text_misses, text_of }
 import ./syntax { Header, Node }
+import ./targets
 import ./template { Item, Step, Template, are_parsed, is_parsed }
 
 pub fn plan_project(source: Template, given: Answers) -> Plan uses nothing {
@@ -283,7 +284,7 @@ fn Expander.expand_content(edit self, item: Item, place: Place, scope: Scope) ->
       steps = try parsed
       is_clear = @check_words(item, steps, scope)
       target = try @expand_target(item, steps, scope)
-      if is_clear { :link(links.relocate(target, place.extra_levels)) } else { none }
+      if is_clear { :link(targets.relocate(target, place.extra_levels)) } else { none }
     }
     :special => {
       @report(item, :special_file)

@@ -4,10 +4,10 @@ import io
 import system
 import unix
 import ./entry { Mode }
-import ./links
 import ./names
 import ./problems { Problem }
 import ./syntax { Node, Pattern }
+import ./targets
 
 // `problems` are the mistakes in its tags and encodings, which are wrong whatever the answers are.
 pub type Template {
@@ -250,9 +250,9 @@ fn Reader.read_kind(edit self, folder: io.Folder, name: Str, path: Str, is_raw: 
 }
 
 fn Reader.parse_target(edit self, stored: [u8], path: Str) -> List<Step>? {
-  // This goes by the link's depth in the template. `links.relocate` allows for any more in the
+  // This goes by the link's depth in the template. `targets.relocate` allows for any more in the
   // project.
-  target = links.make_relative(@real_path, path, system.decode_file_name(stored))
+  target = targets.make_relative(@real_path, path, system.decode_file_name(stored))
   var steps = List<Step>()
   for part in syntax.split_target(target) {
     steps.push(
