@@ -4,9 +4,9 @@ import ./answers { Answers, Scope }
 import ./clashes
 import ./entry { Content, Entry }
 import ./expected { Listed, listing, shape_of, spot_of }
-import ./links
+import ./links { Hole, hole_for }
 import ./missing { Gap }
-import ./names { Place, Subpath, folder_of }
+import ./names { Place, Subpath }
 import ./plan { Plan, is_tree }
 import ./problems { Fault, Problem }
 import ./render { check_fillings, makes_folders, render, repetitions, text_misses, text_of }
@@ -47,22 +47,11 @@ pub fn plan_project(source: Template, given: Answers) -> Plan uses nothing {
   expander.plan.report_all(source.problems)
   expander.expand_items(source.items, Place.top(), given.scope())
   expander.finish_names()
-  expander.check_links()
+  expander.plan.report_all(links.find_broken(expander.plan, expander.holes))
   expander.plan
 }
 
-// Where an entry might have gone, if a problem hadn't kept it from being worked out.
-type Hole = directly_in(folder: Text) | anywhere_below(folder: Text)
-
-fn hole_for(pattern: [Node], folder: Place) -> Hole {
-  if pattern.any(node => makes_folders(node)) {
-    :anywhere_below(folder.path)
-  } else {
-    :directly_in(folder.path)
-  }
-}
-
-type Expander { plan: Plan, incomplete: Set<Hole> = Set() }
+type Expander { plan: Plan, holes: Set<Hole> = Set() }
 
 spec fn Expander.reports(self, gap: Gap) -> Bool { @plan.problems.has(gap.problem()) }
 
@@ -75,8 +64,7 @@ spec fn Expander.adds(self, before: Expander, were_parsed: Bool, entries: [Liste
   if @is_clean() {
     before.is_clean()
       and if were_parsed {
-        listing(@plan) == listing(before.plan) + entries
-          and identical(@incomplete, before.incomplete)
+        listing(@plan) == listing(before.plan) + entries and identical(@holes, before.holes)
       }
   }
 }
@@ -84,7 +72,7 @@ spec fn Expander.adds(self, before: Expander, were_parsed: Bool, entries: [Liste
 // No entry has been added since `before`, and a problem has been reported unless `is_fine`.
 spec fn Expander.only_checks(self, before: Expander, is_fine: Bool) -> Bool {
   identical(@plan.entries, before.plan.entries)
-    and identical(@incomplete, before.incomplete)
+    and identical(@holes, before.holes)
     and @is_clean() == (before.is_clean() and is_fine)
 }
 
@@ -101,7 +89,7 @@ fn Expander.expand_items(edit self, items: [Item], folder: Place, scope: Scope) 
 
   for item in items {
     pattern = item.name else {
-      @incomplete.add(:directly_in(folder.path))
+      @holes.add(:directly_in(folder.path))
       continue
     }
 
@@ -130,7 +118,7 @@ fn Expander.expand_copies(
 
   marker = markers.first() else return @expand_item(item, pattern, folder, scope)
   scopes = repetitions(marker, scope) catch fault {
-    @incomplete.add(hole_for(pattern, folder))
+    @holes.add(hole_for(pattern, folder))
     return @report(item, fault)
   }
 
@@ -162,7 +150,7 @@ fn Expander.expand_item(edit self, item: Item, pattern: [Node], folder: Place, s
   content = @expand_content(item, inside, scope)
   entry = Entry { source: item.path, content: content else :stand_in, folders: folder.ends }
   is_placed = expanded is some(name) and @plan.add(folder, name, entry)
-  if not is_placed or content is none { @incomplete.add(hole_for(pattern, folder)) }
+  if not is_placed or content is none { @holes.add(hole_for(pattern, folder)) }
 
   :folder(_, children) = item.kind else return
   if is_placed {
@@ -198,7 +186,7 @@ fn Expander.check_only(edit self, items: [Item], folder: Place, scope: Scope, is
   @plan.report_all(apart.plan.problems.keys())
   if is_named {
     @plan.leave_out(folder, apart.plan)
-    @incomplete.add_all(apart.incomplete)
+    @holes.add_all(apart.holes)
   }
 }
 
@@ -353,65 +341,4 @@ fn Expander.expand_target(edit self, item: Item, steps: [Step], scope: Scope) ->
   }
 
   if parts.size == steps.size { parts.join("/") } else { none }
-}
-
-// Reports the links that won't work, apart from those that mending another problem may put right.
-fn Expander.check_links(edit self) {
-  claim every gap: Gap { @reports(gap) == (old self).reports(gap) }
-  claim @adds(old self, true, [])
-  claim if @is_clean() and @incomplete.is_empty() { links.all_work(@plan.entries) }
-
-  broken = if @plan.problems.is_empty() {
-    @broken_links(@plan.entries)
-  } else {
-    @broken_links(clashes.best_for_links(@plan))
-  }
-
-  // A plan without problems was checked as it is.
-  prove if @is_clean() and broken.is_empty() and @incomplete.is_empty() {
-    links.all_work(@plan.entries)
-  }
-
-  @plan.report_all(broken)
-}
-
-fn Expander.broken_links(self, entries: Map<Text, Entry>) -> List<Problem> {
-  claim every problem in result { problem.fault is not :missing_answer(_) }
-  claim if result.is_empty() and @incomplete.is_empty() { links.all_work(entries) }
-
-  var broken = List<Problem>()
-  for path, entry in entries {
-    invariant every problem in broken { problem.fault is not :missing_answer(_) }
-    invariant if broken.is_empty() and @incomplete.is_empty() {
-      every done, other in entries { _rest.has(done) or links.works(entries, done, other) }
-    }
-
-    :link(target) = entry.content else continue
-    fault: Fault = match links.follow(entries, path) {
-      :found => continue
-      :missing_from(folder) if @may_lack_entries(entries, folder) => continue
-      :missing_from(_) | :through_file => :link_dangles(target)
-      :endless => :link_loops(target)
-    }
-
-    broken.push(Problem { source: entry.source, fault })
-  }
-
-  broken
-}
-
-// Whether mending some problem might put more in a folder. One that's only on the way may turn out
-// to be an entry that's missing from the folder above.
-fn Expander.may_lack_entries(self, entries: Map<Text, Entry>, folder: Str) -> Bool {
-  claim if @incomplete.is_empty() { not result }
-
-  var above = folder, is_shared = true
-  loop {
-    if @incomplete.has(:anywhere_below(above)) { return true }
-    if is_shared and @incomplete.has(:directly_in(above)) { return true }
-    if above.is_empty() { return false }
-
-    is_shared = is_shared and entries[above].role is :on_the_way
-    above = folder_of(above) else ""
-  }
 }
