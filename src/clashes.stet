@@ -1,17 +1,17 @@
 // Looks at the entries that a clash has kept out of a plan, so that it hides no other clash.
 import ./entry { Entry }
-import ./names { folder_of }
+import ./names { Ancestor, folders_above }
 import ./plan { Plan }
 import ./problems { Problem }
 
 // What matters of an entry in a clash. The copies of a repeated entry are mostly equal in this.
-type Rival { source: Str, is_folder: Bool, folders: [Size], taken: Size? }
+type Rival { source: Str, is_folder: Bool, folders: [Ancestor], taken: Ancestor? }
 
-fn Rival.new(entry: Entry, taken: Size?) -> Rival {
+fn Rival.new(entry: Entry, taken: Ancestor?) -> Rival {
   Rival { source: entry.source, is_folder: entry.is_folder(), folders: entry.folders, taken }
 }
 
-fn Rival.is_apart_at(self, folder: Size) -> Bool { @taken is some(size) and folder >= size }
+fn Rival.is_apart_at(self, folder: Ancestor) -> Bool { @taken is some(taken) and folder >= taken }
 
 // Whether two entries that need the same path are still to be compared. They aren't if they were in
 // one plan, or are in two folders that clash, where they could bury the one clash that matters.
@@ -51,13 +51,10 @@ pub fn in_taken_folders(plan: Plan) -> List<Problem> {
   }
 
   for (path, one) in named {
-    var below = path
-    while folder_of(below) is some(on_the_way) and on_the_way.size != one.folders.last() {
+    for on_the_way in folders_above(path, inside: one.folders.last()) {
       for other in rivals.get(on_the_way) else [] {
         if not other.is_folder and one.meets(other) { found.push(clash(on_the_way, one, other)) }
       }
-
-      below = on_the_way
     }
   }
 

@@ -1,5 +1,6 @@
 // One file, folder or link of the new project.
 import io
+import ./names { Ancestor }
 
 // The permission bits and the sticky bit.
 pub type Mode = Int where 0 <= it <= 0o1777
@@ -16,9 +17,9 @@ pub type Content =
 // A folder that's `on_the_way` is only there because a name, such as com/acme, leads through it.
 pub type Role = own | on_the_way
 
-// `source` is the path in the template that this came from. `folders` has the size of the path in
-// the project of each of the template's folders that it's in.
-pub data Entry { source: Text, content: Content, role: Role = :own, folders: List<Size> = [] }
+// `source` is the path in the template that this came from. `folders` has what each of the
+// template's folders that it's in became, from the top down.
+pub data Entry { source: Text, content: Content, role: Role = :own, folders: List<Ancestor> = [] }
 
 pub fn Entry.on_the_way(source: Str) -> Entry {
   Entry { source, content: :folder(0o755), role: :on_the_way }

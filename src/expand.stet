@@ -148,7 +148,7 @@ fn Expander.expand_item(edit self, item: Item, pattern: [Node], folder: Place, s
   inside = folder.child(expanded else Subpath.stand_in())
 
   content = @expand_content(item, inside, scope)
-  entry = Entry { source: item.path, content: content else :stand_in, folders: folder.ends }
+  entry = Entry { source: item.path, content: content else :stand_in, folders: folder.named }
   is_placed = expanded is some(name) and @plan.add(folder, name, entry)
   if not is_placed or content is none { @holes.add(hole_for(pattern, folder)) }
 

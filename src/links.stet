@@ -7,7 +7,7 @@
 // Two faults of a target are reported sooner, and leave a stand-in: expand.stet refuses one that
 // can't be filled in, and `Plan.add` one that could lead out of the project.
 import ./entry { Content, Entry, Role }
-import ./names { Place, folder_of }
+import ./names { Place, folder_of, folders_above }
 import ./plan { Plan }
 import ./problems { Fault, Problem }
 import ./render { makes_folders }
@@ -126,12 +126,10 @@ fn best_of_each_path(plan: Plan) -> Map<Text, Entry> {
 
   for path in best.keys() {
     on_the_way = Entry.on_the_way(best[path].source)
-    var below = path[..]
-    while folder_of(below) is some(folder) {
+    for folder in folders_above(path) {
       was_there = best.has(folder)
       offer(edit best, folder, on_the_way)
       if was_there { break }  // That one makes its own way.
-      below = folder
     }
   }
 

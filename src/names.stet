@@ -87,13 +87,22 @@ pub fn Subpath.new(text: Str) -> Subpath {
 // Stands for a name that couldn't be worked out, in messages about what's below it.
 pub fn Subpath.stand_in() -> Subpath { Subpath { text: "?" } }
 
+// One of the folders that a path leads through, known by how many of that path's bytes are its own.
+// That's all it takes to tell them apart, and a smaller one is further up. If each entry kept their
+// whole paths, its size would grow with the square of its depth.
+pub type Ancestor { path_size: Size }
+
+pub Ancestor is Ordered
+
+pub fn Ancestor.new(path: Str) -> Ancestor { Ancestor { path_size: path.size } }
+
 // The top of the project, whose path is empty, or a place below it. For each of the template's
-// names from the top down to here, `extra_levels` says how many folders on the way it made, and
-// `ends` says how much of `path` leads to it.
+// names from the top down to here, `named` has the folder that it became, and `extra_levels` says
+// how many folders on the way it made.
 pub type Place {
   pub readonly path: Text,
+  pub readonly named: List<Ancestor> = [],
   pub readonly extra_levels: List<Size> = [],
-  pub readonly ends: List<Size> = [],
 }
   claim @path.is_empty() or is_inside(@path.bytes)
 
@@ -103,8 +112,8 @@ pub fn Place.child(self, name: Subpath) -> Place {
   claim is_inside(result.path.bytes)
 
   path = join(@path, name.text)
-  ends = @ends + [path.size]
-  Place { path, extra_levels: @extra_levels + [name.text.count("/")], ends }
+  named = @named + [Ancestor(path)]
+  Place { path, named, extra_levels: @extra_levels + [name.text.count("/")] }
 }
 
 // Adds a name to a relative path, which is empty for the top.
@@ -126,4 +135,22 @@ pub fn folder_of(path: Str) -> Str? {
   (folder, name) = path.cut_last('/')
   proof parts_join(folder, '/', name else "")
   if name is none { none } else { folder }
+}
+
+// The paths of the folders that lead to `path`, from the nearest up. They stop short of the top, or
+// of the folder that they're to be `inside`.
+pub fn folders_above(path: Str, inside: Ancestor? = none) -> Climb {
+  Climb { reached: path, inside }
+}
+
+pub type Climb { pub readonly reached: Str, pub readonly inside: Ancestor? }
+
+pub Climb is Iterator {
+  fn next(edit self) -> Str? {
+    folder = try folder_of(@reached)
+    if Ancestor(folder) == @inside { return none }
+
+    @reached = folder
+    folder
+  }
 }

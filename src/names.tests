@@ -41,3 +41,7 @@ test "each part of a subpath is judged as a name" {
 }
 
 expect Subpath("x".repeat(255) + "/" + "y".repeat(255)).text.size == 511
+
+expect folders_above("a").list().is_empty()
+expect folders_above("a/b/c/d").list() == ["a/b/c", "a/b", "a"]
+expect folders_above("a/b/c/d", inside: Ancestor("a/b")).list() == ["a/b/c"]

@@ -1,11 +1,11 @@
 // The whole new project, worked out in memory, along with whatever stands in its way.
 import system
 import ./entry { Entry }
-import ./names { Place, Subpath, folder_of, is_inside }
+import ./names { Ancestor, Place, Subpath, folder_of, folders_above, is_inside }
 import ./problems { Problem }
 
-// If the entry is in a folder whose name is taken, `taken` is the size of that folder's path.
-pub data LeftOut { path: Text, entry: Entry, taken: Size? = none }
+// If the entry is in a folder whose name is taken, `taken` is that folder.
+pub data LeftOut { path: Text, entry: Entry, taken: Ancestor? = none }
 
 // `entries` is keyed by the path in the project, in the order that they were added. `requested` has
 // the path of every call of `add`, whether or not it was accepted. `left_out` has each entry whose
@@ -112,7 +112,7 @@ pub fn Plan.add(edit self, folder: Place, name: Subpath, take entry: Entry) -> B
 
 // Keeps what was planned apart for a folder whose name is taken.
 pub fn Plan.leave_out(edit self, folder: Place, apart: Plan) {
-  taken = folder.path.size
+  taken = Ancestor(folder.path)
   for path, entry in apart.entries {
     if entry.role is not :on_the_way { @left_out.push(LeftOut { path, entry, taken }) }
   }
@@ -148,9 +148,9 @@ fn Plan.make_way_for(edit self, path: Str) {
 
   claim @has_made_way(old self, path, none)
 
-  var below = path
-  while folder_of(below) is some(folder) {
-    invariant @entries.has(below) and @has_made_way(old self, path, below)
+  for folder in folders_above(path) {
+    invariant _rest.inside is none
+    invariant @entries.has(_rest.reached) and @has_made_way(old self, path, _rest.reached)
 
     match @entries.get(folder) {
       none => @entries[folder] = Entry.on_the_way(@entries[path].source)
@@ -165,8 +165,6 @@ fn Plan.make_way_for(edit self, path: Str) {
         return
       }
     }
-
-    below = folder
   }
 }
 
