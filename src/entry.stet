@@ -18,8 +18,15 @@ pub type Content =
 pub type Role = own | on_the_way
 
 // `source` is the path in the template that this came from. `folders` has what each of the
-// template's folders that it's in became, from the top down.
-pub data Entry { source: Text, content: Content, role: Role = :own, folders: List<Ancestor> = [] }
+// template's folders that it's in became, from the top down, and `taken_folder` is the first of
+// those whose name another entry had taken.
+pub data Entry {
+  source: Text,
+  content: Content,
+  role: Role = :own,
+  folders: List<Ancestor> = [],
+  taken_folder: Ancestor? = none,
+}
 
 pub fn Entry.on_the_way(source: Str) -> Entry {
   Entry { source, content: :folder(0o755), role: :on_the_way }

@@ -1,7 +1,6 @@
 // Works out the whole project from a template and its answers, without touching the disk. It
 // carries on past each problem, so that they can all be reported together.
 import ./answers { Answers, Scope }
-import ./clashes
 import ./entry { Content, Entry }
 import ./expected { Listed, listing, shape_of, spot_of }
 import ./links { Hole, hole_for }
@@ -46,7 +45,7 @@ pub fn plan_project(source: Template, given: Answers) -> Plan uses nothing {
   var expander = Expander { plan: Plan() }
   expander.plan.report_all(source.problems)
   expander.expand_items(source.items, Place.top(), given.scope())
-  expander.finish_names()
+  expander.plan.finish()
   expander.plan.report_all(links.find_broken(expander.plan, expander.holes))
   expander.plan
 }
@@ -153,27 +152,19 @@ fn Expander.expand_item(edit self, item: Item, pattern: [Node], folder: Place, s
   if not is_placed or content is none { @holes.add(hole_for(pattern, folder)) }
 
   :folder(_, children) = item.kind else return
-  if is_placed {
-    @expand_items(children, inside, scope)
-  } else {
-    @check_only(children, inside, scope, is_named: expanded is not none)
-  }
+  if is_placed { return @expand_items(children, inside, scope) }
+
+  // With no name, nothing else can reach what's in the folder, so only its problems matter.
+  apart = @expand_apart(children, inside, scope)
+  if expanded is none { return }
+
+  @holes.add_all(apart.holes)
+  @plan.leave_out(inside, apart.plan)
 }
 
-// Adds the folders and reports the clashes that only show once every entry is known.
-fn Expander.finish_names(edit self) {
-  claim every gap: Gap { @reports(gap) == (old self).reports(gap) }
-  claim @adds(old self, true, [])
-  claim if @is_clean() { is_tree(@plan.entries) }
-
-  @plan.add_folders_on_the_way()
-  @plan.report_all(clashes.in_taken_folders(@plan))
-}
-
-// Finds the problems inside a folder that has no name, or whose name is taken. Its entries are kept
-// apart, or each might clash with the other folder's and bury the one clash that matters. If it
-// `is_named`, they're kept too, for the checks in clashes.stet.
-fn Expander.check_only(edit self, items: [Item], folder: Place, scope: Scope, is_named: Bool) {
+// Works out what's in a folder that has no name, or whose name is taken, as a plan of its own, and
+// reports its problems. clashes.stet says why it's kept apart.
+fn Expander.expand_apart(edit self, items: [Item], folder: Place, scope: Scope) -> Expander {
   claim every gap: Gap {
     @reports(gap) == ((old self).reports(gap) or gap.is_in_items(items, scope))
   }
@@ -182,12 +173,9 @@ fn Expander.check_only(edit self, items: [Item], folder: Place, scope: Scope, is
 
   var apart = Expander { plan: Plan() }
   apart.expand_items(items, folder, scope)
-  apart.finish_names()
+  apart.plan.finish()
   @plan.report_all(apart.plan.problems.keys())
-  if is_named {
-    @plan.leave_out(folder, apart.plan)
-    @holes.add_all(apart.holes)
-  }
+  apart
 }
 
 fn Expander.expand_name(edit self, item: Item, pattern: [Node], scope: Scope) -> Subpath? {

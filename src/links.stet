@@ -122,7 +122,7 @@ fn may_lack_entries(entries: Map<Text, Entry>, holes: Set<Hole>, folder: Str) ->
 fn best_of_each_path(plan: Plan) -> Map<Text, Entry> {
   var best = Map<Text, Entry>()
   for path, entry in plan.entries { offer(edit best, path, entry) }
-  for other in plan.left_out { offer(edit best, other.path, other.entry) }
+  for (path, entry) in plan.left_out { offer(edit best, path, entry) }
 
   for path in best.keys() {
     on_the_way = Entry.on_the_way(best[path].source)

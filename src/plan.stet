@@ -1,11 +1,9 @@
 // The whole new project, worked out in memory, along with whatever stands in its way.
 import system
+import ./clashes { clash }
 import ./entry { Entry }
 import ./names { Ancestor, Place, Subpath, folder_of, folders_above, is_inside }
 import ./problems { Problem }
-
-// If the entry is in a folder whose name is taken, `taken` is that folder.
-pub data LeftOut { path: Text, entry: Entry, taken: Ancestor? = none }
 
 // `entries` is keyed by the path in the project, in the order that they were added. `requested` has
 // the path of every call of `add`, whether or not it was accepted. `left_out` has each entry whose
@@ -13,7 +11,7 @@ pub data LeftOut { path: Text, entry: Entry, taken: Ancestor? = none }
 pub type Plan {
   pub readonly entries: Map<Text, Entry> = Map(),
   pub readonly problems: Set<Problem> = Set(),
-  pub readonly left_out: List<LeftOut> = [],
+  pub readonly left_out: List<(Text, Entry)> = [],
   requested: ProofOnly<List<Text>> = proof_only([]),
 }
   // Nothing lands outside the project.
@@ -94,9 +92,9 @@ pub fn Plan.add(edit self, folder: Place, name: Subpath, take entry: Entry) -> B
 
   path = folder.child(name).path
   @requested = proof_only(@requested + [path])
-  if @entries.get(path) is some(first) {
-    @problems.add(Problem { source: entry.source, fault: :clash(path, first.source) })
-    @left_out.push(LeftOut { path, entry })
+  if @entries.get(path) is some(holder) {
+    @problems.add(clash(path, entry, holder))
+    @left_out.push((path, entry))
     return false
   }
 
@@ -111,25 +109,40 @@ pub fn Plan.add(edit self, folder: Place, name: Subpath, take entry: Entry) -> B
 }
 
 // Keeps what was planned apart for a folder whose name is taken.
-pub fn Plan.leave_out(edit self, folder: Place, apart: Plan) {
-  taken = Ancestor(folder.path)
-  for path, entry in apart.entries {
-    if entry.role is not :on_the_way { @left_out.push(LeftOut { path, entry, taken }) }
+pub fn Plan.leave_out(edit self, folder: Place, take apart: Plan) {
+  taken_folder = Ancestor(folder.path)
+  for path, entry in take apart.entries {
+    if entry.role is :own { @left_out.push((path, Entry { ..entry, taken_folder })) }
   }
 
-  for inner in apart.left_out { @left_out.push(LeftOut { ..inner, taken }) }
+  for (path, entry) in take apart.left_out {
+    @left_out.push((path, Entry { ..entry, taken_folder }))
+  }
+}
+
+// Adds the folders and reports the clashes that only show once every entry is known.
+pub fn Plan.finish(edit self) {
+  claim @is_finished_from(old self)
+
+  @add_folders_on_the_way()
+  @report_all(clashes.across_taken_folders(@entries, @left_out, @problems))
+}
+
+// Nothing has been added since `before` but folders on the way, and clashes. Unless there's a
+// problem, each entry is in a folder.
+pub spec fn Plan.is_finished_from(self, before: Plan) -> Bool {
+  identical(@named_entries(), before.named_entries())
+    and @problems.has_all(before.problems)
+    and (every problem in @problems {
+      before.problems.has(problem) or problem.fault is :clash(_, _)
+    })
+    and if @problems.is_empty() { before.problems.is_empty() and is_tree(@entries) }
 }
 
 // Adds each folder that an entry is below, unless it's an entry itself, and reports a clash with
 // whatever else is in its place. This comes after all the entries, so their order doesn't matter.
-pub fn Plan.add_folders_on_the_way(edit self) {
-  claim identical(@named_entries(), (old self).named_entries())
-  claim if @problems.is_empty() { is_tree(@entries) }
-  claim if @problems.is_empty() { (old @problems).is_empty() }
-  claim @problems.has_all(old @problems)
-  claim every problem in @problems {
-    (old @problems).has(problem) or problem.fault is :clash(_, _)
-  }
+fn Plan.add_folders_on_the_way(edit self) {
+  claim @is_finished_from(old self)
 
   paths = @entries.keys()
   for at, path in paths {
@@ -154,14 +167,9 @@ fn Plan.make_way_for(edit self, path: Str) {
 
     match @entries.get(folder) {
       none => @entries[folder] = Entry.on_the_way(@entries[path].source)
-      some(other) if other.role is :on_the_way => {}
-      some(other) if other.is_folder() => return
-      some(other) => {
-        @problems.add(Problem {
-          source: @entries[path].source,
-          fault: :clash(folder, other.source),
-        })
-
+      some(holder) if holder.role is :on_the_way => {}
+      some(holder) => {
+        if not holder.is_folder() { @problems.add(clash(folder, @entries[path], holder)) }
         return
       }
     }
