@@ -44,8 +44,11 @@ pub fn find_broken(plan: Plan, holes: Set<Hole>) -> List<Problem> {
     all_work(plan.entries)
   }
 
-  if plan.problems.is_empty() { return broken_among(plan.entries, holes) }
-  broken_among(best_of_each_path(plan), holes)
+  if plan.problems.any(problem => problem.fault is :clash(_, _)) {
+    broken_among(best_of_each_path(plan), holes)
+  } else {
+    broken_among(plan.entries, holes)
+  }
 }
 
 fn broken_among(entries: Map<Text, Entry>, holes: Set<Hole>) -> List<Problem> {
