@@ -64,9 +64,9 @@ pub fn Answers.scope(self) -> Scope { Scope { top: @tree, garbled: @garbled } }
 // `label` says where the value is in the file of answers, as in services[2].port.
 type Found { label: Text, value: read Tree }
 
-// The item of the nearest `for` that uses this name.
-spec fn Scope.item_named(self, name: [u8]) -> Found? {
-  @loops[try @loops.find_last_where(around => around.word == name)].item
+// The item of the nearest `for` that uses this word.
+spec fn Scope.item_for(self, word: [u8]) -> Found? {
+  @loops[try @loops.find_last_where(around => around.word == word)].item
 }
 
 spec fn member_at(tree: Tree, key: Str) -> Tree? {
@@ -80,14 +80,14 @@ spec fn member_at(tree: Tree, key: Str) -> Tree? {
 // What the file of answers has for a key.
 pub spec fn Scope.answer(self, key: Str) -> Tree? {
   (first, rest) = key.cut('.')
-  item = @item_named(first) else return member_at(@top, key)
+  item = @item_for(first) else return member_at(@top, key)
   if rest is some(below) { member_at(item.value, below) } else { item.value }
 }
 
 // How a key is shown to the user.
 spec fn Scope.label(self, key: Str) -> [u8] {
   (first, _) = key.cut('.')
-  item = @item_named(first) else return key.bytes
+  item = @item_for(first) else return key.bytes
   item.label.bytes + key.bytes[first.size..]
 }
 
@@ -102,7 +102,7 @@ pub spec fn Scope.misses(self, key: Str, label: Str) -> Bool {
 // Whether the answers don't have the nested objects that a key's dots call for. A loop's word leads
 // straight to its item, so the top isn't on the way then.
 pub spec fn Scope.is_misshapen(self, key: Str) -> Bool {
-  (@item_named(key.cut('.').0) is none and has_dotted_member(@top, key))
+  (@item_for(key.cut('.').0) is none and has_dotted_member(@top, key))
     or any dot in 0..key.size { @is_misshapen_at(key, dot) }
 }
 
@@ -124,7 +124,7 @@ spec fn has_dotted_member(object: Tree, key: Str) -> Bool {
 }
 
 // What a placeholder stands for, if its answer is of a kind that can fill one.
-pub spec fn Scope.spelling(self, key: Str) -> [u8]? {
+pub spec fn Scope.as_written(self, key: Str) -> [u8]? {
   match try @answer(key) {
     :text(text) => text.bytes
     :number(number) => number.source.bytes
@@ -194,10 +194,10 @@ fn check_members(object: Tree, prefix: Str, key: Str) {
   }
 }
 
-// What a placeholder is filled with. A number is spelled as it was in the file.
+// What a placeholder is filled with. A number is written as it was in the file.
 pub fn Scope.text(self, key: Str) -> Text {
   claim every label: Text { (fails :missing_answer(label)) == @misses(key, label) }
-  claim if @spelling(key) is some(bytes) { succeeds and result == bytes } else { fails }
+  claim if @as_written(key) is some(bytes) { succeeds and result == bytes } else { fails }
 
   found = @find(key)
   match found.value {
@@ -235,9 +235,9 @@ pub fn Scope.flag(self, key: Str) -> Bool {
 }
 
 // Whether this is `outer` with one more loop, whose word, list and item are these.
-pub spec fn Scope.is_within(self, outer: Scope, name: Str, list_key: Str, value: Tree) -> Bool {
+pub spec fn Scope.is_within(self, outer: Scope, word: Str, list_key: Str, value: Tree) -> Bool {
   nearest = @loops.last() else return false
-  nearest.word == name
+  nearest.word == word
     and nearest.list_key == list_key
     and identical(nearest.item.value, value)
     and identical(@loops[..@loops.size - 1], outer.loops)
@@ -245,13 +245,13 @@ pub spec fn Scope.is_within(self, outer: Scope, name: Str, list_key: Str, value:
     and identical(@garbled, outer.garbled)
 }
 
-// Returns a scope for each item of a list, in which `name` is that item.
-pub fn Scope.for_items(self, name: Str, list_key: Str) -> List<Scope> {
+// Returns a scope for each item of a list, in which `word` stands for that item.
+pub fn Scope.for_items(self, word: Str, list_key: Str) -> List<Scope> {
   claim every label: Text { (fails :missing_answer(label)) == @misses(list_key, label) }
   claim if @answer(list_key) is some(:list(values)) {
     succeeds
       and result.size == values.size
-      and every at, inner in result { inner.is_within(self, name, list_key, values[at]) }
+      and every at, inner in result { inner.is_within(self, word, list_key, values[at]) }
   } else {
     fails
   }
@@ -262,7 +262,7 @@ pub fn Scope.for_items(self, name: Str, list_key: Str) -> List<Scope> {
   for index, value in values {
     var inner = copy self
     item = Found { label: "{found.label}[{index}]", value }
-    inner.loops.push(Loop { word: name, list_key, item })
+    inner.loops.push(Loop { word, list_key, item })
     scopes.push(inner)
   }
 
@@ -283,7 +283,7 @@ pub spec fn Scope.has_two_meanings(self, word: Str, markers: [Header]) -> Bool {
   }
 }
 
-pub fn Scope.is_ambiguous(self, word: Str, markers: [Header]) -> Bool {
+pub fn Scope.finds_two_meanings(self, word: Str, markers: [Header]) -> Bool {
   claim result == @has_two_meanings(word, markers)
 
   at = @loops.find_where(around => around.word == word) else return false

@@ -144,7 +144,7 @@ fn Expander.expand_item(edit self, item: Item, pattern: [Node], folder: Place, s
   )
 
   expanded = @expand_name(item, pattern, scope)
-  inside = folder.child(expanded else Subpath.stand_in())
+  inside = folder.child(expanded else Subpath.unknown())
 
   content = @expand_content(item, inside, scope)
   entry = Entry { source: item.path, content: content else :stand_in, folders: folder.named }
@@ -258,9 +258,9 @@ fn Expander.expand_content(edit self, item: Item, place: Place, scope: Scope) ->
     }
     :link(parsed) => {
       steps = try parsed
-      is_clear = @check_words(item, steps, scope)
+      has_two_meanings = @report_two_meanings(item, steps, scope)
       target = try @expand_target(item, steps, scope)
-      if is_clear { :link(targets.relocate(target, place.extra_levels)) } else { none }
+      if has_two_meanings { none } else { :link(targets.relocate(target, place.extra_levels)) }
     }
     :special => {
       @report(item, :special_file)
@@ -269,39 +269,39 @@ fn Expander.expand_content(edit self, item: Item, place: Place, scope: Scope) ->
   }
 }
 
-// Reports each word in a target that has two meanings, and returns whether there's none. The nearer
-// loop can't just win here, since a target spells names that are outside that loop.
-fn Expander.check_words(edit self, item: Item, steps: [Step], scope: Scope) -> Bool {
+// Reports each word in a target that has two meanings, and returns whether there's any. The nearer
+// loop can't just win here, since a target has names that are outside that loop.
+fn Expander.report_two_meanings(edit self, item: Item, steps: [Step], scope: Scope) -> Bool {
   claim every gap: Gap { @reports(gap) == (old self).reports(gap) }
-  claim @only_checks(old self, result)
-  claim result == expected.is_unambiguous(steps, scope)
+  claim @only_checks(old self, not result)
+  claim result == expected.target_has_two_meanings(steps, scope)
 
   markers = steps.flat_map(step => if step is :named(pattern) { pattern.markers } else { [] })
-  var is_clear = true
+  var has_any = false
   for at, step in steps {
-    invariant is_clear == every done in steps[..at] {
-      if done is :named(name) { expected.has_clear_words(name.nodes, markers, scope) }
+    invariant has_any == any done in steps[..at] {
+      done is :named(name) and expected.name_has_two_meanings(name.nodes, markers, scope)
     }
 
     :named(pattern) = step else continue
-    spec was_clear = is_clear
+    spec had_any = has_any
     for index, node in pattern.nodes {
-      invariant is_clear
-        == (was_clear and expected.has_clear_words(pattern.nodes[..index], markers, scope))
+      invariant has_any
+        == (had_any or expected.name_has_two_meanings(pattern.nodes[..index], markers, scope))
 
       :fill(tag, _) = node else continue
       (word, _) = tag.key.cut('.')
-      if scope.is_ambiguous(word, markers) {
+      if scope.finds_two_meanings(word, markers) {
         @report(item, :two_meanings(word))
-        is_clear = false
+        has_any = true
       }
     }
   }
 
-  is_clear
+  has_any
 }
 
-// A target can be spelled as the template's entries are, so the markers in it are passed over.
+// A target can be written as the template's entries are, so the markers in it are passed over.
 fn Expander.expand_target(edit self, item: Item, steps: [Step], scope: Scope) -> Text? {
   claim every gap: Gap {
     @reports(gap) == ((old self).reports(gap) or gap.is_in_target(item, steps, scope))

@@ -119,8 +119,9 @@ pub spec fn shape_for(item: Item, spot: Spot, scope: Scope) -> Shape? {
     :folder(mode, _) => :folder(mode)
     :verbatim(mode, seen) => :copied(mode, seen)
     :text(mode, nodes) if can_fill(nodes, scope) => :text(mode, text_of(nodes, scope))
-    :link(some(steps)) if can_fill_target(steps, scope) and is_unambiguous(steps, scope) =>
-      :link(relocated(parts_of(steps, scope).join("/"), spot.extra_levels))
+    :link(some(steps))
+      if can_fill_target(steps, scope) and not target_has_two_meanings(steps, scope) =>
+        :link(relocated(parts_of(steps, scope).join("/"), spot.extra_levels))
     :text(_, _) | :link(_) | :special => none
   }
 }
@@ -131,17 +132,17 @@ pub spec fn can_fill_target(steps: [Step], scope: Scope) -> Bool {
   }
 }
 
-// Whether no placeholder in a target uses a word that has two meanings.
-pub spec fn is_unambiguous(steps: [Step], scope: Scope) -> Bool {
+// Whether a placeholder in a target uses a word that has two meanings.
+pub spec fn target_has_two_meanings(steps: [Step], scope: Scope) -> Bool {
   markers = steps.flat_map(step => if step is :named(pattern) { pattern.markers } else { [] })
-  every step in steps {
-    if step is :named(pattern) { has_clear_words(pattern.nodes, markers, scope) }
+  any step in steps {
+    step is :named(pattern) and name_has_two_meanings(pattern.nodes, markers, scope)
   }
 }
 
-pub spec fn has_clear_words(name: [Node], markers: [Header], scope: Scope) -> Bool {
-  every node in name {
-    if node is :fill(tag, _) { not scope.has_two_meanings(tag.key.cut('.').0, markers) }
+pub spec fn name_has_two_meanings(name: [Node], markers: [Header], scope: Scope) -> Bool {
+  any node in name {
+    node is :fill(tag, _) and scope.has_two_meanings(tag.key.cut('.').0, markers)
   }
 }
 

@@ -11,7 +11,7 @@ pub table Flaw | text: Str {
   slash        | "has a slash in it"
   nul          | "has a NUL in it"
   too_long     | "is longer than 255 bytes"
-  ambiguous    | "has a private-use character that stands for a raw byte"
+  raw_byte     | "has a private-use character that stands for a raw byte"
   reserved     | "is kept for unfinished saves"
 }
 
@@ -53,8 +53,8 @@ fn Name.new(text: Str) -> Name {
   bytes = system.raw_name_bytes(text)
   if bytes.size > max_name_bytes { fail Flaw.too_long }
 
-  // Clashes are found by comparing text, so a name on the disk may have only one spelling.
-  if system.decode_file_name(bytes) != text { fail Flaw.ambiguous }
+  // Clashes are found by comparing text, so a name on the disk may be written in only one way.
+  if system.decode_file_name(bytes) != text { fail Flaw.raw_byte }
   if file_trees.is_unfinished(bytes) { fail Flaw.reserved }
 
   Name { text }
@@ -85,7 +85,7 @@ pub fn Subpath.new(text: Str) -> Subpath {
 }
 
 // Stands for a name that couldn't be worked out, in messages about what's below it.
-pub fn Subpath.stand_in() -> Subpath { Subpath { text: "?" } }
+pub fn Subpath.unknown() -> Subpath { Subpath { text: "?" } }
 
 // One of the folders that a path leads through, known by how many of that path's bytes are its own.
 // That's all it takes to tell them apart, and a smaller one is further up. If each entry kept their

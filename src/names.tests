@@ -16,9 +16,9 @@ test "length is counted in the bytes on the disk" {
   expect Name(latin1).text == latin1
 }
 
-test "a second spelling of é can't hide a clash" {
+test "a second way to write é can't hide a clash" {
   expect system.raw_name_bytes("\u{10fec3}\u{10fea9}") == "é".bytes
-  expect Name("\u{10fec3}\u{10fea9}") fails Flaw.ambiguous
+  expect Name("\u{10fec3}\u{10fea9}") fails Flaw.raw_byte
 }
 
 test "no private-use character stands for a dot or a slash" {

@@ -11,7 +11,7 @@ pub data Rendered { text: Text = "", faults: List<(Int, Fault)> = [] }
 // Whether a condition is met, or none if its answer is missing or of the wrong kind.
 spec fn verdict(condition: Condition, scope: Scope) -> Bool? {
   if condition.equals is some(wanted) {
-    given = try scope.spelling(condition.key)
+    given = try scope.as_written(condition.key)
     return if condition.is_negated { given != wanted } else { given == wanted }
   }
 
@@ -38,7 +38,7 @@ spec fn filling(placeholder: Placeholder, scope: Scope) -> [u8]? {
     }
   }
 
-  if placeholder.forms.is_empty() { return scope.spelling(placeholder.key) }
+  if placeholder.forms.is_empty() { return scope.as_written(placeholder.key) }
   if scope.formed(placeholder.key, placeholder.forms) returns text { text.bytes } else { none }
 }
 
@@ -141,7 +141,7 @@ pub fn check_fillings(name: [Node], scope: Scope) {
   for at, node in name {
     text = render(name[at..at + 1], scope).text
     if text.has('/') and not makes_folders(node) { fail Flaw.slash }
-    if node is not :text(_) and names.has_raw_bytes(text) { fail Flaw.ambiguous }
+    if node is not :text(_) and names.has_raw_bytes(text) { fail Flaw.raw_byte }
   }
 }
 
@@ -219,10 +219,10 @@ pub fn repetitions(header: Header, scope: Scope) -> List<Scope> {
       some(false) => succeeds and result.is_empty()
       none => fails
     }
-    :repeat(name, list_key) => if scope.answer(list_key) is some(:list(values)) {
+    :repeat(word, list_key) => if scope.answer(list_key) is some(:list(values)) {
       succeeds
         and result.size == values.size
-        and every at, inner in result { inner.is_within(scope, name, list_key, values[at]) }
+        and every at, inner in result { inner.is_within(scope, word, list_key, values[at]) }
     } else {
       fails
     }
@@ -230,7 +230,7 @@ pub fn repetitions(header: Header, scope: Scope) -> List<Scope> {
 
   match header {
     :when(condition) => if holds(condition, scope) { [scope] } else { [] }
-    :repeat(item, list_key) => scope.for_items(item, list_key)
+    :repeat(word, list_key) => scope.for_items(word, list_key)
   }
 }
 

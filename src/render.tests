@@ -89,8 +89,8 @@ test "raw text ends at an end tag that has spaces in it" {
     == `{{a}} shop {{b}}`
 }
 
-// A space in `spelling` stands for blanks that are needed, and a ~ for ones that are optional.
-table Piece  | spelling: Str {
+// A space in `written` stands for blanks that are needed, and a ~ for ones that are optional.
+table Piece  | written: Str {
   word       | "x"
   newline    | "\n"
   fill       | `{{~name~}}`
@@ -107,9 +107,9 @@ table Blanks | text: Str {
 }
 
 test "blanks inside a tag change nothing" (pieces: List<(Piece, Blanks?)>) {
-  tight = pieces.map(((piece, _)) => piece.spelling.replace("~", "")).join("")
+  tight = pieces.map(((piece, _)) => piece.written.replace("~", "")).join("")
   loose = pieces.map(((piece, blanks)) => {
-    piece.spelling.replace(" ", blanks?.text else " ").replace("~", blanks?.text else "")
+    piece.written.replace(" ", blanks?.text else " ").replace("~", blanks?.text else "")
   })
 
   expect filled(loose.join("")) == filled(tight)
@@ -121,7 +121,7 @@ test "a block's tag takes the first line with it, after a byte-order mark too" {
 }
 
 test "a byte-order mark is kept, and changes nothing else" (indent: Blanks?, pieces: List<Piece>) {
-  text = (indent?.text else "") + pieces.map(piece => piece.spelling.replace("~", "")).join("")
+  text = (indent?.text else "") + pieces.map(piece => piece.written.replace("~", "")).join("")
   expect filled("\u{feff}{text}") == "\u{feff}{filled(text)}"
 }
 
@@ -167,7 +167,7 @@ type Step = open(Opening) | otherwise | close | blanks(Blanks) | word | fill | n
 // Each loop doubles the text inside it, so there can't be very many.
 type Steps = List<Step> where it.count(step => step is :open(:repeated)) <= 8
 
-table Opening | spelling: Str {
+table Opening | written: Str {
   kept        | `{{if yes}}`
   dropped     | `{{if no}}`
   repeated    | `{{for app` + "\n" + `in apps}}`
@@ -185,9 +185,9 @@ fn tokens_of(steps: [Step]) -> List<Token> {
       :fill => tokens.push(:text(`{{lost | default ""}}`))
       :newline => tokens.push(:newline)
       :crlf => tokens.append([:blanks("\r"), :newline])
-      :open(opening) if is_raw => tokens.push(:text(opening.spelling.replace("\n", " ")))
+      :open(opening) if is_raw => tokens.push(:text(opening.written.replace("\n", " ")))
       :open(opening) => {
-        tokens.push(:tag(opening.spelling))
+        tokens.push(:tag(opening.written))
         if opening is :raw { is_raw = true } else { can_continue.push(true) }
       }
       :otherwise if is_raw => tokens.push(:text(`{{end}}`))

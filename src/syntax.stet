@@ -9,7 +9,7 @@ pub data Placeholder { key: Text, default: Text? = none, forms: List<Form> = [] 
 // `header` decides how many times `body` is used, and `otherwise` is used if that's never.
 pub data Block { header: Header, line: Int, body: List<Node>, otherwise: List<Node> }
 
-pub type Header = when(Condition) | repeat(item: Text, list_key: Text)
+pub type Header = when(Condition) | repeat(word: Text, list_key: Text)
 
 // Without `equals`, the answer itself is true or false.
 pub data Condition { key: Text, equals: Text?, is_negated: Bool }
@@ -244,7 +244,7 @@ fn parse_tag(inside: Str) -> Tag? {
     ["if", key] if is_key(key) => :open(:when(Condition { key, equals, is_negated: false }))
     ["if", "not", key] if is_key(key) => :open(:when(Condition { key, equals, is_negated: true }))
     _ if equals is not none => none
-    ["for", item, "in", key] if is_word(item) and is_key(key) => :open(:repeat(item, key))
+    ["for", word, "in", key] if is_word(word) and is_key(key) => :open(:repeat(word, key))
     ["else"] => :otherwise
     ["end"] => :end
     ["raw"] => :raw

@@ -307,7 +307,7 @@ fn read_text_to_fill(file: io.File) -> Text? {
   contents.into_text() else fail UnfillableTags {}
 }
 
-// How {{ is spelled in a file that starts with a UTF-16 byte-order mark.
+// How {{ is written in a file that starts with a UTF-16 byte-order mark.
 fn utf16_opener(head: [u8]) -> [u8; 4]? {
   match head {
     [0xff, 0xfe, ..] => ['{', 0, '{', 0]

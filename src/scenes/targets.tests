@@ -51,7 +51,7 @@ test "an absolute link to the file beside it doesn't lead to another copy of tha
 }
 
 // These all use x, so an inner one may hide what an outer one is named by.
-table Level | spelling: Str {
+table Level | written: Str {
   plain     | "p"
   answered  | `{{x}}`
   repeated  | `{{for x in both}}{{x}}`
@@ -63,7 +63,7 @@ test "a link to a file in one of its own folders leads to the one in that same c
   is_absolute: Bool,
 ) with scenarios {
   depths = [0, 1, 2, 3]
-  folders = depths.map(depth => levels[..depth].map(level => "{level.spelling}/").join(""))
+  folders = depths.map(depth => levels[..depth].map(level => "{level.written}/").join(""))
   with_empty_files(folders.map(folder => "t/{folder}file"), () => {
     write_file("answers", `{"x": "p", "both": ["p", "q"], "one": ["q"]}`)
     top = on_disk(() => io.real_path("t"))
