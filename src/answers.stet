@@ -101,12 +101,12 @@ pub spec fn Scope.misses(self, key: Str, label: Str) -> Bool {
 
 // Whether the answers don't have the nested objects that a key's dots call for. A loop's word leads
 // straight to its item, so the top isn't on the way then.
-pub spec fn Scope.is_misshapen(self, key: Str) -> Bool {
+pub spec fn Scope.has_wrong_shape(self, key: Str) -> Bool {
   (@item_for(key.cut('.').0) is none and has_dotted_member(@top, key))
-    or any dot in 0..key.size { @is_misshapen_at(key, dot) }
+    or any dot in 0..key.size { @has_wrong_shape_at(key, dot) }
 }
 
-spec fn Scope.is_misshapen_at(self, key: Str, dot: Int) -> Bool {
+spec fn Scope.has_wrong_shape_at(self, key: Str, dot: Int) -> Bool {
   0 <= dot < key.size
     and key[dot] == '.'
     and @answer(key[..dot]) is some(outer)
@@ -164,8 +164,8 @@ fn descend(tree: Tree, key: Str?) -> read Tree? {
 
 // Fails if the answer for a key may only look absent, because it was given in another shape.
 pub fn Scope.check_shape(self, key: Str) {
-  claim fails == @is_misshapen(key)
-  claim if fails { fails :wrong_type(_, _) }
+  claim fails == @has_wrong_shape(key)
+  claim if fails { fails :wrong_shape(_, _) }
 
   (first, _) = key.cut('.')
   if not @loops.any(around => around.word == first) { check_members(@top, "", key) }
@@ -174,7 +174,7 @@ pub fn Scope.check_shape(self, key: Str) {
     if key[dot] != '.' { continue }
 
     outer = @find(key[..dot]) catch _ { continue }
-    if outer.value is not :object(_) { fail Fault.wrong_type(outer.label, "an object") }
+    if outer.value is not :object(_) { fail Fault.wrong_shape(outer.label, :not_an_object) }
     check_members(outer.value, "{outer.label}.", key[dot + 1..])
   }
 }
@@ -188,8 +188,7 @@ fn check_members(object: Tree, prefix: Str, key: Str) {
 
     name = key[..end]
     if name.has('.') and object.get(name) is not none {
-      wanted = "in nested objects, and not under the name \"{name}\""
-      fail Fault.wrong_type("{prefix}{key}", wanted)
+      fail Fault.wrong_shape("{prefix}{key}", :dotted_member(name))
     }
   }
 }

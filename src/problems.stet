@@ -9,6 +9,7 @@ pub type Fault =
   | clash(path: Text, other_source: Text)
   | missing_answer(key: Text)
   | wrong_type(key: Text, wanted: Text)
+  | wrong_shape(key: Text, WrongShape)
   | refused(key: Text, Refusal)
   | refused_default(key: Text, Refusal)
   | bad_name(Text, names.Flaw)
@@ -20,12 +21,18 @@ pub type Fault =
   | link_loops(target: Text)
   | special_file
 
+// How the answers differ from the nested objects that a key's dots call for.
+pub type WrongShape = not_an_object | dotted_member(name: Text)
+
 pub fn Problem.text(self) -> Text {
   what = match @fault {
     :clash(path, other) if other == @source => "expands to \"{path}\" more than once"
     :clash(path, other) => "expands to \"{path}\", and so does {other}"
     :missing_answer(key) => "there's no answer for {key}"
     :wrong_type(key, wanted) => "the answer for {key} has to be {wanted}"
+    :wrong_shape(key, :not_an_object) => "the answer for {key} has to be an object"
+    :wrong_shape(key, :dotted_member(name)) =>
+      "the answer for {key} has to be in nested objects, and not under the name \"{name}\""
     :refused(key, Refusal { form, objection }) =>
       "{form.name} can't take the answer for {key}, which {objection.text}"
     :refused_default(key, Refusal { form, objection }) =>

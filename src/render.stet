@@ -27,10 +27,11 @@ pub spec fn key_of(header: Header) -> Text {
   }
 }
 
-// What a placeholder stands for, or none if its answer is missing, of the wrong kind or refused.
+// What a placeholder stands for, or none if its answer is missing, of the wrong kind or refused. A
+// default covers a missing answer, unless that has the wrong shape.
 spec fn filling(placeholder: Placeholder, scope: Scope) -> [u8]? {
   if placeholder.default is some(default) and scope.lacks(placeholder.key) {
-    if scope.is_misshapen(placeholder.key) { return none }
+    if scope.has_wrong_shape(placeholder.key) { return none }
     return if forms.apply_to_text(placeholder.forms, default) returns text {
       text.bytes
     } else {
