@@ -3,7 +3,7 @@ import json { Tree }
 import scan
 import ./forms { Form, Refusal }
 import ./problems { Fault }
-import ./syntax { Header }
+import ./tags { Header }
 
 // Half a surrogate pair, such as "\ud83d", is U+FFFD in `tree`. `garbled` has the label of each
 // answer that has one, and of each list and object around it.

@@ -9,7 +9,8 @@ import ./names { Place, Subpath }
 import ./plan { Plan, is_tree }
 import ./problems { Fault, Problem }
 import ./render { check_fillings, makes_folders, render, repetitions, text_misses, text_of }
-import ./syntax { Header, Node }
+import ./syntax { Node }
+import ./tags { Header }
 import ./targets
 import ./template { Item, Step, Template, are_parsed, is_parsed }
 

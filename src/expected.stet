@@ -6,7 +6,8 @@ import ./entry { Content }
 import ./names { Place, path_to }
 import ./plan { Plan }
 import ./render { can_fill, has_no_stray, repetitions, text_of }
-import ./syntax { Header, Node }
+import ./syntax { Node }
+import ./tags { Header }
 import ./template { Item, Step }
 
 pub spec type Shape =

@@ -3,7 +3,8 @@
 import ./answers { Scope }
 import ./problems { Problem }
 import ./render { key_of, repetitions, text_misses }
-import ./syntax { Header, Node }
+import ./syntax { Node }
+import ./tags { Header }
 import ./template { Item, Step }
 
 // A missing answer, and where it's needed. `line` is none in a name, a marker or a link's target.

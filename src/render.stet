@@ -3,7 +3,8 @@ import ./answers { Scope }
 import ./forms
 import ./names { Flaw }
 import ./problems { Fault }
-import ./syntax { Block, Condition, Header, Node, Placeholder }
+import ./syntax { Block, Node }
+import ./tags { Condition, Header, Placeholder }
 
 // Each fault comes with its line. If there are any, the text is incomplete.
 pub data Rendered { text: Text = "", faults: List<(Int, Fault)> = [] }
