@@ -1,4 +1,5 @@
 import ./forms
+import ./scanner { Mistake }
 
 const sample = `{"name": "shop", "sly": "{{name}}", "größe": 3, "db": {"kind": "pg"},`
   + `"yes": true, "no": false, "nothing": [],`
@@ -75,13 +76,17 @@ test "a fault says which item it's in, and what was wanted" {
 
 test "the deepest nesting fits on the stack, and deeper is a mistake" {
   expect filled(`{{if yes}}`.repeat(1000) + "x" + `{{end}}`.repeat(1000)) == "x"
-  expect filled(`{{if yes}}`.repeat(1001) + `{{end}}`.repeat(1001)) fails syntax.Mistake { .. }
+  expect filled(`{{if yes}}`.repeat(1001) + `{{end}}`.repeat(1001)) fails Mistake { .. }
 }
 
 test "raw text keeps another tool's tags" {
   expect filled(`{{raw}}${{ a.b }} {{end}} {{{end raw}} {{name}}`) == `${{ a.b }} {{end}} { shop`
   expect filled([`{{raw}}`, `{{.Values}}`, `  {{end raw}}`, "x"].join("\n"))
     == `{{.Values}}` + "\nx"
+}
+
+test "the end of a raw block takes its line, even if the block starts with another tool's tag" {
+  expect filled([`{{raw}}{{.Values}}`, `{{end raw}}`, "x"].join("\n")) == `{{.Values}}` + "\nx"
 }
 
 test "raw text ends at an end tag that has spaces in it" {

@@ -1,5 +1,8 @@
-// Parses the tags in a template's names and text. README.md describes them.
-import ./tags { Header, Placeholder, Tag, cut_forms, is_end_of_raw, parse_tag }
+// Parses a template's names and texts. scanner.stet finds their tags, tags.stet reads each one, and
+// lines.stet drops the lines that go with them.
+import ./lines { LineTrimmer }
+import ./scanner { Mistake, Scanner, Token, closer, find_opener, opener }
+import ./tags { Header, Placeholder, cut_forms }
 
 pub type Node = text(Text) | fill(Placeholder, line: Int) | block(Block)
 
@@ -11,16 +14,8 @@ pub data Block { header: Header, line: Int, body: List<Node>, otherwise: List<No
 // With `is_raw`, the text of the file, or of all those below the folder, is left as it is.
 pub data Pattern { markers: List<Header> = [], is_raw: Bool = false, nodes: List<Node> = [] }
 
-pub data Mistake { line: Int, reason: Text }
-
 // What a run of nodes stopped at.
 type Ending = otherwise | end | end_of_text
-
-const opener = `{{`
-const closer = `}}`
-const byte_order_mark = "\u{feff}"
-const braces = ascii_set(`{}`)
-const blanks = ascii_set(" \t\r")
 
 // Blocks are parsed and filled by recursion, which has to fit on the stack.
 const max_nesting = 1000
@@ -28,7 +23,7 @@ const max_nesting = 1000
 pub fn has_tags(text: [u8]) -> Bool { text.contains(opener) }
 
 pub fn parse_text(text: Str) -> List<Node> {
-  var parser = Parser { source: text }
+  var parser = Parser { tokens: LineTrimmer(text) }
   (nodes, ending) = parser.nodes(0)
   if ending is not :end_of_text {
     fail parser.mistake("there's no block to continue or end here")
@@ -38,21 +33,24 @@ pub fn parse_text(text: Str) -> List<Node> {
 }
 
 pub fn parse_name(name: Str) -> Pattern {
-  var parser = Parser { source: name }, pattern = Pattern {}
-  while parser.next_opener() is some(start) {
-    (before, tag) = parser.read_through_tag(start, has_lines: false)
+  var scanner = Scanner(name), pattern = Pattern {}
+  loop {
+    Token { before, tag, line } = scanner.next_tag()
     if not before.is_empty() { pattern.nodes.push(:text(before)) }
-    match tag {
-      :fill(placeholder) => pattern.nodes.push(:fill(placeholder, parser.tag_line))
-      :otherwise | :end => fail parser.mistake(`a name can't have {{else}} or {{end}}`)
-      _ if not pattern.nodes.is_empty() => fail parser.mistake("a marker has to start the name")
+    match (tag else return pattern) {
+      :fill(placeholder) => pattern.nodes.push(:fill(placeholder, line))
+      :otherwise | :end | :end_raw => fail Mistake {
+        line,
+        reason: `a name can't have {{else}} or {{end}}`,
+      }
+      _ if not pattern.nodes.is_empty() => fail Mistake {
+        line,
+        reason: "a marker has to start the name",
+      }
       :open(header) => pattern.markers.push(header)
       :raw => pattern.is_raw = true
     }
   }
-
-  pattern.nodes.push(:text(parser.advance_to(name.size)))
-  pattern
 }
 
 // Splits a link's target at its slashes, apart from those among a placeholder's forms, where a
@@ -81,9 +79,8 @@ fn end_of_tag_with_forms(text: Str, start: Int) -> Int? {
   end + closer.size
 }
 
-// Everything before `at` has been read, and `line` is the line that it's on. The latest tag began
-// on `tag_line`, and the latest line that has only block tags and blanks ends at `bare_line_end`.
-type Parser { source: Str, at: Int = 0, line: Int = 1, tag_line: Int = 1, bare_line_end: Int = 0 }
+// Nests a text's tokens into blocks. The latest tag began on `tag_line`.
+type Parser { tokens: LineTrimmer, tag_line: Int = 1 }
 
 fn Parser.nodes(edit self, depth: Int) -> (List<Node>, Ending) {
   if depth > max_nesting {
@@ -91,20 +88,19 @@ fn Parser.nodes(edit self, depth: Int) -> (List<Node>, Ending) {
   }
 
   var nodes = List<Node>()
-  while @next_opener() is some(start) {
-    (before, tag) = @read_through_tag(start, has_lines: true)
+  loop {
+    Token { before, tag, line } = take @tokens.next()
+    @tag_line = line
     if not before.is_empty() { nodes.push(:text(before)) }
-    match tag {
-      :fill(placeholder) => nodes.push(:fill(placeholder, @tag_line))
-      :open(header) => nodes.push(:block(@block(header, depth + 1)))
-      :raw => nodes.push(:text(@raw_text()))
-      :otherwise => return (nodes, :otherwise)
-      :end => return (nodes, :end)
+    match take tag {
+      some(:fill(placeholder)) => nodes.push(:fill(placeholder, line))
+      some(:open(header)) => nodes.push(:block(@block(header, depth + 1)))
+      some(:raw | :end_raw) => {}  // The scanner gives what's between these as text.
+      some(:otherwise) => return (nodes, :otherwise)
+      some(:end) => return (nodes, :end)
+      none => return (nodes, :end_of_text)
     }
   }
-
-  nodes.push(:text(@advance_to(@source.size)))
-  (nodes, :end_of_text)
 }
 
 fn Parser.block(edit self, header: Header, depth: Int) -> Block {
@@ -123,99 +119,4 @@ fn Parser.block(edit self, header: Header, depth: Int) -> Block {
   }
 }
 
-fn Parser.raw_text(edit self) -> Text {
-  (start, end) = find_end_of_raw(@source, @at) else fail @mistake(`this block has no {{end raw}}`)
-  @pass_tag(start, end, takes_line: true, is_in_raw: true)
-}
-
-fn Parser.next_opener(self) -> Int? { find_opener(@source, @at) }
-
-// Reads the tag at `start`, and returns it after the text that led up to it.
-fn Parser.read_through_tag(edit self, start: Int, has_lines: Bool) -> (Text, Tag) {
-  @tag_line = @line + @source[@at..start].count("\n")
-  size = @source[start..].find_bytes(closer) else fail @mistake(`this {{ has no }}`)
-  end = start + size + closer.size
-  inside = @source[start + opener.size..start + size]
-  parsed = parse_tag(inside) catch bad { fail @mistake("{shown(inside)} {bad.reason}") }
-  tag = parsed else fail @mistake("{shown(inside)} isn't a tag")
-
-  (@pass_tag(start, end, takes_line: has_lines and tag is not :fill(_), is_in_raw: false), tag)
-}
-
-// Moves past the tag at start..end, and returns the text before it. With `takes_line`, a line of
-// only block tags and blanks goes whole: each tag takes the blanks after it, and the last takes the
-// line's ending.
-fn Parser.pass_tag(edit self, start: Int, end: Int, takes_line: Bool, is_in_raw: Bool) -> Text {
-  var from = start, to = end
-  if takes_line and bare_line(@source, start, is_in_raw) is some((line_start, line_end)) {
-    from = line_start
-    @bare_line_end = line_end
-  }
-
-  if start < @bare_line_end {
-    to = @source.skip(end, blanks)
-    if @source.get(to) == '\n' { to += 1 }
-  }
-
-  before = @advance_to(from)
-  _ = @advance_to(to)
-  before
-}
-
-// Returns the text that it passed.
-fn Parser.advance_to(edit self, end: Int) -> Text {
-  passed: Text = @source[@at..end]
-  @line += passed.count("\n")
-  @at = end
-  passed
-}
-
 fn Parser.mistake(self, reason: Str) -> Mistake { Mistake { line: @tag_line, reason } }
-
-fn shown(inside: Str) -> Text { "{opener}{inside.first_bytes(60)}{closer}" }
-
-// In a longer run of braces the last two open the tag, so that a shell's ${…} can hold one.
-fn find_opener(text: Str, from: Int) -> Int? {
-  first = from + try text[from..].find_bytes(opener)
-  text.skip(first, `{`) - opener.size
-}
-
-// Returns the span of the next {{end raw}}. Any other braces on the way are just text.
-fn find_end_of_raw(text: Str, from: Int) -> (Int, Int)? {
-  var at = from
-  loop {
-    start = try find_opener(text, at)
-    inside = start + opener.size
-    at = inside + try text[inside..].find_in(braces)
-    if text[at..].starts_with(closer) and is_end_of_raw(text[inside..at]) {
-      return (start, at + closer.size)
-    }
-  }
-}
-
-// If the tag at `start` is the first on a line of only block tags and blanks, returns the span of
-// that line and its ending. What a raw block holds is text, even if it looks like a tag.
-fn bare_line(text: Str, start: Int, starts_in_raw: Bool) -> (Int, Int)? {
-  first_line = if text.starts_with(byte_order_mark) { byte_order_mark.size } else { 0 }
-  var from = start
-  while from > first_line and blanks.has(text[from - 1]) { from -= 1 }
-  if from > first_line and text[from - 1] != '\n' { return none }
-
-  var rest = text[start..], is_in_raw = starts_in_raw
-  while not rest.is_empty() and not rest.starts_with("\n") {
-    (inside, after) = (try rest.strip_prefix(opener)).cut_text(closer)
-    if is_in_raw {
-      if not is_end_of_raw(inside) { return none }
-      is_in_raw = false
-    } else {
-      tag = try (parse_tag(inside) catch _ { none })  // The parser reports it when it gets there.
-      if tag is :fill(_) { return none }
-      is_in_raw = tag is :raw
-    }
-
-    following = try after
-    rest = following[following.skip(0, blanks)..]
-  }
-
-  (from, text.size - rest.trim_prefix("\n").size)
-}

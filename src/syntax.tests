@@ -22,6 +22,11 @@ test "a malformed block is a mistake on its line" {
   expect parse_text("one\n{block}\nthree\n") fails Mistake { line: 2, .. }
 }
 
+test "the first of two mistakes on a line of tags is the one that's reported" {
+  expect parse_text(`{{end}} ` + each(`{{a b}}`, `{{`, `{{raw}}{{end}}`)) fails mistake
+    and mistake.reason == "there's no block to continue or end here"
+}
+
 const fragments: List<Text> = [
   `{`,
   `{{`,

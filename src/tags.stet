@@ -1,7 +1,7 @@
 // Parses what's between the braces of one tag. README.md describes the tags.
 import ./forms { Form }
 
-pub type Tag = fill(Placeholder) | open(Header) | otherwise | end | raw
+pub type Tag = fill(Placeholder) | open(Header) | otherwise | end | raw | end_raw
 
 // `default` is used if the answer is absent or null, and goes through `forms` as the answer would.
 pub data Placeholder { key: Text, default: Text? = none, forms: List<Form> = [] }
@@ -32,6 +32,7 @@ pub fn parse_tag(inside: Str) -> Tag? {
   }
 }
 
+// This is only a tag inside a raw block, so `parse_tag` doesn't know it.
 pub fn is_end_of_raw(inside: Str) -> Bool { inside.words().list() is ["end", "raw"] }
 
 // If a tag starts with a key and a bar, returns the key and all that follows the bar. Nothing but a

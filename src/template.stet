@@ -6,6 +6,7 @@ import unix
 import ./entry { Mode }
 import ./names
 import ./problems { Problem }
+import ./scanner { Mistake }
 import ./syntax { Node, Pattern }
 import ./targets
 
@@ -107,7 +108,7 @@ fn mode_of(metadata: unix.Metadata) -> Mode { metadata.mode & 0o1777 }
 
 type Reader { real_path: Text, problems: List<Problem> = [] }
 
-fn Reader.report(edit self, source: Str, mistake: syntax.Mistake, line: Int? = none) {
+fn Reader.report(edit self, source: Str, mistake: Mistake, line: Int? = none) {
   @problems.push(Problem { source, line, fault: :bad_syntax(mistake.reason) })
 }
 
