@@ -46,8 +46,7 @@ pub fn plan_project(source: Template, given: Answers) -> Plan uses nothing {
   var expander = Expander { plan: Plan() }
   expander.plan.report_all(source.problems)
   expander.expand_items(source.items, Place.top(), given.scope())
-  expander.plan.finish()
-  expander.plan.report_all(links.find_broken(expander.plan, expander.holes))
+  expander.finish()
   expander.plan
 }
 
@@ -78,6 +77,17 @@ spec fn Expander.only_checks(self, before: Expander, is_fine: Bool) -> Bool {
 
 fn Expander.report(edit self, item: Item, fault: Fault, line: Int? = none) {
   @plan.report(Problem { source: item.path, line, fault })
+}
+
+// Completes the plan, and reports the problems that only show once every entry is known.
+fn Expander.finish(edit self) {
+  claim every gap: Gap { @reports(gap) == (old self).reports(gap) }
+  claim @adds(old self, true, [])
+  claim if @is_clean() { is_tree(@plan.entries) }
+  claim if @is_clean() and @holes.is_empty() { links.all_work(@plan.entries) }
+
+  @plan.finish()
+  @plan.report_all(links.find_broken(@plan, @holes))
 }
 
 fn Expander.expand_items(edit self, items: [Item], folder: Place, scope: Scope) {
