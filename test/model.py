@@ -5,15 +5,13 @@ Each template is made as a structure, which the model expands without parsing an
 has to give exactly the model's tree, and any other exactly its problems and nothing on the disk.
 """
 import collections
-import contextlib
 import itertools
 import json
 import os
 import random
-import re
-import shutil
-import stat
-import subprocess
+
+from form_model import QUOTINGS, SPELLINGS, WORD_FORMS, Refusal, apply_form, random_answer
+from templates import Block, Fill, Item, Marker, read_tree, stamp, write_template, written, written_name
 
 ANSWERS = {"name": "b", "top": "anchor", "yes": True, "no": False, "two": ["p", "q"], "none": [], "null": None}
 ANCHORS = ["anchor", "anchor-p", "anchor-q"]  # Links lead to these files, which are at the top of every template.
@@ -24,16 +22,6 @@ BINARIES = [b"\0{{name}}\r\n", b"{{lost}}\xff", b"{{" + b" " * 9000 + b"\0"]
 UTF16_MARKS = {b"\xff\xfe": "utf-16-le", b"\xfe\xff": "utf-16-be"}
 NOT_UTF8 = "has tags but isn't UTF-8, so save it as UTF-8 or mark it {{raw}} in its name"
 TWO_MEANINGS = "the word x has two meanings in the link's target, so give its loop another word"
-WORD_FORMS = ["snake", "kebab", "camel", "pascal"]
-SPELLINGS = WORD_FORMS + ["upper", "lower"]
-QUOTINGS = ["json", "shell", "xml"]
-ENTITIES = dict(zip("&<>\"'\t\n\r", "&amp; &lt; &gt; &quot; &apos; &#9; &#10; &#13;".split()))
-
-# `name` is a list of nodes. So is a text's `body`, and each part of a link's.
-Item = collections.namedtuple("Item", "markers is_raw name kind mode body")
-Fill = collections.namedtuple("Fill", "key default forms", defaults=[None, ()])
-Block = collections.namedtuple("Block", "header body otherwise")
-Marker = collections.namedtuple("Marker", "header")  # This node is only in a link's target.
 
 # An entry that has a name. `folders` has a number for each of the template's folders that it's in, by its path.
 # `apart` has the numbers of those whose name was taken.
@@ -49,12 +37,6 @@ def random_header():
 
 def random_fill(keys):
     return Fill("gone" if rng.random() < 0.05 else rng.choice(keys))
-
-
-def random_answer():
-    """Each case has its own, under the key `odd`."""
-    pieces = [*"azAZAZ09-./ '\"\\&<\n", "B", "Go", tag("name")] * 3 + [*"é\0\0\x1f\uffff"]
-    return "".join(rng.choices(pieces, k=rng.randrange(10)))
 
 
 def random_package():
@@ -127,50 +109,13 @@ def random_item(keys, depth):
 
 
 def random_items(keys, depth):
-    items = {spell_name(item): item for item in [random_item(keys, depth) for _ in range(rng.randrange(4))]}
+    items = {written_name(item): item for item in [random_item(keys, depth) for _ in range(rng.randrange(4))]}
     return [items[name] for name in sorted(items)]
-
-
-def tag(*words):
-    return "{{" + " ".join(words) + "}}"
-
-
-def spell(nodes):
-    def spell_node(node):
-        if isinstance(node, Block):
-            return tag(*node.header) + spell(node.body) + tag("else") + spell(node.otherwise) + tag("end")
-        if isinstance(node, Marker):
-            return tag(*node.header)
-        if isinstance(node, Fill):
-            default = [] if node.default is None else [f'default "{node.default}"']
-            return tag(" | ".join([node.key, *default, *node.forms]))
-        return node
-
-    return "".join(map(spell_node, nodes))
-
-
-def spell_name(item):
-    return "".join(tag(*marker) for marker in item.markers) + tag("raw") * item.is_raw + spell(item.name)
-
-
-def write_template(items, folder):
-    os.makedirs(folder)
-    for item in items:
-        path = f"{folder}/{spell_name(item)}"
-        if item.kind == "link":
-            os.symlink("/".join(map(spell, item.body)), path)
-            continue
-        if item.kind == "folder":
-            write_template(item.body, path)
-        else:
-            with open(path, "wb") as file:
-                file.write(item.body if item.kind == "binary" else spell(item.body).encode())
-        os.chmod(path, item.mode)
 
 
 def without_git(items):
     """Goes by the name in the template, so a .git with a marker stays."""
-    kept = [item for item in items if spell_name(item) != ".git"]
+    kept = [item for item in items if written_name(item) != ".git"]
     return [item._replace(body=without_git(item.body)) if item.kind == "folder" else item for item in kept]
 
 
@@ -198,45 +143,6 @@ def has_unfillable_tags(binary):
     if encoding and "{{" in binary.decode(encoding, "replace"):
         return True
     return b"\0" not in binary and b"{{" in binary
-
-
-class Refusal(Exception):
-    pass
-
-
-def apply_form(form, answer):
-    as_json = json.dumps(answer, ensure_ascii=False, separators=(",", ":"))
-    if form == "json":
-        return as_json
-    if isinstance(answer, list):
-        raise Refusal("is a list or an object")
-    text = answer if isinstance(answer, str) else as_json
-    if form == "shell":
-        if "\0" in text:
-            raise Refusal("has a NUL in it")
-        return "'" + "'\\''".join(text.split("'")) + "'"
-    if form == "xml":
-        if any(c not in ENTITIES and (c < " " or c in "\ufffe\uffff") for c in text):
-            raise Refusal("has a character that XML doesn't allow")
-        return "".join(ENTITIES.get(c, c) for c in text)
-    if form == "folders":
-        if "/" in text:
-            raise Refusal("has a slash in it")
-        if "" in text.split("."):
-            raise Refusal("has an empty part")
-        return "/".join(text.split("."))
-    if not text.isascii():
-        raise Refusal("has a character beyond ASCII")
-    if form in ["upper", "lower"]:
-        return text.upper() if form == "upper" else text.lower()
-    spaced = re.sub("(?<=[a-z0-9])(?=[A-Z])|(?<=[A-Z])(?=[A-Z][a-z])", " ", text)
-    words = re.findall("[a-z0-9]+", spaced.lower())
-    if not words:
-        raise Refusal("has no letters or digits")
-    if form in ["snake", "kebab"]:
-        return ("_" if form == "snake" else "-").join(words)
-    first = words[0] if form == "camel" else words[0].capitalize()
-    return first + "".join(word.capitalize() for word in words[1:])
 
 
 class Model:
@@ -290,7 +196,7 @@ class Model:
         if item.kind == "binary":
             return "file", item.mode & 0o777, item.body
         if item.kind == "text":
-            text = spell(item.body) if is_raw else self.fill(item.body, answers, source)
+            text = written(item.body) if is_raw else self.fill(item.body, answers, source)
             return None if text is None else ("file", item.mode & 0o777, text.encode())
         # A link climbs to the top, or one further, and has to do the same from its place in the project.
         name = self.fill([node for node in item.body[-1] if not isinstance(node, Marker)], answers, source)
@@ -307,7 +213,7 @@ class Model:
     def check_encodings(self, items, source_folder=""):
         """This goes through the template as it's written, so dropped branches count."""
         for item in items:
-            source = source_folder + spell_name(item)
+            source = source_folder + written_name(item)
             if item.kind == "folder" and not item.is_raw:
                 self.check_encodings(item.body, source + "/")
             if item.kind == "binary" and not item.is_raw and has_unfillable_tags(item.body):
@@ -315,7 +221,7 @@ class Model:
 
     def expand(self, items, answers, tree, source_folder="", folder="", is_under_raw=False, folders={}, apart=()):
         for item in items:
-            source, is_raw = source_folder + spell_name(item), is_under_raw or item.is_raw
+            source, is_raw = source_folder + written_name(item), is_under_raw or item.is_raw
             copies = [answers]
             for marker in item.markers:
                 answered = [outer for outer in copies if self.has(marker[1], outer, source)]
@@ -364,21 +270,6 @@ class Model:
         return project
 
 
-def read_tree(folder, prefix=""):
-    tree = {}
-    for entry in os.scandir(folder):
-        path, mode = prefix + entry.name, stat.S_IMODE(entry.stat(follow_symlinks=False).st_mode)
-        if entry.is_symlink():
-            tree[path] = "link", os.readlink(entry)
-        elif entry.is_dir():
-            tree[path] = "folder", mode
-            tree.update(read_tree(entry, path + "/"))
-        else:
-            with open(entry, "rb") as file:
-                tree[path] = "file", mode, file.read()
-    return tree
-
-
 def read_problem(line):
     """Leaves out a problem's line number, and the other party to a clash."""
     _, place, message = line.split(": ")
@@ -396,16 +287,13 @@ def check(case):
     model, entries = Model(), {}
     wanted = without_git(items)
     model.check_encodings(wanted)
-    answers = {**ANSWERS, "odd": random_answer(), "package": random_package(), "module": random_package()}
+    answers = {**ANSWERS, "odd": random_answer(rng), "package": random_package(), "module": random_package()}
     answers.update(rng.choice([{}, {}, {"x": None}, {"x": "q"}]))
     model.expand(wanted, answers, entries)
     model.compare_across_taken_folders()
     tree = model.with_folders_on_the_way(entries)
-    with open("answers", "w") as answers_file:
-        json.dump(answers, answers_file)
 
-    command = [os.environ["PROGRAM"], f"{case}/template", "answers", f"{case}/project"]
-    run = subprocess.run(command, capture_output=True, text=True, umask=rng.choice([0, 0o022, 0o077]))
+    run = stamp(f"{case}/template", answers, f"{case}/project", umask=rng.choice([0, 0o022, 0o077]))
     reported = set(map(read_problem, run.stderr.splitlines()[:-1]))
     assert reported == model.problems, (case, reported ^ model.problems, run.stderr)
     assert run.returncode == (1 if model.problems else 0), (case, run.stderr)
@@ -428,74 +316,3 @@ outcomes = collections.Counter(word for case in range(4000) for word in check(st
 common = ["valid", "there's", "expands", "the", "has", "nested", "blocked", "ambiguous"]
 assert all(outcomes[word] >= 20 for word in common), outcomes
 assert all(outcomes[form] > 0 for form in SPELLINGS + ["folders", "shell", "xml"]), outcomes
-
-
-def check_form(form):
-    """Few answers reach a valid tree above, so this gives each form many that it should take."""
-    formed = {}
-    for answer in [random_answer() for _ in range(3000)]:
-        with contextlib.suppress(Refusal):
-            formed[answer] = apply_form(form, answer)
-    nodes = [Block(("for x in", "list"), [Fill("x", None, [form]), "\x01"], [])]
-    write_template([Item([], False, ["file"], "text", 0o644, nodes)], f"{form}/template")
-    with open("answers", "w") as answers_file:
-        json.dump({"list": list(formed)}, answers_file)
-    subprocess.run([os.environ["PROGRAM"], f"{form}/template", "answers", f"{form}/project"], check=True)
-    written = read_tree(f"{form}/project")["file"][2].decode()
-    assert written == "".join(text + "\x01" for text in formed.values()), form
-
-
-for form in SPELLINGS + ["folders"] + QUOTINGS:
-    check_form(form)
-
-
-WORDS = ["x", "a", "b"]
-
-
-def random_key(sizes):
-    return ".".join(rng.choices(WORDS, k=rng.choice(sizes)))
-
-
-def random_object(depth):
-    others = [None, "text", "", 0, False, [], [{"a": 1}]]
-    names = [random_key([1, 1, 1, 2, 2, 3]) for _ in range(rng.randrange(6))]
-    return {name: random_object(depth + 1) if depth < 3 and rng.random() < 0.6 else rng.choice(others) for name in names}
-
-
-def shape_problem(value, passed, words):
-    """Says what keeps a default from standing in for the answer that `words` lead to from `value`."""
-    key, problems = ".".join(passed + words), []
-    for at, word in enumerate(words):
-        if not isinstance(value, dict):
-            if value is not None:
-                problems.append(f"the answer for {'.'.join(passed + words[:at])} has to be an object")
-            value = None
-            break
-        for name in [".".join(words[at:end]) for end in range(at + 2, len(words) + 1)]:
-            if name in value:
-                problems.append(f'the answer for {key} has to be in nested objects, and not under the name "{name}"')
-        value = value.get(word)
-    return problems[0] if problems and value is None else None
-
-
-def check_shapes(keys):
-    """Tries each key with a default, outside a loop and in one. Returns the kinds of problem, or "valid"."""
-    answers = {**random_object(0), "list": [rng.choice([random_object(1)] * 3 + [None, "text", []])]}
-    with open("answers", "w") as answers_file:
-        json.dump(answers, answers_file)
-    outside = [shape_problem(answers, [], words) for words in keys]
-    inside = [shape_problem(answers["list"][0], ["list[0]"], words[1:]) if words[0] == "x" else problem
-              for words, problem in zip(keys, outside)]
-    wanted = [f"stamp: file:{line}: {problem}" for line, problem in enumerate(outside + inside, 1) if problem]
-    run = subprocess.run([os.environ["PROGRAM"], "shapes", "answers", "shaped"], capture_output=True, text=True)
-    assert run.stderr.splitlines()[:-1] == wanted, (answers, set(run.stderr.splitlines()[:-1]) ^ set(wanted))
-    assert run.returncode == (1 if wanted else 0), (answers, run.stderr)
-    shutil.rmtree("shaped", ignore_errors=True)
-    return {"object" if line.endswith("object") else "dotted" for line in wanted} or {"valid"}
-
-
-all_keys = [list(words) for size in range(1, 5) for words in itertools.product(WORDS, repeat=size)]
-lines = [node for words in all_keys for node in [Fill(".".join(words), "d", ["json"]), "\n"]]
-write_template([Item([], False, ["file"], "text", 0o644, lines + [Block(("for x in", "list"), lines, [])])], "shapes")
-outcomes = collections.Counter(word for _ in range(400) for word in check_shapes(all_keys))
-assert all(outcomes[word] >= 10 for word in ["valid", "object", "dotted"]), outcomes
