@@ -191,7 +191,7 @@ the checks themselves are right is only tested, the first against the kernel (te
 - That a clash gets no good link called broken, and that other broken links are still reported (test/clashes.py).
 - That a valid template is accepted, that every clash is reported at once (test/clashes.py), and that each problem
   is printed.
-- That the disk ends up with the plan's files, bytes, modes and links. test/model.py checks this and the
+- That the disk ends up with the plan's files, bytes, modes and links. test/trees.py checks this and the
   line above against a plain model, on random templates.
 - That the project is whole or absent, and replaces nothing, after a signal, a kill, a power loss, a failing
   disk or a second run at the same time.
