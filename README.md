@@ -1,14 +1,63 @@
 # stamp
 
-Creates a project from a template folder and a JSON file of answers, on Linux. It fills placeholders in
-names, text and link targets, drops optional branches, and repeats folders for each item in a list. The
-whole result is worked out first, so problems are reported together, and the project then appears in one
-step, with its modes and links.
+`stamp` starts a new project from a template folder and a short JSON file of answers, on Linux. It fills in
+placeholders in names, text and the targets of links, drops the parts that you don't want, and repeats a folder for
+each item in a list. It works out the whole result before it writes anything, so you hear of the problems together.
+The project then appears in one step, with its scripts still executable and its links still working.
 
-    $ stet build -o tmp/stamp
+## Making a project
+
+The folder example/template is a template for a few services:
+
+    README.md
+    services/
+      {{for service in services}}{{service.name}}/
+        run.sh
+    start -> services/{{main_service}}/run.sh
+    {{if docker}}Dockerfile
+    {{raw}}.github/
+      workflows/
+        {{name}}.yml
+
+What's in double braces is a *tag*. Files have tags too, as run.sh does:
+
+    #!/bin/sh
+    echo "{{name}}: {{service.name}} on port {{service.port}}"
+
+The answers are in example/answers.json:
+
+    {
+      "name": "shop",
+      "docker": false,
+      "main_service": "api",
+      "services": [
+        {"name": "api", "port": 8080},
+        {"name": "billing", "port": 8081}
+      ]
+    }
+
+Build the program with `stet build -o tmp/stamp`. Then give it the template, the answers and the path of the new
+project. The project mustn't exist yet, and the folder above it must.
+
     $ tmp/stamp example/template example/answers.json tmp/shop
     $ tmp/shop/start
     shop: api on port 8080
+
+The new tmp/shop has a folder for each service, and no Dockerfile:
+
+    .github/
+      workflows/
+        shop.yml
+    README.md
+    services/
+      api/
+        run.sh
+      billing/
+        run.sh
+    start -> services/api/run.sh
+
+If an answer is missing or wrong, a link leads nowhere, or two entries *clash* by getting the same name, then
+nothing is written:
 
     $ echo '{"name": "shop", "docker": "no", "services": []}' > tmp/bad.json
     $ tmp/stamp example/template tmp/bad.json tmp/other
@@ -16,10 +65,12 @@ step, with its modes and links.
     stamp: {{if docker}}Dockerfile: the answer for docker has to be true or false
     stamp: 2 problems, so nothing was written
 
-The project mustn't exist yet, and the folder above it must. The exit code is 1 for problems such as these,
-2 for wrong arguments or input that can't be read, and 3 if the project couldn't be saved.
+The exit code is 1 for problems such as these, 2 for wrong arguments or input that can't be read, and 3 if the
+project couldn't be saved.
 
 ## Writing a template
+
+A template is an ordinary folder. Its files, folders and links are its *entries*, and they can have these tags.
 
 | In text | |
 |-|-|
@@ -40,15 +91,21 @@ A line that has only block tags and blanks goes whole, so it leaves no blank lin
 | `{{raw}}chart` | The text of this file, or of all those below this folder, is left alone |
 
 Those last three are *markers*. They start the name, have no `{{end}}`, and can be combined, as in
-`{{for s in services}}{{if s.public}}{{s.name}}`. A link's target is filled in as the link's own name
-is, and any markers in it are passed over, so it can point at a template entry by its full name.
+`{{for s in services}}{{if s.public}}{{s.name}}`.
 
-In names and text, a loop's word hides an answer or an outer loop with the same word. A link's target isn't guessed
-at. If a placeholder there uses the word of a loop around the link, or on it, that word has *two meanings* and stops
-the run if it's also:
+### Links
+
+A link's target is filled in as the link's own name is, and any markers in it are passed over, so it can point at a
+template entry by its full name. It has to lead to something in the project.
+
+In names and text, a loop's word, such as `s` above, hides an answer or an outer loop with the same word. A link's
+target isn't guessed at. If a placeholder there uses the word of a loop around the link, or on it, that word has
+*two meanings* and stops the run if it's also:
 - the word of another such loop,
 - a key at the top of the answers, whose answer isn't null, or
 - the word of a `for` marker in that target, whose list is written differently.
+
+### Files that are copied or left out
 
 Tags are only filled in *text*, which is a file that's all UTF-8 with no NUL. Any other file is *binary*, and
 nothing is converted. Two kinds of binary file are taken for text in another encoding with tags:
@@ -107,9 +164,30 @@ one. `default` has to be the first form, and covers its own tag only. Its text m
 - An object on the way, the top included, has a member whose name is two or more of the key's next words, joined by
   dots, as in `{"db.port": 6000}`.
 
+## Limits
+
+The program warns of none of these:
+- A `{{raw}}` that's closed by a plain `{{end}}` runs on to a later `{{end raw}}`, so the tags between them stay
+  unfilled.
+- `shell` inside the template's own double quotes lets an answer run a command. With the answer `$(date)`,
+  `echo "{{about | shell}}"` makes a script that runs `date`.
+- An answer can make a `.git`, as the answer `.git` does in `{{name}}/config`. That matters if someone else wrote
+  the answers.
+- `.hg` and `.svn` aren't left out as `.git` is. They're copied, and the tags in their files are filled.
+- Another tool's tag, such as `${{ env.name }}`, is filled if an answer fits. Use `{{raw}}` to keep it as it is.
+
 NOTES.md has the finer rules.
 
 ## What's proved, and what's tested
+
+A rule that's *proved* holds for every template and all answers, and one that's *tested* has been tried on many.
+It's proved that no answer gives a path outside your project, and that a missing answer or two entries with one name
+stop the run before anything is written. It's also proved that what's handed over to be saved is just what the
+template calls for, with binary files unchanged, and that a text which you only quote reads back as you gave it.
+The two ends of a run are only tested: that your tags and answers are read as you meant them, and that the project
+reaches the disk whole or not at all. That each link leads somewhere is checked on every run.
+
+`stet prove` checks the proofs, and `stet test --scripts` runs the tests. The rest of this page is the full account.
 
 A run reads the template, works out a *plan*, which is the list of what will be written, and saves that.
 The proofs suppose that the right folders and the right file of answers are opened, which is only tested, and
@@ -178,12 +256,12 @@ the checks themselves are right is only tested, the first against the kernel (te
 
 **Only tested:**
 - Parsing tags, forms, markers and answers, and which lines go with their tags.
-- Where words start, what joins them and which get capitals.
+- Where words start, what joins them and which get capitals (test/forms.py).
 - What forms make of numbers, true, false, lists and objects.
 - That the real sh and real readers of JSON and XML agree with src/readers.stet (test/quoting.py), and that half
   a surrogate pair is refused.
 - That each refusal is reported, with its answer and its form, and likewise each word with two meanings and each
-  answer of the wrong shape. It's only proved that the run stops.
+  answer of the wrong shape (test/shapes.py). It's only proved that the run stops.
 - That nothing else looks inside a `.git`, and that a link into one leads to nothing.
 - Reading a link's target, making an absolute one relative, and that the `../` which a package adds keep it leading
   to the same entry.
