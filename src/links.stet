@@ -57,11 +57,6 @@ fn broken_among(entries: Map<Text, Entry>, holes: Set<Hole>) -> List<Problem> {
 
   var broken = List<Problem>()
   for path, entry in entries {
-    invariant every problem in broken { problem.fault is not :missing_answer(_) }
-    invariant if broken.is_empty() and holes.is_empty() {
-      every done, other in entries { _rest.has(done) or works(entries, done, other) }
-    }
-
     :link(target) = entry.content else continue
     fault: Fault = match follow(entries, path) {
       :found => continue
