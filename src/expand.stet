@@ -8,7 +8,7 @@ import ./missing { Gap }
 import ./names { Place, Subpath }
 import ./plan { Plan, is_tree }
 import ./problems { Fault, Problem }
-import ./render { check_fillings, makes_folders, render, repetitions, text_misses, text_of }
+import ./render { check_fillings, render, repetitions, text_misses, text_of }
 import ./syntax { Node }
 import ./tags { Header }
 import ./targets

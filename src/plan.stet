@@ -161,10 +161,14 @@ fn Plan.make_way_for(edit self, path: Str) {
 
   claim @has_made_way(old self, path, none)
 
+  spec var below = path
   for folder in folders_above(path) {
-    invariant _rest.inside is none
-    invariant @entries.has(_rest.reached) and @has_made_way(old self, path, _rest.reached)
+    invariant _rest.inside is none and _rest.reached == below
+    invariant @entries.has(below) and @has_made_way(old self, path, below)
 
+    // The climb skips no folder.
+    prove folder_of(below) == folder
+    spec below = folder
     match @entries.get(folder) {
       none => @entries[folder] = Entry.on_the_way(@entries[path].source)
       some(holder) if holder.role is :on_the_way => {}
