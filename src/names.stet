@@ -111,9 +111,15 @@ pub fn Place.top() -> Place { Place { path: "" } }
 pub fn Place.child(self, name: Subpath) -> Place {
   claim is_inside(result.path.bytes)
 
-  path = join(@path, name.text)
+  path = @path_of(name)
   named = @named + [Ancestor(path)]
   Place { path, named, extra_levels: @extra_levels + [name.text.count("/")] }
+}
+
+pub fn Place.path_of(self, name: Subpath) -> Text {
+  claim is_inside(result.bytes)
+
+  join(@path, name.text)
 }
 
 // Adds a name to a relative path, which is empty for the top.

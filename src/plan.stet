@@ -90,7 +90,7 @@ pub fn Plan.add(edit self, folder: Place, name: Subpath, take entry: Entry) -> B
   // A refusal is always reported, and no earlier problem is forgotten.
   claim (result or not @problems.is_empty()) and @problems.has_all(old @problems)
 
-  path = folder.child(name).path
+  path = folder.path_of(name)
   @requested = proof_only(@requested + [path])
   if @entries.get(path) is some(holder) {
     @problems.add(clash(path, entry, holder))
