@@ -109,15 +109,13 @@ pub fn Plan.add(edit self, folder: Place, name: Subpath, take entry: Entry) -> B
 }
 
 // Keeps what was planned apart for a folder whose name is taken.
-pub fn Plan.leave_out(edit self, folder: Place, take apart: Plan) {
+pub fn Plan.leave_out(edit self, folder: Place, apart: Plan) {
   taken_folder = Ancestor(folder.path)
-  for path, entry in take apart.entries {
+  for path, entry in apart.entries {
     if entry.role is :own { @left_out.push((path, Entry { ..entry, taken_folder })) }
   }
 
-  for (path, entry) in take apart.left_out {
-    @left_out.push((path, Entry { ..entry, taken_folder }))
-  }
+  for (path, entry) in apart.left_out { @left_out.push((path, Entry { ..entry, taken_folder })) }
 }
 
 // Adds the folders and reports the clashes that only show once every entry is known.
